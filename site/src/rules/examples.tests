@@ -1,0 +1,51 @@
+// Small days whose answers can be worked out by hand.
+import time
+import ./calendar { IslamicDate }
+import ./hotel { Day, Floor, Record, Service }
+import ./timetable { Minute, Timetable }
+
+pub fn at(hour: Int, minute: Int) -> Minute { hour * 60 + minute }
+
+pub fn civil(text: Str) -> time.Date { time.Date.parse(text) else panic("that isn't a date") }
+
+pub const winter = Timetable {
+  fajr: at(5, 40),
+  dhuhr: at(12, 30),
+  asr: at(15, 30),
+  maghrib: at(18, 0),
+  isha: at(19, 30),
+}
+
+pub const summer = Timetable {
+  fajr: at(4, 10),
+  dhuhr: at(12, 20),
+  asr: at(15, 40),
+  maghrib: at(19, 0),
+  isha: at(20, 30),
+}
+
+pub fn record(minute: Minute, service: Service = :elevator, floor: Floor = 1) -> Record {
+  Record { minute, service, floor }
+}
+
+// A Wednesday in the Umrah season, with 40 guests.
+pub fn winter_day(records: List<Record> = []) -> Day {
+  Day {
+    date: civil("2025-01-15"),
+    islamic: IslamicDate { year: 1446, month: :rajab, day: 15 },
+    timetable: winter,
+    guests: [10, 30, 0, 0, 0, 0, 0, 0],
+    records,
+  }
+}
+
+// A Monday in the Hajj season, with 160 guests.
+pub fn summer_day(records: List<Record> = []) -> Day {
+  Day {
+    date: civil("2025-06-16"),
+    islamic: IslamicDate { year: 1446, month: :dhul_hijjah, day: 20 },
+    timetable: summer,
+    guests: [20; 8],
+    records,
+  }
+}
