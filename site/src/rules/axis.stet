@@ -1,0 +1,100 @@
+// A chart's time axis. It has a lane for each anchor in use, side by side, and a place on it is
+// counted in minutes from its left end.
+import ./hotel { Day }
+import ./spans { Slot, Span, slot_minutes }
+import ./timetable { Alignment, Anchor, Minute, Timetable, minutes_per_day, prayers }
+
+pub type Axis { pub readonly alignment: Alignment, pub readonly lanes: List<Span> }
+
+pub fn Axis.new(days: [Day], alignment: Alignment) -> Axis {
+  anchors: List<Anchor> = match alignment {
+    :from(anchor) => [anchor]
+    :nearest_prayer => prayers
+  }
+
+  Axis { alignment, lanes: anchors.map(anchor => lane_for(days, anchor, alignment)) }
+}
+
+fn lane_for(days: [Day], anchor: Anchor, alignment: Alignment) -> Span {
+  claim result.anchor == anchor and result.from % 5 == 0 and result.to % 5 == 0
+
+  // No minute of any day falls off the end of its lane.
+  claim every day in days {
+    every minute: Minute {
+      if day.timetable.anchor_for(minute, alignment) == anchor {
+        result.holds(day.timetable, minute)
+      }
+    }
+  }
+
+  var before = 0, after = 0
+  for day in days {
+    (first, last) = reach(day.timetable, anchor, alignment)
+    before = max(before, day.timetable.time_of(anchor) - first)
+    after = max(after, last - day.timetable.time_of(anchor))
+  }
+
+  Span { anchor, from: -round_up(before), to: round_up(after + 1) }
+}
+
+// Returns the first and the last minute of a day that are counted from this anchor.
+fn reach(times: Timetable, anchor: Anchor, alignment: Alignment) -> (Int, Int) {
+  last_minute = minutes_per_day - 1
+  if alignment != :nearest_prayer { return (0, last_minute) }
+  match anchor {
+    :midnight => (0, 0)
+    :fajr => (0, (times.fajr + times.dhuhr) / 2)
+    :dhuhr => ((times.fajr + times.dhuhr) / 2 + 1, (times.dhuhr + times.asr) / 2)
+    :asr => ((times.dhuhr + times.asr) / 2 + 1, (times.asr + times.maghrib) / 2)
+    :maghrib => ((times.asr + times.maghrib) / 2 + 1, (times.maghrib + times.isha) / 2)
+    :isha => ((times.maghrib + times.isha) / 2 + 1, last_minute)
+  }
+}
+
+fn round_up(minutes: Int) -> Int { minutes.ceil_div(slot_minutes) * slot_minutes }
+
+pub fn Axis.length(self) -> Int { @lanes.sum(lane => lane.minutes()) }
+
+// The slots that the axis shows, from left to right.
+pub fn Axis.slots(self) -> List<Slot> {
+  var slots = List<Slot>()
+  for lane in @lanes {
+    for offset in lane.from..lane.to by slot_minutes {
+      slots.push(spans.slot_at(lane.anchor, offset))
+    }
+  }
+
+  slots
+}
+
+// Returns the place of the anchor itself, or none if it has no lane here.
+pub fn Axis.origin_of(self, anchor: Anchor) -> Int? {
+  var left = 0
+  for lane in @lanes {
+    if lane.anchor == anchor { return left - lane.from }
+    left += lane.minutes()
+  }
+
+  none
+}
+
+pub fn Axis.place_of(self, times: Timetable, minute: Minute) -> Int {
+  anchor = times.anchor_for(minute, @alignment)
+  origin = @origin_of(anchor) else panic("each of an alignment's anchors has a lane")
+  origin + times.minutes_from(anchor, minute)
+}
+
+// Returns the whole slots that a drag covers, in either direction. It stays in the lane where it
+// began, since a span is counted from one anchor.
+pub fn Axis.span_between(self, start: Int, end: Int) -> Span {
+  slots = @slots()
+  first = spans.span_of(slots[(start / slot_minutes).clamp(0, slots.size - 1)])
+  lane = @lanes.first_where(it => it.anchor == first.anchor) else panic("the slot is in a lane")
+  moved = (end.floor_div(slot_minutes) - start.floor_div(slot_minutes)) * slot_minutes
+  last = (first.from + moved).clamp(lane.from, lane.to - slot_minutes)
+  Span {
+    anchor: lane.anchor,
+    from: min(first.from, last),
+    to: max(first.from, last) + slot_minutes,
+  }
+}

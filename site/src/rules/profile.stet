@@ -1,0 +1,52 @@
+// Many days' records, laid over each other by one alignment.
+import ./hotel { Day, Record }
+import ./spans { slot_count, slot_for }
+import ./timetable { Alignment, Timetable }
+
+pub fn record_count(days: [Day]) -> Int { days.sum(day => Int(day.records.size)) }
+
+spec fn in_slot(records: [Record], times: Timetable, alignment: Alignment, slot: Int) -> Int {
+  records.count(record => slot_for(times, record.minute, alignment) == slot)
+}
+
+// Returns how many records fall in each slot.
+pub fn count_by_slot(days: [Day], alignment: Alignment) -> List<Int> {
+  // No alignment loses or duplicates a record.
+  claim result.size == slot_count and result.sum() == days.sum(day => Int(day.records.size))
+
+  // Each record is placed by its own day's timetable.
+  claim every slot in 0..slot_count {
+    result[slot] == days.sum(day => in_slot(day.records, day.timetable, alignment, slot))
+  }
+
+  var counts = List.filled(slot_count, 0)
+  for done, day in days {
+    invariant counts.size == slot_count
+      and counts.sum() == days[..done].sum(it => Int(it.records.size))
+    invariant every slot in 0..slot_count {
+      counts[slot] == days[..done].sum(it => in_slot(it.records, it.timetable, alignment, slot))
+    }
+
+    add_day(edit counts, day, alignment)
+  }
+
+  counts
+}
+
+fn add_day(edit counts: List<Int>, day: Day, alignment: Alignment) {
+  require counts.size == slot_count
+  claim counts.size == slot_count and counts.sum() == (old counts).sum() + day.records.size
+  claim every slot in 0..slot_count {
+    counts[slot] == (old counts)[slot] + in_slot(day.records, day.timetable, alignment, slot)
+  }
+
+  for done, record in day.records {
+    invariant counts.size == slot_count and counts.sum() == (old counts).sum() + done
+    invariant every slot in 0..slot_count {
+      counts[slot]
+        == (old counts)[slot] + in_slot(day.records[..done], day.timetable, alignment, slot)
+    }
+
+    counts[slot_for(day.timetable, record.minute, alignment)] += 1
+  }
+}
