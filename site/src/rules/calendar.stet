@@ -51,3 +51,16 @@ pub fn IslamicDate.place_in_year(self) -> Int { Int(@month) * longest_month + @d
 pub proof fn only_the_same_date_shares_a_place(a: IslamicDate, b: IslamicDate) {
   claim (a.place_in_year() == b.place_in_year()) == (a.month == b.month and a.day == b.day)
 }
+
+// The guests keep different hours in Ramadan, and again in its last ten nights. From 8 to 12 Dhul
+// Hijjah, most of them are away at Mina.
+pub type Routine = ordinary | ramadan | last_ten | mina
+
+pub fn IslamicDate.routine(self) -> Routine {
+  match (@month, @day) {
+    (:ramadan, 1..=20) => :ramadan
+    (:ramadan, _) => :last_ten
+    (:dhul_hijjah, 8..=12) => :mina
+    else => :ordinary
+  }
+}
