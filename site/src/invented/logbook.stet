@@ -16,7 +16,7 @@ const beds_per_floor = 30
 pub fn recorded_days() -> List<Day> {
   almanac.dates()
     .filter(((_, islamic)) => islamic.year <= last_recorded_year)
-    .map(((date, islamic)) => with_records(booked_day(date, islamic)))
+    .map(((date, islamic)) => add_records(booked_day(date, islamic)))
 }
 
 // Returns every day in the almanac, with its timetable and its guests but no records.
@@ -51,7 +51,7 @@ fn percent_full(date: IslamicDate) -> Int {
   }
 }
 
-fn with_records(take day: Day) -> Day {
+fn add_records(take day: Day) -> Day {
   var rng = random.stream(-seed, day.date.day_number())
   present = if day.islamic.routine() == :mina { 0.25 } else { 1.0 }
   liveliness = present * (1.0 + 0.06 * rng.normal())

@@ -34,3 +34,5 @@ pub fn Day.weekday(self) -> Weekday { calendar.weekday_of(@date) }
 pub fn Day.guests_on(self, floor: Floor) -> Int { @guests[floor - 1] }
 
 pub fn Day.guest_count(self) -> Int { @guests.sum(count => Int(count)) }
+
+pub fn Day.with_records(self, take records: List<Record>) -> Day { Day { ..self, records } }

@@ -1,0 +1,52 @@
+// Rates, which allow for how many guests were staying.
+import ./filter { Filter, allows }
+import ./hotel { Day, Floor, floor_count }
+
+// A guest who stays for three of the days counts as three guest nights.
+pub data Rate { records: Int = 0, guest_nights: Int = 0 }
+
+// With no guests there's no rate, which isn't the same as a rate of zero.
+pub fn Rate.per_hundred_guests(self) -> F64? {
+  claim (result is none) == (@guest_nights == 0)
+
+  if @guest_nights == 0 { return none }
+  100.0 * F64(@records) / F64(@guest_nights)
+}
+
+pub const all_floors: List<Floor> = List.filled_by(floor_count, index => index + 1)
+
+pub fn measure_day(day: Day, filter: Filter) -> Rate {
+  // The guests are that night's, and only those on the chosen floors.
+  claim if filter.floors.is_empty() { result.guest_nights == day.guest_count() }
+  claim if filter.floors.size == 1 { result.guest_nights == day.guests[filter.floors[0] - 1] }
+
+  Rate {
+    records: day.records.count(record => filter.allows_record(record)),
+    guest_nights: all_floors.sum(floor => if allows(filter.floors, floor) {
+      day.guests_on(floor)
+    } else {
+      0
+    }),
+  }
+}
+
+pub fn measure(days: [Day], filter: Filter) -> Rate {
+  // The records and the guests come from just the same days.
+  claim result.records
+    == days.sum(day => if filter.allows_day(day) { measure_day(day, filter).records } else { 0 })
+  claim result.guest_nights == days.sum(day => if filter.allows_day(day) {
+    measure_day(day, filter).guest_nights
+  } else {
+    0
+  })
+
+  var total = Rate {}
+  for day in days {
+    if not filter.allows_day(day) { continue }
+    rate = measure_day(day, filter)
+    total.records += rate.records
+    total.guest_nights += rate.guest_nights
+  }
+
+  total
+}
