@@ -1,0 +1,43 @@
+// Which clock a demand follows. The right one gathers its records into less of the day, so each is
+// scored by how many records its busiest three hours hold. Those needn't be in one piece.
+import ./hotel { Day }
+import ./profile
+import ./spans { slot_minutes }
+import ./timetable { Alignment, clock_time }
+
+const busiest_slots = 3 * 60 / slot_minutes
+
+// A handful of records fits in three hours by any clock.
+const fewest_records = 200
+
+pub type Verdict = prayers | clock | too_close | too_few
+
+pub data Contest { total: Int, by_clock: Int, by_prayer: Int }
+
+pub fn Contest.of(days: [Day]) -> Contest {
+  Contest {
+    total: profile.record_count(days),
+    by_clock: score(days, clock_time),
+    by_prayer: score(days, :nearest_prayer),
+  }
+}
+
+fn score(days: [Day], alignment: Alignment) -> Int {
+  profile.count_by_slot(days, alignment).sorted_by(count => -count)[..busiest_slots].sum()
+}
+
+pub fn Contest.verdict(self) -> Verdict {
+  // The clock that scored less is never named, and nor is either one in a tie.
+  claim if result == :prayers { @by_prayer > @by_clock }
+  claim if result == :clock { @by_clock > @by_prayer }
+
+  if @total < fewest_records { return :too_few }
+  if clearly_beats(@by_prayer, @by_clock) { return :prayers }
+  if clearly_beats(@by_clock, @by_prayer) { :clock } else { :too_close }
+}
+
+// A lead has to be over 2%, and more than chance would give, which is about a count's square root.
+pub fn clearly_beats(count: Int, other: Int) -> Bool {
+  lead = count - other
+  lead > 0 and 50 * lead > other and lead * lead > count
+}
