@@ -5,9 +5,9 @@ import ./timetable { Minute, Timetable }
 
 // `hourly_capacity` is how many records one member of staff can see to in an hour.
 pub table Service | label: Str  | unit: Str | worker: Str | hourly_capacity: Int {
-  elevator        | "Elevators" | "call"    | "marshal"   | 40
+  elevator        | "Elevators" | "call"    | "marshal"   | 20
   dining          | "Dining"    | "table"   | "server"    | 10
-  laundry         | "Laundry"   | "bag"     | "attendant" | 12
+  laundry         | "Laundry"   | "bag"     | "attendant" | 8
 }
 
 pub const floor_count = 8

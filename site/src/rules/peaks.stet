@@ -1,17 +1,18 @@
 // Finding a demand's peaks, and the clock that each one keeps. The sharpest peak on either clock is
 // taken first, and its records are set aside, so that its blur on the other clock can't be mistaken
 // for another peak.
-import ./contest { Contest, clearly_beats }
+import ./contest { clearly_beats }
 import ./hotel { Day }
 import ./profile { count_by_slot, record_count }
 import ./spans { Span, slot_minutes, span_of }
-import ./timetable { Alignment, clock_time, minutes_per_day }
+import ./timetable { clock_time, minutes_per_day }
 
 // `records` leaves out any that a sharper peak has already taken.
 pub data Peak { span: Span, records: Int }
 
 // A peak's height is the number of records in its busiest quarter of an hour, which is its crest.
-data Candidate { span: Span, height: Int }
+// `height_in_history` is how many the whole history has in that same quarter of an hour.
+data Candidate { span: Span, height: Int, height_in_history: Int }
 
 const crest_slots = 3
 const crests_per_day = minutes_per_day / (crest_slots * slot_minutes)
@@ -20,15 +21,21 @@ const crests_per_day = minutes_per_day / (crest_slots * slot_minutes)
 const lowest_height = 12
 
 // Returns the peaks, the sharpest first. Each is at least twice as high as the day's average.
-pub fn find(days: [Day]) -> List<Peak> {
+//
+// Days from one time of year have much the same timetable, so a peak may be as sharp by either
+// clock. Then `history` decides, which has the same demand on all the days that there are.
+pub fn find(days: [Day], history: [Day]) -> List<Peak> {
   // Together, the peaks never claim more records than there are.
   claim result.sum(peak => peak.records) <= record_count(days)
 
   cutoff = max(lowest_height, 2 * record_count(days) / crests_per_day)
-  favors_prayers = Contest.of(days).verdict() == :prayers
+  history_by_clock = count_by_slot(history, clock_time)
+  history_by_prayer = count_by_slot(history, :nearest_prayer)
   var peaks = List<Peak>(), rest = days.list()
   loop {
-    best = sharpest(rest, favors_prayers)
+    by_clock = tallest(count_by_slot(rest, clock_time), history_by_clock)
+    by_prayer = tallest(count_by_slot(rest, :nearest_prayer), history_by_prayer)
+    best = sharper(by_clock, by_prayer)
     if best.height < cutoff { return peaks }
     before = record_count(rest)
     rest = outside(rest, best.span)
@@ -42,24 +49,26 @@ fn outside(days: [Day], span: Span) -> List<Day> {
   )
 }
 
-// Where the two clocks do about as well, a peak goes to the one that the whole demand follows.
-fn sharpest(days: [Day], favors_prayers: Bool) -> Candidate {
-  by_clock = tallest(days, clock_time)
-  by_prayer = tallest(days, :nearest_prayer)
-  (usual, other) = if favors_prayers { (by_prayer, by_clock) } else { (by_clock, by_prayer) }
-  if clearly_beats(other.height, usual.height) { other } else { usual }
+fn sharper(a: Candidate, b: Candidate) -> Candidate {
+  if clearly_beats(a.height, b.height) { return a }
+  if clearly_beats(b.height, a.height) { return b }
+  if b.height_in_history > a.height_in_history { b } else { a }
 }
 
-fn tallest(days: [Day], alignment: Alignment) -> Candidate {
-  counts = count_by_slot(days, alignment)
-  var first = 0, height = 0
+fn tallest(counts: [Int], history: [Int]) -> Candidate {
+  var crest = 0, height = 0
   for slot in 0..=counts.size - crest_slots {
-    crest = counts[slot..slot + crest_slots].sum()
-    if crest > height { (first, height) = (slot, crest) }
+    if height_at(counts, slot) > height { (crest, height) = (slot, height_at(counts, slot)) }
   }
 
-  Candidate { span: spread_from(counts, first, height), height }
+  Candidate {
+    span: spread_from(counts, crest, height),
+    height,
+    height_in_history: height_at(history, crest),
+  }
 }
+
+fn height_at(counts: [Int], crest: Int) -> Int { counts[crest..crest + crest_slots].sum() }
 
 // A peak reaches out from its crest for as long as the slots are a fifth as high.
 fn spread_from(counts: [Int], crest: Int, height: Int) -> Span {

@@ -9,33 +9,41 @@ fn burst(start: Int, each_minute: Int) -> List<Record> {
   List.filled_by(20 * each_minute, i => record(start + i % 20))
 }
 
+fn peaks_of(days: [Day]) -> List<Peak> { find(days, history: days) }
+
+test "where the days can't tell the clocks apart, the history does" {
+  june = summer_day(burst(at(3, 40), 2))
+  expect find([june], [june, winter_day(burst(at(5, 10), 2))])[0].span.anchor == :fajr
+  expect find([june], [june, winter_day(burst(at(3, 40), 2))])[0].span.anchor == :midnight
+}
+
 test "each peak is found once, on its own clock" {
   days = [
     winter_day(burst(at(5, 10), 3) + burst(at(8, 0), 2)),
     summer_day(burst(at(3, 40), 3) + burst(at(8, 0), 2)),
   ]
-  expect find(days) == [
+  expect peaks_of(days) == [
     Peak { span: Span { anchor: :fajr, from: -30, to: -10 }, records: 120 },
     Peak { span: Span { anchor: :midnight, from: 480, to: 500 }, records: 80 },
   ]
 }
 
 test "a spike takes just its own slot, even at the end of the day" {
-  expect find([winter_day(List.filled(30, record(at(23, 59))))])
+  expect peaks_of([winter_day(List.filled(30, record(at(23, 59))))])
     == [Peak { span: Span { anchor: :midnight, from: 1435, to: 1440 }, records: 30 }]
 }
 
 test "level demand, a few records and no days have no peaks" {
-  expect find([winter_day(List.filled_by(1440, minute => record(minute)))]).is_empty()
-  expect find([winter_day(List.filled(11, record(600)))]).is_empty()
-  expect find([]).is_empty()
+  expect peaks_of([winter_day(List.filled_by(1440, minute => record(minute)))]).is_empty()
+  expect peaks_of([winter_day(List.filled(11, record(600)))]).is_empty()
+  expect peaks_of([]).is_empty()
 }
 
 test "the invented guests' habits are all found in their records, each on the right clock" {
   service = each(Service.all)
   days = logbook.recorded_days()
     .filter(day => day.islamic.routine() == :ordinary and day.weekday() != :friday)
-  found = find(Filter { services: [service] }.narrow(days))
+  found = peaks_of(Filter { services: [service] }.narrow(days))
   planted = habits.habits_on(days[0]).filter(it => it.service == service and it.spread < 60)
   expect found.size == planted.size
   for habit in planted {
