@@ -1,6 +1,7 @@
 // Rates, which allow for how many guests were staying.
 import ./filter { Filter, allows }
 import ./hotel { Day, Floor, floor_count }
+import ./spans { Slot, slot_minutes }
 
 // A guest who stays for three of the days counts as three guest nights.
 pub data Rate { records: Int = 0, guest_nights: Int = 0 }
@@ -49,4 +50,12 @@ pub fn measure(days: [Day], filter: Filter) -> Rate {
   }
 
   total
+}
+
+// Returns the records an hour for each hundred guests, in each of these slots.
+pub fn hourly(counts: [Int], slots: [Slot], guest_nights: Int) -> List<F64> {
+  slots.map(
+    slot => Rate { records: counts[slot] * 60 / slot_minutes, guest_nights }.per_hundred_guests()
+      else 0.0
+  )
 }

@@ -1,0 +1,16 @@
+.stage { border-radius: 1rem; background: var(--night); color: white }
+.charts { min-width: 0; padding: 1.1rem 1.25rem }
+
+.switch, .pair, .singles { display: flex; flex-wrap: wrap; align-items: center }
+.switch { gap: 0.5rem 1rem }
+.pair { padding: 3px; border-radius: 2rem; background: #ffffff17 }
+.singles { font-size: 0.85rem }
+.singles span { margin-inline-end: 0.4rem; color: var(--night-text) }
+
+.switch button { display: flex; align-items: center; gap: 0.45rem; padding: 0.35rem 0.65rem; border-radius: 2rem }
+.pair button { padding: 0.45rem 1rem; font-weight: 600 }
+.switch button:hover { background: #ffffff1f }
+.switch button[aria-pressed="true"] { background: #f7f3ea; color: var(--night) }
+
+.finding { margin: 0.8rem 0 0.4rem; color: var(--night-text) }
+.finding strong { color: white }

@@ -1,0 +1,41 @@
+import test_tabs { BrowserTab, css, open_tab }
+import ../invented/logbook
+import ./by_hand { highest_rate }
+
+with test_tabs
+
+test "the peak's height is read from the records, by each clock" {
+  days = logbook.recorded_days()
+  by_clock = highest_rate(days, (_, record) => (0, Int(record.minute)))
+  by_prayer = highest_rate(days, by_hand.from_nearest)
+  by_asr = highest_rate(days, (day, record) => (0, Int(record.minute) - day.timetable.asr))
+
+  tab = open_tab("/")
+  expect tab.texts(css(".finding strong")) == [by_clock, by_prayer]
+  tab.click("Prayer time")
+  expect tab.texts(css(".finding strong")) == [by_prayer, by_clock]
+  expect tab.texts(css(".ruler .prayer")) == ["Fajr", "Dhuhr", "Asr", "Maghrib", "Isha"]
+  tab.click("Asr")
+  expect tab.texts(css(".finding strong")) == [by_asr, by_clock]
+  expect tab.texts(css(".ruler .prayer")) == ["Asr"]
+}
+
+fn heights(tab: BrowserTab, service: Str) -> List<F64> {
+  by_hand.points(tab.attribute(css(".layer.{service}"), "d"))[1..=288].map(point => -point.1)
+}
+
+test "each layer of the curve is as thick as its service's records, all through the day" {
+  var counts = List.filled(3, List.filled(288, 0.0))
+  for day in logbook.recorded_days() {
+    for record in day.records { counts[Int(record.service)][record.minute / 5] += 1.0 }
+  }
+
+  tab = open_tab("/")
+  tops = ["elevator", "dining", "laundry"].map(service => heights(tab, service))
+  scale = tops[0][120] / counts[0][120]
+  for slot in 0..288 {
+    expect tops[0][slot].is_near(scale * counts[0][slot], 0.05)
+    expect (tops[1][slot] - tops[0][slot]).is_near(scale * counts[1][slot], 0.05)
+    expect (tops[2][slot] - tops[1][slot]).is_near(scale * counts[2][slot], 0.05)
+  }
+}
