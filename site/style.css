@@ -7,9 +7,14 @@
   --night: #0c1226;
   --night-line: #ffffff1f;
   --night-text: #b4bcd6;
+  --glide: 0.9s cubic-bezier(0.333, 0, 0.667, 1);
 }
 
-body { background: light-dark(#f7f3ea, #070a16) }
+@media (prefers-reduced-motion: reduce) {
+  :root { --glide: 0s }
+}
+
+html, body { background: light-dark(#f7f3ea, #070a16) }
 main.flow { max-width: 88rem }
 h1 { font-size: clamp(1.6rem, 3vw, 2.2rem) }
 h2 { font-size: 1.6rem }

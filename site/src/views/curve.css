@@ -1,16 +1,12 @@
-.curve { position: relative; height: 12rem; border-bottom: 1px solid var(--night-line) }
+.curve { position: relative; height: 10rem; border-bottom: 1px solid var(--night-line) }
 svg { position: relative; display: block; width: 100%; height: 100% }
-.layer { fill: var(--tint) }
+.layer { fill: var(--tint); transition: d var(--glide) }
 .prayer { stroke: #ffffff70; vector-effect: non-scaling-stroke }
 
 .level {
   position: absolute;
-  inset-inline: 0;
+  inset-inline: calc(-1 * var(--gutter)) 0;
   border-bottom: 1px solid #ffffff12;
   font-size: 0.7rem;
   color: var(--night-text);
-}
-
-@media (prefers-reduced-motion: no-preference) {
-  .layer { transition: d 0.9s ease-in-out }
 }

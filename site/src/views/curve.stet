@@ -20,12 +20,20 @@ pub live highest = @layers.last()?.tops.max() else 0.0
 pub live highest_by_clock = highest_by(clock_time)
 pub live highest_by_prayer = highest_by(:nearest_prayer)
 
+// This adds up what's on the axis, so it would change if an alignment ever dropped a record.
+pub live records_drawn = count_on(explore.time_axis)
+
 // The clock and the prayers share a scale, so that a peak is seen to grow.
 live ceiling = headroom * max(1.0, max(@highest, max(@highest_by_clock, @highest_by_prayer)))
 
 fn hourly_rates(days: [Day], time_axis: Axis) -> List<F64> {
   counts = profile.count_by_slot(days, time_axis.alignment)
   rates.hourly(counts, time_axis.slots(), explore.shown_total.guest_nights)
+}
+
+fn count_on(time_axis: Axis) -> Int {
+  counts = profile.count_by_slot(explore.shown_days, time_axis.alignment)
+  time_axis.slots().sum(slot => counts[slot])
 }
 
 fn highest_by(alignment: Alignment) -> F64 {

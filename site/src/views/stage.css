@@ -1,5 +1,6 @@
 .stage { border-radius: 1rem; background: var(--night); color: white }
 .charts { min-width: 0; padding: 1.1rem 1.25rem }
+.plot { --gutter: 3.4rem; position: relative; margin-left: var(--gutter) }
 
 .switch, .pair, .singles { display: flex; flex-wrap: wrap; align-items: center }
 .switch { gap: 0.5rem 1rem }
@@ -12,5 +13,6 @@
 .switch button:hover { background: #ffffff1f }
 .switch button[aria-pressed="true"] { background: #f7f3ea; color: var(--night) }
 
-.finding { margin: 0.8rem 0 0.4rem; color: var(--night-text) }
+.finding { max-width: none; margin: 0.8rem 0 0.4rem; color: var(--night-text) }
 .finding strong { color: white }
+.caption { max-width: none; margin: 0.6rem 0 0; font-size: 0.8rem; color: var(--night-text) }

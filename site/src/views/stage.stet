@@ -4,6 +4,7 @@ import ../explore
 import ../rules/timetable { Alignment, clock_time, prayers }
 import ../words
 import ./curve { Curve }
+import ./day_rows { DayRows }
 import ./ruler { Ruler }
 
 pub view Stage() {
@@ -11,8 +12,18 @@ pub view Stage() {
     <div class="charts">
       <ClockSwitch/>
       <Finding/>
-      <Curve/>
-      <Ruler time_axis={explore.time_axis}/>
+      <div class="plot">
+        <Curve/>
+        <Ruler time_axis={explore.time_axis}/>
+        <DayRows/>
+      </div>
+      <p class="caption">
+        "Each speck is a record, and each white line a prayer. "
+        <span class="tally">
+          "{curve.records_drawn.with_commas()} records on {explore.shown_days.size.with_commas()} days"
+        </span>
+        ", whichever way they're aligned."
+      </p>
     </div>
   </div>
 }
