@@ -1,7 +1,8 @@
+import ./brush
 import ./views/stage { Stage }
 
 view Page() {
-  <main class="flow">
+  <main class="flow" on.keydown.escape={brush.escape()}>
     <header>
       <hgroup>
         <h1>"Two Clocks"</h1>

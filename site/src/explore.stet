@@ -14,9 +14,6 @@ pub var chosen = Filter {}
 pub live time_axis = Axis(@days, @alignment)
 pub live shown_days = @chosen.narrow(@days)
 pub live shown_total = rates.measure(@days, @chosen)
-
-// These ignore which services are chosen, and are in the order of `Service.all`.
-pub live days_by_service =
-  Service.all.map(service => Filter { ..@chosen, services: [service] }.narrow(@days))
+pub live days_by_service = @chosen.narrow_by_service(@days)
 
 pub fn align(by: Alignment) { @alignment = by }

@@ -1,4 +1,6 @@
 // How the page writes times, dates and rates.
+import ./rules/rates { Rate }
+import ./rules/spans { Span }
 import ./rules/timetable { Alignment, minutes_per_day }
 
 // A time outside the day is written as the clock would show it.
@@ -20,3 +22,18 @@ pub fn alignment(chosen: Alignment) -> Text {
     :nearest_prayer => "minutes from the nearest prayer"
   }
 }
+
+pub fn span(of: Span) -> Text {
+  prayer = of.anchor.label
+  if of.anchor == :midnight { return "{clock(of.from)}–{clock(of.to)}" }
+  if of.to <= 0 { return "{-of.from}–{-of.to} min before {prayer}" }
+  if of.from >= 0 { return "{of.from}–{of.to} min after {prayer}" }
+  "{-of.from} min before {prayer} to {of.to} after"
+}
+
+expect span(Span { anchor: :midnight, from: 540, to: 575 }) == "09:00–09:35"
+expect span(Span { anchor: :fajr, from: -45, to: 0 }) == "45–0 min before Fajr"
+expect span(Span { anchor: :isha, from: 0, to: 20 }) == "0–20 min after Isha"
+expect span(Span { anchor: :asr, from: -5, to: 20 }) == "5 min before Asr to 20 after"
+
+pub fn rate(of: Rate) -> Text { of.per_hundred_guests()?.to_fixed(1) else "–" }

@@ -84,11 +84,24 @@ pub fn Axis.place_of(self, times: Timetable, minute: Minute) -> Int {
   origin + times.minutes_from(anchor, minute)
 }
 
+// A place that's off either end gives the slot at that end.
+pub fn Axis.slot_at(self, place: Int) -> Slot {
+  slots = @slots()
+  slots[(place / slot_minutes).clamp(0, slots.size - 1)]
+}
+
+// Returns the places where a span begins and ends, if any of it is in its anchor's lane.
+pub fn Axis.extent_of(self, span: Span) -> (Int, Int)? {
+  lane = try @lanes.first_where(it => it.anchor == span.anchor)
+  origin = try @origin_of(span.anchor)
+  (from, to) = (max(span.from, lane.from), min(span.to, lane.to))
+  if from < to { (origin + from, origin + to) } else { none }
+}
+
 // Returns the whole slots that a drag covers, in either direction. It stays in the lane where it
 // began, since a span is counted from one anchor.
 pub fn Axis.span_between(self, start: Int, end: Int) -> Span {
-  slots = @slots()
-  first = spans.span_of(slots[(start / slot_minutes).clamp(0, slots.size - 1)])
+  first = spans.span_of(@slot_at(start))
   lane = @lanes.first_where(it => it.anchor == first.anchor) else panic("the slot is in a lane")
   moved = (end.floor_div(slot_minutes) - start.floor_div(slot_minutes)) * slot_minutes
   last = (first.from + moved).clamp(lane.from, lane.to - slot_minutes)

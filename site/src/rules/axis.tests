@@ -36,3 +36,10 @@ test "a drag stays in the lane where it began" {
   expect axis_for(:nearest_prayer).span_between(340, 1200)
     == Span { anchor: :fajr, from: 0, to: 250 }
 }
+
+test "a span is drawn only as far as its own lane goes" {
+  axis = axis_for(:nearest_prayer)
+  expect axis.extent_of(Span { anchor: :fajr, from: -30, to: 600 }) == (310, 590)
+  expect axis.extent_of(Span { anchor: :fajr, from: 250, to: 600 }) is none
+  expect axis.extent_of(Span { anchor: :midnight, from: 0, to: 60 }) is none
+}

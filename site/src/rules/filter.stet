@@ -39,6 +39,11 @@ pub fn Filter.narrow(self, days: [Day]) -> List<Day> {
   passed
 }
 
+// Narrows the days once for each service, in the order of `Service.all`, whichever are chosen.
+pub fn Filter.narrow_by_service(self, days: [Day]) -> List<List<Day>> {
+  Service.all.map(service => Filter { ..self, services: [service] }.narrow(days))
+}
+
 // Returns every day, each with just its records in the span. A day with none left is still there,
 // since its guests still count toward a rate.
 pub fn within(days: [Day], span: Span) -> List<Day> {

@@ -81,6 +81,31 @@ fn spread_from(counts: [Int], crest: Int, height: Int) -> Span {
   while first < last and counts[first] < lowest { first += 1 }
   while first < last and counts[last] < lowest { last -= 1 }
 
+  span_over(first, last)
+}
+
+// A click finds the top within `aim_slots` of it, and takes at most `flank_slots` on each side.
+const aim_slots = 3
+const flank_slots = 9
+
+// Returns the rise that someone means by pointing at a slot, down to a third of its height.
+pub fn around(counts: [Int], slot: Int) -> Span? {
+  var top = slot
+  for near in max(0, slot - aim_slots)..min(counts.size, slot + aim_slots + 1) {
+    if counts[near] > counts[top] { top = near }
+  }
+
+  if counts[top] == 0 { return none }
+  var first = top, last = top
+  while first > max(0, top - flank_slots) and 3 * counts[first - 1] >= counts[top] { first -= 1 }
+  while last < min(counts.size - 1, top + flank_slots) and 3 * counts[last + 1] >= counts[top] {
+    last += 1
+  }
+
+  span_over(first, last)
+}
+
+fn span_over(first: Int, last: Int) -> Span {
   start = span_of(first)
   Span { ..start, to: start.to + (last - first) * slot_minutes }
 }

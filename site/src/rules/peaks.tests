@@ -52,3 +52,9 @@ test "the invented guests' habits are all found in their records, each on the ri
     )
   }
 }
+
+test "pointing near a rise picks it, and pointing at nothing picks nothing" {
+  counts = [0, 2, 3, 9, 4, 1, 0, 0, 0, 0, 0]
+  expect around(counts, 6) == Span { anchor: :midnight, from: -1430, to: -1415 }
+  expect around(counts, 10) is none
+}

@@ -1,6 +1,7 @@
 .curve { position: relative; height: 10rem; border-bottom: 1px solid var(--night-line) }
 svg { position: relative; display: block; width: 100%; height: 100% }
-.layer { fill: var(--tint); transition: d var(--glide) }
+.layer, .lit { fill: var(--tint); transition: d var(--glide) }
+.unlit { fill: color-mix(in srgb, var(--tint) 26%, var(--night)) }
 .prayer { stroke: #ffffff70; vector-effect: non-scaling-stroke }
 
 .level {

@@ -1,4 +1,5 @@
 // The average day: each service's rate, stacked, along the time axis.
+import ../brush
 import ../explore
 import ../rules/axis { Axis }
 import ../rules/filter { allows }
@@ -15,7 +16,8 @@ data Layer { key service: Service, tops: List<F64> }
 const height = 100.0
 const headroom = 1.15
 
-live layers = stack_services()
+live layers = stack(explore.days_by_service)
+live brushed_layers = stack(explore.chosen.narrow_by_service(brush.days))
 pub live highest = @layers.last()?.tops.max() else 0.0
 pub live highest_by_clock = highest_by(clock_time)
 pub live highest_by_prayer = highest_by(:nearest_prayer)
@@ -40,10 +42,10 @@ fn highest_by(alignment: Alignment) -> F64 {
   hourly_rates(explore.shown_days, Axis(explore.days, alignment)).max() else 0.0
 }
 
-fn stack_services() -> List<Layer> {
+fn stack(days_by_service: [List<Day>]) -> List<Layer> {
   var stacked = List<Layer>()
   for service in Service.all.filter(it => allows(explore.chosen.services, it)) {
-    var tops = hourly_rates(explore.days_by_service[Int(service)], explore.time_axis)
+    var tops = hourly_rates(days_by_service[Int(service)], explore.time_axis)
     if stacked.last() is some(below) {
       for i, rate in below.tops { tops[i] += rate }
     }
@@ -90,7 +92,16 @@ pub view Curve() {
         if tick.is_prayer { <path class="prayer" d="M{10.0 * tick.percent},0 V-100"/> }
       }
       for layer in @layers.reversed() {
-        <path class="layer {layer.service.name}" d={area(layer.tops)}/>
+        <path
+          class="layer {layer.service.name}"
+          class.unlit={brush.span is not none}
+          d={area(layer.tops)}
+        />
+      }
+      if brush.span is not none {
+        for layer in @brushed_layers.reversed() {
+          <path class="lit {layer.service.name}" d={area(layer.tops)}/>
+        }
       }
     </svg>
   </div>

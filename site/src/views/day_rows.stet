@@ -1,6 +1,7 @@
 // Every record of every day, with a line for each prayer. When the alignment changes, the same
 // specks slide to their new places.
 import browser
+import ../brush
 import ../explore
 import ../rules/filter { Filter }
 import ../rules/hotel { Day }
@@ -11,7 +12,7 @@ import ./glow
 const glide_ms = 900.0
 
 live rows = glow.row_count(explore.shown_days.size)
-live specks = glow.specks(explore.shown_days, explore.chosen)
+live specks = glow.specks(explore.shown_days, explore.chosen, brush.span)
 live targets = glow.places(explore.shown_days, explore.time_axis)
 
 // Where the specks are now, and the filter that they belong to.

@@ -25,7 +25,7 @@ test "the rush after Fajr lines up, even if the alignment is changed in mid-glid
   tab.click("Fajr")
   wait(2s)
 
-  // Fajr is from 04:10 to 05:42, so its axis runs from −345 to +1190.
+  // Fajr is from 04:10 to 05:41, so its axis runs from −345 to +1190.
   expect brightness(tab, (345.0 + 35.0) / 1535.0) > 150
   expect brightness(tab, 345.0 / 1535.0) < 30
 }

@@ -4,6 +4,7 @@ import ../rules/axis { Axis }
 import ../rules/filter { Filter }
 import ../rules/hotel { Day, Service }
 import ../rules/rates
+import ../rules/spans { Span }
 
 pub const width = 800
 const most_rows = 360
@@ -11,20 +12,25 @@ const most_rows = 360
 // This makes the highest peaks just reach full brightness.
 const exposure = 90.0
 
+// Records outside the brush keep this much of their light.
+const unlit_share = 0.13
+
 pub data Speck { row: u16, service: Service, brightness: F64 }
 
 fn days_per_row(day_count: Int) -> Int { max(1, day_count.ceil_div(most_rows)) }
 
 pub fn row_count(day_count: Int) -> Int { max(1, day_count.ceil_div(days_per_row(day_count))) }
 
-pub fn specks(days: [Day], chosen: Filter) -> List<Speck> {
+pub fn specks(days: [Day], chosen: Filter, brushed: Span?) -> List<Speck> {
   per_row = days_per_row(days.size)
   var found = List<Speck>()
   for i, day in days {
     row = i / per_row
     days_in_row = min(per_row, days.size - row * per_row)
-    brightness = exposure / F64(days_in_row * rates.measure_day(day, chosen).guest_nights)
+    full = exposure / F64(days_in_row * rates.measure_day(day, chosen).guest_nights)
     for record in day.records {
+      is_lit = brushed?.holds(day.timetable, record.minute) else true
+      brightness = if is_lit { full } else { full * unlit_share }
       found.push(Speck { row: u16(row), service: record.service, brightness })
     }
   }

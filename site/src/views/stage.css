@@ -1,5 +1,6 @@
-.stage { border-radius: 1rem; background: var(--night); color: white }
+.stage { display: grid; grid-template-columns: minmax(0, 1fr) 20rem; border-radius: 1rem; background: var(--night); color: white }
 .charts { min-width: 0; padding: 1.1rem 1.25rem }
+aside { display: grid; align-content: start; gap: 0.7rem; padding: 1.1rem 1.25rem; border-left: 1px solid var(--night-line) }
 .plot { --gutter: 3.4rem; position: relative; margin-left: var(--gutter) }
 
 .switch, .pair, .singles { display: flex; flex-wrap: wrap; align-items: center }
@@ -16,3 +17,8 @@
 .finding { max-width: none; margin: 0.8rem 0 0.4rem; color: var(--night-text) }
 .finding strong { color: white }
 .caption { max-width: none; margin: 0.6rem 0 0; font-size: 0.8rem; color: var(--night-text) }
+
+@media (width < 64rem) {
+  .stage { grid-template-columns: minmax(0, 1fr) }
+  aside { border-left: 0; border-top: 1px solid var(--night-line) }
+}

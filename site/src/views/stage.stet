@@ -3,6 +3,8 @@ import icons { Icon }
 import ../explore
 import ../rules/timetable { Alignment, clock_time, prayers }
 import ../words
+import ./brush_layer { BrushLayer }
+import ./brush_summary { BrushSummary }
 import ./curve { Curve }
 import ./day_rows { DayRows }
 import ./ruler { Ruler }
@@ -16,6 +18,7 @@ pub view Stage() {
         <Curve/>
         <Ruler time_axis={explore.time_axis}/>
         <DayRows/>
+        <BrushLayer/>
       </div>
       <p class="caption">
         "Each speck is a record, and each white line a prayer. "
@@ -25,6 +28,9 @@ pub view Stage() {
         ", whichever way they're aligned."
       </p>
     </div>
+    <aside aria-label="In the brush">
+      <BrushSummary/>
+    </aside>
   </div>
 }
 
