@@ -1,8 +1,9 @@
 // What the manager is looking at: the hotel's days, and how they're aligned and filtered.
 import ./invented/logbook
 import ./rules/axis { Axis }
-import ./rules/filter { Filter }
-import ./rules/hotel { Service }
+import ./rules/calendar { Season, Weekday }
+import ./rules/filter { Filter, toggle }
+import ./rules/hotel { Floor, Service }
 import ./rules/rates
 import ./rules/timetable { Alignment, clock_time }
 
@@ -17,3 +18,13 @@ pub live shown_total = rates.measure(@days, @chosen)
 pub live days_by_service = @chosen.narrow_by_service(@days)
 
 pub fn align(by: Alignment) { @alignment = by }
+
+pub fn toggle_service(service: Service) { toggle(edit @chosen.services, service) }
+
+pub fn toggle_floor(floor: Floor) { toggle(edit @chosen.floors, floor) }
+
+pub fn toggle_season(season: Season) { toggle(edit @chosen.seasons, season) }
+
+pub fn toggle_weekday(weekday: Weekday) { toggle(edit @chosen.weekdays, weekday) }
+
+pub fn clear_filters() { @chosen = Filter {} }

@@ -14,6 +14,12 @@ pub fn Rate.per_hundred_guests(self) -> F64? {
   100.0 * F64(@records) / F64(@guest_nights)
 }
 
+// Returns the length of this rate's bar, beside that of the highest rate.
+pub fn Rate.percent_of(self, highest: F64) -> F64 {
+  if highest <= 0.0 { return 0.0 }
+  (100.0 * (@per_hundred_guests() else 0.0) / highest).round_to(1)
+}
+
 pub const all_floors: List<Floor> = List.filled_by(floor_count, index => index + 1)
 
 pub fn measure_day(day: Day, filter: Filter) -> Rate {

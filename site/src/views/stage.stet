@@ -3,6 +3,7 @@ import icons { Icon }
 import ../explore
 import ../rules/timetable { Alignment, clock_time, prayers }
 import ../words
+import ./breakdowns { Breakdowns }
 import ./brush_layer { BrushLayer }
 import ./brush_summary { BrushSummary }
 import ./curve { Curve }
@@ -30,6 +31,7 @@ pub view Stage() {
     </div>
     <aside aria-label="In the brush">
       <BrushSummary/>
+      <Breakdowns/>
     </aside>
   </div>
 }

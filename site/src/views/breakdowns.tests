@@ -1,0 +1,61 @@
+import test_tabs { css }
+import ../invented/logbook
+import ../rules/hotel { Day, Service }
+import ./by_hand
+import ./driving { brush_nine_to_ten, open_page }
+
+with test_tabs
+
+const every_floor: List<Int> = [1, 2, 3, 4, 5, 6, 7, 8]
+
+// The rate from 09:00 to 10:00.
+fn rate(days: [Day], services: [Service], floors: [Int]) -> Text {
+  count = by_hand.count(
+    days,
+    (_, it) => 540 <= it.minute < 600 and services.has(it.service) and floors.has(it.floor),
+  )
+  by_hand.per_hundred(count, by_hand.guests(days, floors))
+}
+
+test "the bars show what's in the brush, under each other's filters" {
+  set_time_limit(120s)
+  days = logbook.recorded_days()
+  tab = open_page()
+  brush_nine_to_ten(tab)
+  expect tab.texts(css("#services .rate")) == Service.all.map(it => rate(days, [it], every_floor))
+
+  for bar in ["Laundry", "Floor 2", "Floor 8", "Friday"] { tab.click(bar) }
+  fridays = days.filter(day => day.date.weekday() == 5)
+  expect tab.texts(css(".summary dd"))[1] == rate(fridays, [:laundry], [2, 8])
+  expect tab.texts(css("#services .rate")) == Service.all.map(it => rate(fridays, [it], [2, 8]))
+  expect tab.texts(css("#floors .rate")) == every_floor.map(it => rate(fridays, [:laundry], [it]))
+  expect tab.texts(css("#weekdays .rate")) == [7, 1, 2, 3, 4, 5, 6].map(
+    weekday => rate(days.filter(it => it.date.weekday() == weekday), [:laundry], [2, 8])
+  )
+  months = [(0, 1), (2, 7), (8, 8), (9, 9), (10, 11)]
+  expect tab.texts(css("#seasons .rate")) == months.map(
+    ((first, last)) => rate(
+      fridays.filter(it => first <= Int(it.islamic.month) <= last),
+      [:laundry],
+      [2, 8],
+    )
+  )
+  expect tab.count(css(".layer")) == 1 and tab.count(css(".layer.laundry")) == 1
+}
+
+test "a filter narrows the chart, until it's clicked again or cleared" {
+  set_time_limit(120s)
+  ramadan = logbook.recorded_days().filter(day => day.islamic.month == :ramadan)
+  tab = open_page()
+  everything = tab.texts(css(".tally"))
+  tab.click("Ramadan")
+  expect tab.texts(css(".tally"))
+    == ["{by_hand.count(ramadan, (_, _) => true).with_commas()} records on 89 days"]
+  expect tab.texts(css(".finding strong"))[1] == by_hand.highest_rate(ramadan, by_hand.from_nearest)
+  tab.click("Ramadan")
+  expect tab.texts(css(".tally")) == everything
+  tab.click("Floor 8")
+  expect tab.texts(css(".tally")) != everything
+  tab.click("Clear the filters")
+  expect tab.texts(css(".tally")) == everything
+}
