@@ -17,9 +17,12 @@
 html, body { background: light-dark(#f7f3ea, #070a16) }
 main.flow { max-width: 88rem }
 h1 { font-size: clamp(1.6rem, 3vw, 2.2rem) }
-h2 { font-size: 1.6rem }
+section h2 { font: 600 1.6rem/1.2 var(--font-heading) }
+main.flow > section { border-top: 0 }
+hgroup p { max-width: 60rem }
+[id] { scroll-margin-top: 1rem }
 
 /* An element with a service's class gives that service's color to everything in it. */
-.elevator { --tint: light-dark(#b27408, #ffc24d) }
+.elevator { --tint: light-dark(#a56a00, #ffc24d) }
 .dining { --tint: light-dark(#c8405f, #ff6f91) }
 .laundry { --tint: light-dark(#0b8582, #3fd6d0) }

@@ -1,5 +1,6 @@
 import ./brush
 import ./views/stage { Stage }
+import ./views/verdicts { Verdicts }
 
 view Page() {
   <main class="flow" on.keydown.escape={brush.escape()}>
@@ -10,5 +11,6 @@ view Page() {
       </hgroup>
     </header>
     <Stage/>
+    <Verdicts/>
   </main>
 }

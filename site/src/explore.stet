@@ -15,11 +15,16 @@ pub var chosen = Filter {}
 pub live time_axis = Axis(@days, @alignment)
 pub live shown_days = @chosen.narrow(@days)
 pub live shown_total = rates.measure(@days, @chosen)
-pub live days_by_service = @chosen.narrow_by_service(@days)
+
+// This is kept apart so that choosing a service doesn't start the search for peaks again.
+live floors_and_days = Filter { ..@chosen, services: [] }
+pub live days_by_service = @floors_and_days.narrow_by_service(@days)
 
 pub fn align(by: Alignment) { @alignment = by }
 
 pub fn toggle_service(service: Service) { toggle(edit @chosen.services, service) }
+
+pub fn show_only(service: Service) { @chosen.services = [service] }
 
 pub fn toggle_floor(floor: Floor) { toggle(edit @chosen.floors, floor) }
 

@@ -1,4 +1,5 @@
 // How the page writes times, dates and rates.
+import ./rules/filter { Filter }
 import ./rules/rates { Rate }
 import ./rules/spans { Span }
 import ./rules/timetable { Alignment, minutes_per_day }
@@ -37,3 +38,25 @@ expect span(Span { anchor: :isha, from: 0, to: 20 }) == "0–20 min after Isha"
 expect span(Span { anchor: :asr, from: -5, to: 20 }) == "5 min before Asr to 20 after"
 
 pub fn rate(of: Rate) -> Text { of.per_hundred_guests()?.to_fixed(1) else "–" }
+
+// Rounds to the nearest whole percent.
+pub fn percent(part: Int, whole: Int) -> Int {
+  if whole == 0 { 0 } else { (200 * part + whole) / (2 * whole) }
+}
+
+expect [percent(2, 3), percent(1, 3), percent(0, 0)] == [67, 33, 0]
+
+pub fn floors_and_days(chosen: Filter) -> Text {
+  floors = listed(chosen.floors.sorted().map(floor => "floor {floor}"), "every floor")
+  weekdays = listed(chosen.weekdays.map(weekday => "{weekday.label}s"), "every day")
+  seasons = listed(chosen.seasons.map(season => "{season.label}"), "every season")
+  "{floors}, on {weekdays} of {seasons}"
+}
+
+fn listed(items: [Text], if_empty: Str) -> Text {
+  last = items.last() else return if_empty
+  if items.size == 1 { last } else { "{items[..items.size - 1].join(", ")} and {last}" }
+}
+
+expect floors_and_days(Filter { floors: [8, 1, 2], weekdays: [:friday] })
+  == "floor 1, floor 2 and floor 8, on Fridays of every season"

@@ -33,8 +33,8 @@ pub fn find(days: [Day], history: [Day]) -> List<Peak> {
   history_by_prayer = count_by_slot(history, :nearest_prayer)
   var peaks = List<Peak>(), rest = days.list()
   loop {
-    by_clock = tallest(count_by_slot(rest, clock_time), history_by_clock)
-    by_prayer = tallest(count_by_slot(rest, :nearest_prayer), history_by_prayer)
+    by_clock = tallest(count_by_slot(rest, clock_time), history_by_clock, cutoff)
+    by_prayer = tallest(count_by_slot(rest, :nearest_prayer), history_by_prayer, cutoff)
     best = sharper(by_clock, by_prayer)
     if best.height < cutoff { return peaks }
     before = record_count(rest)
@@ -55,14 +55,15 @@ fn sharper(a: Candidate, b: Candidate) -> Candidate {
   if b.height_in_history > a.height_in_history { b } else { a }
 }
 
-fn tallest(counts: [Int], history: [Int]) -> Candidate {
+fn tallest(counts: [Int], history: [Int], cutoff: Int) -> Candidate {
   var crest = 0, height = 0
   for slot in 0..=counts.size - crest_slots {
     if height_at(counts, slot) > height { (crest, height) = (slot, height_at(counts, slot)) }
   }
 
+  // A tall peak goes right down to the cutoff, or its shoulder would be left to look like another.
   Candidate {
-    span: spread_from(counts, crest, height),
+    span: spread_from(counts, crest, min(height.ceil_div(5), cutoff)),
     height,
     height_in_history: height_at(history, crest),
   }
@@ -70,9 +71,9 @@ fn tallest(counts: [Int], history: [Int]) -> Candidate {
 
 fn height_at(counts: [Int], crest: Int) -> Int { counts[crest..crest + crest_slots].sum() }
 
-// A peak reaches out from its crest for as long as the slots are a fifth as high.
-fn spread_from(counts: [Int], crest: Int, height: Int) -> Span {
-  lowest = max(1, height.ceil_div(5 * crest_slots))
+// A peak reaches out from its crest until it falls below the height `foot`.
+fn spread_from(counts: [Int], crest: Int, foot: Int) -> Span {
+  lowest = max(1, foot.ceil_div(crest_slots))
   var first = crest, last = crest + crest_slots - 1
   while first > 0 and counts[first - 1] >= lowest { first -= 1 }
   while last + 1 < counts.size and counts[last + 1] >= lowest { last += 1 }

@@ -35,8 +35,8 @@ pub fn from_nearest(day: Day, record: Record) -> (Int, Int) {
   (nearest, offsets[nearest])
 }
 
-// Returns the hourly rate of the busiest five minutes. `place` gives a lane, and the minutes in it.
-pub fn highest_rate(days: [Day], place: fn(Day, Record) -> (Int, Int)) -> Text {
+// `place` gives a lane, and the minutes in it.
+pub fn five_minute_counts(days: [Day], place: fn(Day, Record) -> (Int, Int)) -> List<Int> {
   var counts = Map<(Int, Int), Int>()
   for day in days {
     for record in day.records {
@@ -45,7 +45,12 @@ pub fn highest_rate(days: [Day], place: fn(Day, Record) -> (Int, Int)) -> Text {
     }
   }
 
-  per_hundred(12 * (counts.values().max() else 0), guests(days))
+  counts.values()
+}
+
+// Returns the hourly rate of the busiest five minutes.
+pub fn highest_rate(days: [Day], place: fn(Day, Record) -> (Int, Int)) -> Text {
+  per_hundred(12 * (five_minute_counts(days, place).max() else 0), guests(days))
 }
 
 // Returns the points of a path such as "M0,0 L5,-2".

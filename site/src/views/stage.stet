@@ -11,7 +11,7 @@ import ./day_rows { DayRows }
 import ./ruler { Ruler }
 
 pub view Stage() {
-  <div class="stage dark">
+  <div id="chart" class="stage dark">
     <div class="charts">
       <ClockSwitch/>
       <Finding/>

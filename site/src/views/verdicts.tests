@@ -1,0 +1,54 @@
+import test_tabs { css }
+import ../invented/logbook
+import ../rules/hotel { Day, Record, Service }
+import ./by_hand
+import ./driving { brush_title, open_page }
+
+with test_tabs
+
+fn busiest_share(days: [Day], place: fn(Day, Record) -> (Int, Int)) -> Text {
+  counts = by_hand.five_minute_counts(days, place).sorted().reversed()
+  "{(100.0 * F64(counts[..36].sum()) / F64(counts.sum())).to_fixed(0)}%"
+}
+
+test "each service's scores come from its own records" {
+  set_time_limit(120s)
+  days = logbook.recorded_days()
+  tab = open_page()
+  expect tab.texts(css(".verdict"))
+    == ["Follows the prayers", "Follows the prayers", "Follows the clock"]
+  for service in Service.all {
+    own = days.map(day => Day { ..day, records: day.records.filter(it => it.service == service) })
+    expect tab.texts(css(".card.{service.name} .score b")) == [
+      busiest_share(own, (_, record) => (0, Int(record.minute))),
+      busiest_share(own, by_hand.from_nearest),
+    ]
+  }
+}
+
+test "picking a peak shows it on the chart, by its own clock" {
+  set_time_limit(120s)
+  tab = open_page()
+  tab.click("Ramadan")
+  [suhoor, iftar] = tab.texts(css(".dining .peaks button")) else panic("Ramadan has two meals")
+  expect suhoor.ends_with("min before Fajr")
+
+  // Iftar's tables are seated 10 minutes after Maghrib, give or take 15.
+  expect iftar == "5 min before Maghrib to 25 after"
+  tab.click(suhoor)
+  expect brush_title(tab) == suhoor
+  expect tab.attribute("Prayer time", "aria-pressed") == "true"
+    and tab.attribute("Dining", "aria-pressed") == "true"
+  tab.click(tab.texts(css(".laundry .peaks button"))[0])
+  expect tab.attribute("Clock time", "aria-pressed") == "true"
+    and tab.attribute("Dining", "aria-pressed") == "false"
+}
+
+test "a few days on one floor get no verdict" {
+  set_time_limit(120s)
+  tab = open_page()
+  for bar in ["Shawwal", "Friday", "Floor 1"] { tab.click(bar) }
+  expect tab.texts(css(".laundry .verdict")) == ["Too few records to tell"]
+  expect tab.texts(css(".laundry .lead")) == ["No peak stands out."]
+  expect tab.has_text(css("#clocks"), "This covers floor 1, on Fridays of Shawwal.")
+}
