@@ -1,4 +1,5 @@
 import ./brush
+import ./views/seasons { Seasons }
 import ./views/stage { Stage }
 import ./views/verdicts { Verdicts }
 
@@ -12,5 +13,6 @@ view Page() {
     </header>
     <Stage/>
     <Verdicts/>
+    <Seasons/>
   </main>
 }

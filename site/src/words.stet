@@ -1,4 +1,6 @@
 // How the page writes times, dates and rates.
+import time
+import zone
 import ./rules/filter { Filter }
 import ./rules/rates { Rate }
 import ./rules/spans { Span }
@@ -11,6 +13,8 @@ pub fn clock(minutes: Int) -> Text {
 }
 
 expect [0, 305, 1440, -10].map(clock) == ["00:00", "05:05", "00:00", "23:50"]
+
+pub fn date(civil: time.Date) -> Text { zone.format("%a %-d %b %Y", civil.start_of_day()) }
 
 pub fn signed(minutes: Int) -> Text {
   if minutes < 0 { "−{-minutes}" } else { "+{minutes}" }
@@ -45,6 +49,10 @@ pub fn percent(part: Int, whole: Int) -> Int {
 }
 
 expect [percent(2, 3), percent(1, 3), percent(0, 0)] == [67, 33, 0]
+
+pub fn services(chosen: Filter) -> Text {
+  listed(chosen.services.map(service => service.label.lower_ascii()), "every service")
+}
 
 pub fn floors_and_days(chosen: Filter) -> Text {
   floors = listed(chosen.floors.sorted().map(floor => "floor {floor}"), "every floor")

@@ -41,7 +41,7 @@ pub fn Filter.narrow(self, days: [Day]) -> List<Day> {
 
 // Narrows the days once for each service, in the order of `Service.all`, whichever are chosen.
 pub fn Filter.narrow_by_service(self, days: [Day]) -> List<List<Day>> {
-  Service.all.map(service => Filter { ..self, services: [service] }.narrow(days))
+  Service.all.map(service => Filter { ..copy self, services: [service] }.narrow(days))
 }
 
 // Returns every day, each with just its records in the span. A day with none left is still there,
