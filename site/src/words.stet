@@ -1,6 +1,7 @@
 // How the page writes times, dates and rates.
 import time
 import zone
+import ./rules/calendar { IslamicDate }
 import ./rules/filter { Filter }
 import ./rules/rates { Rate }
 import ./rules/spans { Span }
@@ -15,6 +16,8 @@ pub fn clock(minutes: Int) -> Text {
 expect [0, 305, 1440, -10].map(clock) == ["00:00", "05:05", "00:00", "23:50"]
 
 pub fn date(civil: time.Date) -> Text { zone.format("%a %-d %b %Y", civil.start_of_day()) }
+
+pub fn islamic_date(of: IslamicDate) -> Text { "{of.day} {of.month.label} {of.year}" }
 
 pub fn signed(minutes: Int) -> Text {
   if minutes < 0 { "−{-minutes}" } else { "+{minutes}" }

@@ -13,6 +13,13 @@ pub fn Span.holds(self, times: Timetable, minute: Minute) -> Bool {
   @from <= times.minutes_from(@anchor, minute) < @to
 }
 
+// Returns where the span falls on one day's clock.
+pub fn Span.by_clock(self, times: Timetable) -> Span {
+  claim every minute: Minute { result.holds(times, minute) == @holds(times, minute) }
+
+  Span { anchor: :midnight, from: times.time_of(@anchor) + @from, to: times.time_of(@anchor) + @to }
+}
+
 pub const slot_minutes = 5
 
 // Each anchor has slots for a whole day on either side of it, so that any record has one to go in.

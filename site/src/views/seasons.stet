@@ -2,6 +2,7 @@
 import ../brush
 import ../explore
 import ../words
+import ./day_table { DayTable }
 import ./year_strips { YearStrips }
 
 pub view Seasons() {
@@ -20,5 +21,6 @@ pub view Seasons() {
       </p>
     </hgroup>
     <YearStrips/>
+    <DayTable/>
   </section>
 }

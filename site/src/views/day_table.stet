@@ -1,0 +1,76 @@
+// The days that have a record in the brush, with the busiest first.
+import fields
+import time
+import extra/data_table { Query, column }
+import ../brush
+import ../explore
+import ../rules/hotel { Day }
+import ../rules/rates
+import ../words
+
+pub data DayRow {
+  islamic: Text,
+  date: time.Date,
+  clock: Text,
+  guests: Int,
+  records: Int,
+  rate: F64,
+}
+
+pub DayRow is fields.Fields
+
+fn row_for(day: Day) -> DayRow? {
+  if not explore.chosen.allows_day(day) { return none }
+  measured = rates.measure_day(day, explore.chosen)
+  if measured.records == 0 { return none }
+  DayRow {
+    islamic: words.islamic_date(day.islamic),
+    date: day.date,
+    clock: if brush.span is some(span) {
+      words.span(span.by_clock(day.timetable))
+    } else {
+      "All day"
+    },
+    guests: measured.guest_nights,
+    records: measured.records,
+    rate: try measured.per_hundred_guests(),
+  }
+}
+
+pub view DayTable() {
+  var query = Query { page_size: 10 }
+  live rows = brush.days.filter_map(day => row_for(day))
+  live columns = [
+    column("islamic", "Islamic date", sortable: false),
+    column("date", "Civil date"),
+    column("clock", "Brush by the clock", searchable: false),
+    column("guests", "Guests", searchable: false),
+    column("records", "Records", searchable: false),
+    column("rate", "Per 100 guests", searchable: false),
+  ]
+  live table = data_table.table(
+    @rows,
+    row => row.islamic,
+    @columns,
+    @query,
+    default_sort: "-rate",
+    on.query: @query = value,
+  )
+
+  <div class="card stack" id="days">
+    <div class="row">
+      <h3>"The days in the brush"</h3>
+      <div class="end"><data_table.Search table={@table}/></div>
+    </div>
+    <data_table.Table table={@table} label="Days" empty="No record is in the brush." cards={false}>
+      view cell(row, field) {
+        match field {
+          "date" => "{words.date(row.date)}"
+          "rate" => <b>{row.rate.to_fixed(1)}</b>
+          else => "{@table.cell_text(row, field)}"
+        }
+      }
+    </data_table.Table>
+    <data_table.Footer table={@table}/>
+  </div>
+}

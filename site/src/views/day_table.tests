@@ -1,0 +1,39 @@
+import test_tabs { css }
+import ../invented/logbook
+import ./by_hand
+import ./driving { brush_nine_to_ten, open_page }
+
+with test_tabs
+
+test "the table has the days with a record in the brush, the highest rate first" {
+  set_time_limit(120s)
+  var rows = List<(Int, Int)>()
+  for day in logbook.recorded_days() {
+    count = day.records.count(it => 540 <= it.minute < 600 and it.floor == 3)
+    if day.islamic.month == :ramadan and count > 0 { rows.push((count, day.guests[2])) }
+  }
+
+  rows.sort_by(((count, guests)) => -100_000 * count / guests)
+  tab = open_page()
+  brush_nine_to_ten(tab)
+  for bar in ["Ramadan", "Floor 3"] { tab.click(bar) }
+  shown = tab.texts(css("#days tbody tr"))
+  expect shown.size == min(10, rows.size) and tab.has_text(css("#days"), "of {rows.size}")
+  for i, row in shown {
+    (count, guests) = rows[i]
+    expect row.contains("Ramadan")
+      and row.ends_with("09:00–10:00 {guests} {count} {by_hand.per_hundred(count, guests)}")
+  }
+}
+
+test "a prayer's brush is given by each day's own clock" {
+  set_time_limit(120s)
+  tab = open_page()
+  tab.click("Ramadan")
+  tab.click("5 min before Maghrib to 25 after")
+  tab.type(css("#days input"), "2025-03-01")
+
+  // Maghrib was at 18:24 that day.
+  expect tab.texts(css("#days tbody td"))[..3]
+    == ["1 Ramadan 1446", "Sat 1 Mar 2025", "18:19–18:49"]
+}
