@@ -1,4 +1,5 @@
 import ./brush
+import ./views/planner { Planner }
 import ./views/seasons { Seasons }
 import ./views/stage { Stage }
 import ./views/verdicts { Verdicts }
@@ -14,5 +15,6 @@ view Page() {
     <Stage/>
     <Verdicts/>
     <Seasons/>
+    <Planner/>
   </main>
 }

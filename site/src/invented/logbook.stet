@@ -12,6 +12,7 @@ import ./sun
 const seed = 1445
 const last_recorded_year = 1447
 const beds_per_floor = 30
+pub const beds = beds_per_floor * floor_count
 
 pub fn recorded_days() -> List<Day> {
   almanac.dates()
@@ -31,8 +32,8 @@ fn booked_day(date: time.Date, islamic: IslamicDate) -> Day {
   // The top two floors are closed for upkeep in Safar.
   open_floors = if islamic.month == :safar { floor_count - 2 } else { floor_count }
   for index in 0..open_floors {
-    beds = F64(beds_per_floor * percent_full(islamic)) / 100.0 + 2.0 * rng.normal()
-    guests[index] = u16(beds.round().to_int_clamped(1, beds_per_floor))
+    filled = F64(beds_per_floor * percent_full(islamic)) / 100.0 + 2.0 * rng.normal()
+    guests[index] = u16(filled.round().to_int_clamped(1, beds_per_floor))
   }
 
   Day { date, islamic, timetable: sun.timetable_for(date, islamic.month), guests }

@@ -1,0 +1,106 @@
+import test_tabs { BrowserTab, css, role }
+import ../invented/logbook
+import ../rules/examples { civil }
+import ../rules/staffing
+import ./by_hand
+import ./driving { open_page }
+
+with test_tabs
+
+fn heading(tab: BrowserTab) -> Text { tab.texts(css("#staffing h3")).join("") }
+
+fn shifts(tab: BrowserTab) -> List<Text> { tab.texts(css("#staffing tbody tr")) }
+
+fn totals(tab: BrowserTab) -> List<Text> { tab.texts(css("#staffing dd")) }
+
+test "iftar is staffed at the date's own Maghrib, for its own guests" {
+  set_time_limit(120s)
+  alike = logbook.recorded_days()
+    .filter(it => it.islamic.month == :ramadan and it.islamic.day <= 20 and it.date.weekday() != 5)
+  seated = by_hand.count(
+    alike,
+    (day, it) => it.service == :dining and -5 <= Int(it.minute) - day.timetable.maghrib < 25,
+  )
+  tables = (seated * 100).ceil_div(by_hand.guests(alike))
+
+  tab = open_page()
+  tab.click("First of Ramadan")
+  expect heading(tab) == "1 Ramadan 1449 Fri 28 Jan 2028"
+  tab.type("Date", "2027-02-08")
+  tab.type("Guests that night", "100")
+  expect heading(tab) == "1 Ramadan 1448 Mon 8 Feb 2027"
+  expect totals(tab)[0] == "100" and totals(tab)[3] == "{alike.size}"
+
+  // Maghrib is at 18:14, and a server sees to five tables in the half hour.
+  iftar: List<Text> = [
+    "17:55–18:40",
+    "Dining",
+    "5 min before Maghrib to 25 after",
+    "{tables} tables",
+    "{tables.ceil_div(5)} servers",
+  ]
+  expect shifts(tab).has(iftar.join(" "))
+
+  tab.click("Download as CSV")
+  file = tab.downloads()[0]
+  lines = file.text().trim().lines()
+  expect file.name == "staffing-2027-02-08.csv"
+  expect lines[1..].map(line => line.trim().replace("\"", "").replace(",", " ")) == shifts(tab)
+}
+
+test "a past date's totals say how much of its own demand the plan met" {
+  set_time_limit(120s)
+  days = logbook.recorded_days()
+  day = days.first_where(it => it.date == civil("2025-01-15")) else panic("it was recorded")
+  guests = by_hand.guests([day])
+  plan = staffing.plan(days, day, u16(guests))
+  on_duty = List.filled_by(
+    1440,
+    minute => plan.shifts.filter(it => it.start <= minute < it.end).sum(it => it.staff),
+  )
+  met = 100.0 * F64(plan.covered(day.records)) / F64(day.records.size)
+
+  tab = open_page()
+  tab.click("Floor 2")
+  tab.type("Date", "2025-01-15")
+  expect totals(tab) == [
+    "{guests}",
+    (F64(on_duty.sum()) / 60.0).to_fixed(1),
+    "{on_duty.max() else 0}",
+    "{plan.days_learned_from}",
+    "{met.to_fixed(0)}%",
+  ]
+  expect met > 75.0
+}
+
+test "it starts at today, and a new date goes back to its own bookings" {
+  set_time_limit(120s)
+  tab = open_page()
+  expect heading(tab) == "22 Ramadan 1448 Mon 1 Mar 2027" and totals(tab).size == 4
+  tab.type("Guests that night", "7")
+  tab.click("The day after")
+  expect heading(tab) == "23 Ramadan 1448 Tue 2 Mar 2027" and tab.value("Guests that night") == ""
+  tab.type("Guests that night", "7")
+  tab.type("Date", "2023-07-19")
+  expect tab.value("Guests that night") == "" and tab.is_disabled("The day before")
+}
+
+test "a mistaken date or number of guests gets advice and no plan" {
+  set_time_limit(120s)
+  tab = open_page()
+  for mistake in ["many", "-1", "241"] {
+    tab.type("Guests that night", mistake)
+    expect tab.has_text(role(:alert), "from 0 to 240") and shifts(tab).is_empty()
+  }
+
+  tab.type("Guests that night", "0")
+  expect tab.is_visible("No guests, so no shifts.") and tab.is_disabled("Download as CSV")
+  for mistake in ["2031-01-01", ""] {
+    tab.type("Date", mistake)
+    expect tab.is_visible("Choose a date from Wed 19 Jul 2023 to Sun 13 May 2029.")
+    expect shifts(tab).is_empty() and tab.is_disabled("The day after")
+  }
+
+  tab.click("Today")
+  expect heading(tab) == "22 Ramadan 1448 Mon 1 Mar 2027"
+}

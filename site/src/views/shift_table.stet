@@ -1,0 +1,88 @@
+// A plan's shifts, to read or to download.
+import browser
+import csv
+import fields
+import icons { Icon }
+import time
+import extra/data_table { column }
+import ../rules/hotel { Service }
+import ../rules/staffing { Shift, lead_minutes }
+import ../rules/timetable { minutes_per_day }
+import ../words
+
+pub data ShiftRow {
+  start: Int,
+  hours: Text,
+  service: Service,
+  staff: Int,
+  expected: Int,
+  peak: Text,
+}
+
+pub ShiftRow is fields.Fields
+
+fn row_for(shift: Shift) -> ShiftRow {
+  before = if shift.start < 0 { " (from the day before)" } else { "" }
+  after = if shift.end > minutes_per_day { " (into the next day)" } else { "" }
+  ShiftRow {
+    start: shift.start,
+    hours: "{words.clock(shift.start)}–{words.clock(shift.end)}{before}{after}",
+    service: shift.service,
+    staff: shift.staff,
+    expected: shift.expected,
+    peak: words.span(shift.peak),
+  }
+}
+
+fn ShiftRow.text_of(self, field: Str) -> Text {
+  match field {
+    "start" => @hours
+    "service" => @service.label
+    "staff" => @staff.with_noun(@service.worker, "{@service.worker}s")
+    "expected" => @expected.with_noun(@service.unit, "{@service.unit}s")
+    else => @peak
+  }
+}
+
+pub view ShiftTable(shifts: [Shift], date: time.Date) {
+  live rows = shifts.map(shift => row_for(shift))
+  live columns = [
+    column("start", "On duty"),
+    column("service", "Service"),
+    column("peak", "For the peak at", sortable: false),
+    column("expected", "Expect"),
+    column("staff", "Staff"),
+  ]
+  live table = data_table.table(
+    @rows,
+    row => "{row.service.name} {row.peak}",
+    @columns,
+    default_sort: "start",
+    is_paged: false,
+  )
+
+  fn download() {
+    var sheet = csv.Writer.for_people(',')
+    sheet.write_row(@columns.map(it => it.label))
+    for row in @rows { sheet.write_row(@columns.map(it => row.text_of(it.field))) }
+
+    // Excel needs the mark at the start to read the dashes as UTF-8.
+    Files.download(File(["\u{feff}{sheet.take_text()}"], "staffing-{date}.csv"))
+  }
+
+  <data_table.Table table={@table} label="Shifts" empty="No guests, so no shifts." cards={false}>
+    view cell(row, field) {
+      <span class="{row.service.name}" class.tinted={field == "service"}>{row.text_of(field)}</span>
+    }
+  </data_table.Table>
+  <div class="row">
+    <p class="muted">
+      "These are the staff for the peaks, on top of the usual cover. They start at least {lead_minutes} minutes early. In an hour, "
+      {Service.all.map(it => "one {it.worker} sees to {it.hourly_capacity} {it.unit}s").join(", ")}
+      "."
+    </p>
+    <button class="primary end" disabled={@rows.is_empty()} on.click={download()}>
+      <Icon name={icons.download}/>"Download as CSV"
+    </button>
+  </div>
+}
