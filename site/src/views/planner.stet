@@ -9,6 +9,7 @@ import ../rules/hotel { Day }
 import ../rules/staffing { Plan }
 import ../words
 import ./shift_table { ShiftTable }
+import ./timeline { Timeline }
 
 table Occasion | label: Str         | month: Month | day: Int {
   first_fast   | "First of Ramadan" | :ramadan     | 1
@@ -137,6 +138,7 @@ view Roster(day: Day, guests: u16) {
 
   <h3>"{words.islamic_date(day.islamic)} " <small class="muted">{words.date(day.date)}</small></h3>
   <Totals plan={@plan} date={day.date} guests={guests}/>
+  <Timeline times={day.timetable} shifts={@plan.shifts}/>
   <ShiftTable shifts={@plan.shifts} date={day.date}/>
 }
 
