@@ -1,9 +1,10 @@
 @import "stet/look";
 
-@palette { color: #b9801c; gray: warm; buttons: ink }
+@palette { color: #b9801c; gray: cool; buttons: ink }
 
 :root {
   --font-heading: "Iowan Old Style", "Palatino Linotype", Palatino, Georgia, "Liberation Serif", serif;
+  --card: light-dark(#ffffff, #121932);
   --night: #0c1226;
   --night-line: #ffffff1f;
   --night-text: #b4bcd6;
@@ -15,6 +16,7 @@
 }
 
 html, body { background: light-dark(#f7f3ea, #070a16) }
+body:empty::before { content: "Inventing three years of records…"; display: block; padding: 2rem }
 main.flow { max-width: 88rem }
 h1 { font-size: clamp(1.6rem, 3vw, 2.2rem) }
 section h2 { font: 600 1.6rem/1.2 var(--font-heading) }

@@ -11,10 +11,18 @@ view Page() {
         <h1>"Two Clocks"</h1>
         <p>"A Mecca hotel runs on the wall clock and on five prayers that drift against it."</p>
       </hgroup>
+      <nav aria-label="Sections">
+        <a href="#clocks">"Which clock"</a>
+        <a href="#years">"Season by season"</a>
+        <a href="#staffing">"Staffing"</a>
+      </nav>
     </header>
     <Stage/>
     <Verdicts/>
     <Seasons/>
     <Planner/>
+    <footer class="muted">
+      "The hotel, its guests and its records are invented. The timetables and the Islamic dates are only plausible, so don't pray or travel by them."
+    </footer>
   </main>
 }

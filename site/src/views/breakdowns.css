@@ -7,7 +7,8 @@ h3 {
 }
 
 .bar { display: grid; border-radius: 5px; font-size: 0.85rem }
-.bar:hover, .bar[aria-pressed="true"] { background: #ffffff1f }
+.bar:hover { background: #ffffff10 }
+.bar[aria-pressed="true"] { background: #ffffff24; font-weight: 600 }
 .any { --tint: #8fa0d8 }
 .choosing [aria-pressed="false"] .track { opacity: 0.3 }
 .track::before { content: ""; display: block; border-radius: 2px; background: var(--tint) }

@@ -1,4 +1,4 @@
-.rows { position: relative; height: 22rem }
+.rows { position: relative; height: 21rem }
 canvas, svg { position: absolute; inset: 0; width: 100%; height: 100% }
 .line { fill: none; stroke: #ffffff90; vector-effect: non-scaling-stroke; transition: d var(--glide) }
 

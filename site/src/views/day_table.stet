@@ -44,8 +44,8 @@ pub view DayTable() {
     column("islamic", "Islamic date", sortable: false),
     column("date", "Civil date"),
     column("clock", "Brush by the clock", searchable: false),
-    column("guests", "Guests", searchable: false),
-    column("records", "Records", searchable: false),
+    column("guests", "Guests", cell_class: "wide-only", searchable: false),
+    column("records", "Records", cell_class: "wide-only", searchable: false),
     column("rate", "Per 100 guests", searchable: false),
   ]
   live table = data_table.table(
@@ -62,7 +62,7 @@ pub view DayTable() {
       <h3>"The days in the brush"</h3>
       <div class="end"><data_table.Search table={@table}/></div>
     </div>
-    <data_table.Table table={@table} label="Days" empty="No record is in the brush." cards={false}>
+    <data_table.Table table={@table} label="Days" empty="No record is in the brush.">
       view cell(row, field) {
         match field {
           "date" => "{words.date(row.date)}"

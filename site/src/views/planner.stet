@@ -125,9 +125,9 @@ view Controls() {
       />
     </label>
     <div class="jumps">
-      <button class="ghost" on.click={go_to(today())}>"Today"</button>
+      <button on.click={go_to(today())}>"Today"</button>
       for occasion in Occasion.all {
-        <button class="ghost" on.click={go_to_next(occasion)}>{occasion.label}</button>
+        <button on.click={go_to_next(occasion)}>{occasion.label}</button>
       }
     </div>
   </div>
@@ -150,7 +150,7 @@ view Totals(plan: Plan, date: time.Date, guests: Int) {
     <div><dt>"Days learned from"</dt><dd>"{plan.days_learned_from}"</dd></div>
     if explore.days.first_where(it => it.date == date) is some(past) {
       <div>
-        <dt>"That day's records met"</dt>
+        <dt>"That day's demand covered"</dt>
         <dd>"{words.percent(plan.covered(past.records), past.records.size)}%"</dd>
       </div>
     }

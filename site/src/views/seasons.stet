@@ -8,7 +8,7 @@ import ./year_strips { YearStrips }
 pub view Seasons() {
   <section id="years">
     <hgroup>
-      <h2>"Season against season"</h2>
+      <h2>"Season by season"</h2>
       <p>
         "Ramadan comes about eleven days earlier each year, so the years are lined up by Islamic date. "
         "This shows {words.services(explore.chosen)} "

@@ -48,9 +48,9 @@ pub view ShiftTable(shifts: [Shift], date: time.Date) {
   live rows = shifts.map(shift => row_for(shift))
   live columns = [
     column("start", "On duty"),
-    column("service", "Service"),
+    column("service", "Service", cell_class: "card-top"),
     column("peak", "For the peak at", sortable: false),
-    column("expected", "Expect"),
+    column("expected", "Expect", cell_class: "wide-only"),
     column("staff", "Staff"),
   ]
   live table = data_table.table(
@@ -70,7 +70,7 @@ pub view ShiftTable(shifts: [Shift], date: time.Date) {
     Files.download(File(["\u{feff}{sheet.take_text()}"], "staffing-{date}.csv"))
   }
 
-  <data_table.Table table={@table} label="Shifts" empty="No guests, so no shifts." cards={false}>
+  <data_table.Table table={@table} label="Shifts" empty="No guests, so no shifts.">
     view cell(row, field) {
       <span class="{row.service.name}" class.tinted={field == "service"}>{row.text_of(field)}</span>
     }

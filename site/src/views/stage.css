@@ -1,4 +1,4 @@
-.stage { display: grid; grid-template-columns: minmax(0, 1fr) 20rem; border-radius: 1rem; background: var(--night); color: white }
+.stage { display: grid; grid-template-columns: minmax(0, 1fr) 21.5rem; border-radius: 1rem; background: var(--night); color: white }
 .charts { min-width: 0; padding: 1.1rem 1.25rem }
 aside { display: grid; align-content: start; gap: 0.7rem; padding: 1.1rem 1.25rem; border-left: 1px solid var(--night-line) }
 .plot { --gutter: 3.4rem; position: relative; margin-left: var(--gutter) }
@@ -21,4 +21,10 @@ aside { display: grid; align-content: start; gap: 0.7rem; padding: 1.1rem 1.25re
 @media (width < 64rem) {
   .stage { grid-template-columns: minmax(0, 1fr) }
   aside { border-left: 0; border-top: 1px solid var(--night-line) }
+}
+
+@media (width < 44rem) {
+  .charts, aside { padding-inline: 0.75rem }
+  .plot { --gutter: 0rem }
+  .singles span { display: none }
 }

@@ -8,8 +8,8 @@ h3 { margin: 0; font: 600 1.15rem var(--font-heading) }
 .marked { font-weight: 600; color: var(--primary-text) }
 .short { display: none }
 
-svg { width: 100%; height: 3.6rem; cursor: col-resize; touch-action: pan-y }
-.season { fill: #e0a52e2e }
+svg { width: 100%; height: 3.6rem; box-shadow: 0 1px var(--border); cursor: col-resize; touch-action: pan-y }
+.season { fill: light-dark(#e0a52e2e, #ffffff0f) }
 .bars { stroke: light-dark(#5564a0, #8fa0d8); stroke-width: 0.8 }
 .cursor { stroke: var(--foreground); stroke-width: 1.5; vector-effect: non-scaling-stroke }
 .reading { display: grid; margin: 0 }
