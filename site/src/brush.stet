@@ -5,6 +5,7 @@ import ./rules/filter { within }
 import ./rules/peaks
 import ./rules/profile
 import ./rules/spans { Span }
+import ./rules/hotel { Day }
 
 // `start` is a share of the chart's width, and `earlier` is put back if the drag is interrupted.
 data Drag { pointer: Int, start: F64, earlier: Span?, has_moved: Bool = false }
@@ -16,7 +17,13 @@ pub var span: Span? = none
 var drag: Drag? = none
 
 // Every day, with only its brushed records. No other filter has been applied.
-pub live days = if @span is some(brushed) { within(explore.days, brushed) } else { explore.days }
+pub live days = days_in(@span)
+
+// What's below the chart waits for a drag to end, so that the drag itself stays quick.
+pub live settled_span = if @drag is some(held) { held.earlier } else { @span }
+pub live settled_days = days_in(@settled_span)
+
+fn days_in(brushed: Span?) -> List<Day> { within(explore.days, brushed else return explore.days) }
 
 pub fn set(to: Span?) {
   @drag = none

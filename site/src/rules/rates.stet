@@ -22,30 +22,31 @@ pub fn Rate.percent_of(self, highest: F64) -> F64 {
 
 pub const all_floors: List<Floor> = List.filled_by(floor_count, index => index + 1)
 
-pub fn measure_day(day: Day, filter: Filter) -> Rate {
+pub fn guests_staying(day: Day, filter: Filter) -> Int {
   // The guests are that night's, and only those on the chosen floors.
-  claim if filter.floors.is_empty() { result.guest_nights == day.guest_count() }
-  claim if filter.floors.size == 1 { result.guest_nights == day.guests[filter.floors[0] - 1] }
+  claim if filter.floors.is_empty() { result == day.guest_count() }
+  claim if filter.floors.size == 1 { result == day.guests[filter.floors[0] - 1] }
 
+  all_floors.sum(floor => if allows(filter.floors, floor) { day.guests_on(floor) } else { 0 })
+}
+
+pub fn measure_day(day: Day, filter: Filter) -> Rate {
   Rate {
     records: day.records.count(record => filter.allows_record(record)),
-    guest_nights: all_floors.sum(floor => if allows(filter.floors, floor) {
-      day.guests_on(floor)
-    } else {
-      0
-    }),
+    guest_nights: guests_staying(day, filter),
   }
 }
 
 pub fn measure(days: [Day], filter: Filter) -> Rate {
   // The records and the guests come from just the same days.
-  claim result.records
-    == days.sum(day => if filter.allows_day(day) { measure_day(day, filter).records } else { 0 })
-  claim result.guest_nights == days.sum(day => if filter.allows_day(day) {
-    measure_day(day, filter).guest_nights
+  claim result.records == days.sum(day => if filter.allows_day(day) {
+    Int(day.records.count(it => filter.allows_record(it)))
   } else {
     0
   })
+
+  claim result.guest_nights
+    == days.sum(day => if filter.allows_day(day) { guests_staying(day, filter) } else { 0 })
 
   var total = Rate {}
   for day in days {

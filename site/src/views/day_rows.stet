@@ -12,7 +12,6 @@ import ./glow
 const glide_ms = 900.0
 
 live rows = glow.row_count(explore.shown_days.size)
-live specks = glow.specks(explore.shown_days, explore.chosen, brush.span)
 live targets = glow.places(explore.shown_days, explore.time_axis)
 
 // Where the specks are now, and the filter that they belong to.
@@ -20,7 +19,7 @@ var places = List<F64>()
 var placed_for: Filter? = none
 
 task keep_painted {
-  restart on @specks, @targets
+  restart on explore.alignment, explore.chosen, brush.span
 
   await next_draw()
   is_moving = @placed_for == explore.chosen and @places != @targets
@@ -49,7 +48,7 @@ fn between(starts: [F64], ends: [F64], share: F64) -> List<F64> {
 fn paint_at(take across: List<F64>) {
   @places = across
   pen = document.element("canvas#specks").get_context("2d") else return
-  pixels = Uint8ClampedArray(glow.paint(@specks, @places, @rows))
+  pixels = Uint8ClampedArray(glow.paint(explore.shown_days, @places, explore.chosen, brush.span))
   pen.put_image_data(ImageData(pixels, glow.width, @rows), 0, 0)
 }
 

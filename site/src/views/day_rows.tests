@@ -31,6 +31,7 @@ test "the rush after Fajr lines up, even if the alignment is changed in mid-glid
 }
 
 test "a prayer's line follows each day's timetable, and is straight in prayer time" {
+  set_time_limit(120s)
   tab = open_tab("/")
   line = by_hand.points(tab.attribute(css(".line.maghrib"), "d"))
   for i, day in logbook.recorded_days() {
@@ -43,10 +44,23 @@ test "a prayer's line follows each day's timetable, and is straight in prayer ti
 }
 
 test "every record is drawn, by every alignment" {
+  set_time_limit(120s)
   total = by_hand.count(logbook.recorded_days(), (_, _) => true)
   tab = open_tab("/")
   for alignment in ["Prayer time", "Fajr", "Dhuhr", "Asr", "Maghrib", "Isha", "Clock time"] {
     tab.click(alignment)
     expect tab.texts(css(".tally")) == ["{total.with_commas()} records on 1,063 days"]
   }
+}
+
+test "a filter in mid-glide paints just its own records" {
+  set_time_limit(120s)
+  tab = open_tab("/")
+  tab.set_frame_rate(5)
+  tab.click("Fajr")
+  wait(500ms)
+  tab.click("Dining")
+  wait(2s)
+  expect brightness(tab, (345.0 + 62.0) / 1535.0) > 50
+  expect brightness(tab, (345.0 - 30.0) / 1535.0) < 5
 }

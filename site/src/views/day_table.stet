@@ -26,7 +26,7 @@ fn row_for(day: Day) -> DayRow? {
   DayRow {
     islamic: words.islamic_date(day.islamic),
     date: day.date,
-    clock: if brush.span is some(span) {
+    clock: if brush.settled_span is some(span) {
       words.span(span.by_clock(day.timetable))
     } else {
       "All day"
@@ -39,7 +39,7 @@ fn row_for(day: Day) -> DayRow? {
 
 pub view DayTable() {
   var query = Query { page_size: 10 }
-  live rows = brush.days.filter_map(day => row_for(day))
+  live rows = brush.settled_days.filter_map(day => row_for(day))
   live columns = [
     column("islamic", "Islamic date", sortable: false),
     column("date", "Civil date"),

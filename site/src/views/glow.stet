@@ -2,7 +2,7 @@
 // a night with more guests, so brightness shows the rate and not the count.
 import ../rules/axis { Axis }
 import ../rules/filter { Filter }
-import ../rules/hotel { Day, Service }
+import ../rules/hotel { Day }
 import ../rules/rates
 import ../rules/spans { Span }
 
@@ -15,30 +15,11 @@ const exposure = 90.0
 // Records outside the brush keep this much of their light.
 const unlit_share = 0.13
 
-pub data Speck { row: u16, service: Service, brightness: F64 }
-
 fn days_per_row(day_count: Int) -> Int { max(1, day_count.ceil_div(most_rows)) }
 
 pub fn row_count(day_count: Int) -> Int { max(1, day_count.ceil_div(days_per_row(day_count))) }
 
-pub fn specks(days: [Day], chosen: Filter, brushed: Span?) -> List<Speck> {
-  per_row = days_per_row(days.size)
-  var found = List<Speck>()
-  for i, day in days {
-    row = i / per_row
-    days_in_row = min(per_row, days.size - row * per_row)
-    full = exposure / F64(days_in_row * rates.measure_day(day, chosen).guest_nights)
-    for record in day.records {
-      is_lit = brushed?.holds(day.timetable, record.minute) else true
-      brightness = if is_lit { full } else { full * unlit_share }
-      found.push(Speck { row: u16(row), service: record.service, brightness })
-    }
-  }
-
-  found
-}
-
-// Returns how far across each record goes, from 0 to 1, in the same order as `specks`.
+// Returns how far across each record goes, from 0 to 1, one day after another.
 pub fn places(days: [Day], time_axis: Axis) -> List<F64> {
   length = F64(time_axis.length())
   var found = List<F64>()
@@ -51,20 +32,33 @@ pub fn places(days: [Day], time_axis: Axis) -> List<F64> {
   found
 }
 
-// Returns the red, green, blue and opacity of each pixel.
-pub fn paint(all: [Speck], across: [F64], rows: Int) -> List<u8> {
-  var light = List.filled(3 * width * rows, F32(0.0))
-  for i, speck in all {
-    // A speck is shared between two pixels, or whole minutes would show up as stripes.
-    x = across[i] * F64(width - 1)
-    column = x.to_int_clamped(0, width - 2)
-    share = x - F64(column)
-    at = 3 * (Int(speck.row) * width + column) + Int(speck.service)
-    light[at] += F32(speck.brightness * (1.0 - share))
-    light[at + 3] += F32(speck.brightness * share)
+// Returns the red, green, blue and opacity of each pixel. `across` has a place for each record.
+pub fn paint(days: [Day], across: [F64], chosen: Filter, brushed: Span?) -> List<u8> {
+  per_row = days_per_row(days.size)
+  var light = List.filled(3 * width * row_count(days.size), F32(0.0)), painted = 0
+  for i, day in days {
+    row = i / per_row
+    days_in_row = min(per_row, days.size - row * per_row)
+    full = exposure / F64(days_in_row * rates.guests_staying(day, chosen))
+    for j, record in day.records {
+      is_lit = brushed?.holds(day.timetable, record.minute) else true
+      brightness = if is_lit { full } else { full * unlit_share }
+      shine(edit light, 3 * width * row + Int(record.service), across[painted + j], brightness)
+    }
+
+    painted += day.records.size
   }
 
   develop(light)
+}
+
+// A speck is shared between two pixels, or whole minutes would show up as stripes.
+inline fn shine(edit light: List<F32>, row_start: Int, across: F64, brightness: F64) {
+  x = across * F64(width - 1)
+  column = x.to_int_clamped(0, width - 2)
+  share = x - F64(column)
+  light[row_start + 3 * column] += F32(brightness * (1.0 - share))
+  light[row_start + 3 * column + 3] += F32(brightness * share)
 }
 
 // `light` has three amounts for each pixel, one from each service. They're mixed from the dark

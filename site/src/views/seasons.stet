@@ -12,7 +12,7 @@ pub view Seasons() {
       <p>
         "Ramadan comes about eleven days earlier each year, so the years are lined up by Islamic date. "
         "This shows {words.services(explore.chosen)} "
-        if brush.span is some(span) {
+        if brush.settled_span is some(span) {
           "at " <b>{words.span(span)}</b>
         } else {
           "through the whole day"

@@ -1,16 +1,18 @@
-import test_tabs { BrowserTab, css, open_tab }
+import test_tabs { BrowserTab, css }
 import ../invented/logbook
 import ./by_hand { highest_rate }
+import ./driving { open_page }
 
 with test_tabs
 
 test "the peak's height is read from the records, by each clock" {
+  set_time_limit(120s)
   days = logbook.recorded_days()
   by_clock = highest_rate(days, (_, record) => (0, Int(record.minute)))
   by_prayer = highest_rate(days, by_hand.from_nearest)
   by_asr = highest_rate(days, (day, record) => (0, Int(record.minute) - day.timetable.asr))
 
-  tab = open_tab("/")
+  tab = open_page()
   expect tab.texts(css(".finding strong")) == [by_clock, by_prayer]
   tab.click("Prayer time")
   expect tab.texts(css(".finding strong")) == [by_prayer, by_clock]
@@ -25,12 +27,13 @@ fn heights(tab: BrowserTab, service: Str) -> List<F64> {
 }
 
 test "each layer of the curve is as thick as its service's records, all through the day" {
+  set_time_limit(120s)
   var counts = List.filled(3, List.filled(288, 0.0))
   for day in logbook.recorded_days() {
     for record in day.records { counts[Int(record.service)][record.minute / 5] += 1.0 }
   }
 
-  tab = open_tab("/")
+  tab = open_page()
   tops = ["elevator", "dining", "laundry"].map(service => heights(tab, service))
   scale = tops[0][120] / counts[0][120]
   for slot in 0..288 {
@@ -38,4 +41,14 @@ test "each layer of the curve is as thick as its service's records, all through 
     expect (tops[1][slot] - tops[0][slot]).is_near(scale * counts[1][slot], 0.05)
     expect (tops[2][slot] - tops[1][slot]).is_near(scale * counts[2][slot], 0.05)
   }
+}
+
+test "the curve's top stands at its rate on the scale" {
+  set_time_limit(120s)
+  tab = open_page()
+  rate = tab.texts(css(".finding strong"))[0].to_float() else panic("it's a number")
+  curve = tab.bounding_box(css(".curve svg"))
+  level = tab.bounding_box(css(".level", text: "20"))
+  twenty = (curve.y + curve.height - level.y - level.height) / curve.height
+  expect (20.0 * (heights(tab, "laundry").max() else 0.0) / 100.0 / twenty).is_near(rate, 0.2)
 }

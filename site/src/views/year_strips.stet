@@ -17,8 +17,10 @@ data Strip { key year: Int, cells: List<Cell> }
 // It begins at 27 Ramadan.
 var place = Int(Month.ramadan) * longest_month + 26
 
-live strips = years.years_of(explore.days)
-  .map(year => Strip { year, cells: years.lay_out(brush.days, year).map(index => cell_for(index)) })
+live strips = years.years_of(explore.days).map(year => Strip {
+  year,
+  cells: years.lay_out(brush.settled_days, year).map(index => cell_for(index)),
+})
 
 live highest = @strips
     .flat_map(strip => strip.cells.filter_map(cell => if cell is :shown(reading) {
@@ -32,7 +34,7 @@ live highest = @strips
 live date_name = "{@place % longest_month + 1} {Month.all[@place / longest_month].label}"
 
 fn cell_for(index: Int?) -> Cell {
-  day = brush.days[index else return :no_such_day]
+  day = brush.settled_days[index else return :no_such_day]
   if not explore.chosen.allows_day(day) { return :left_out }
   :shown(Reading { civil_date: day.date, rate: rates.measure_day(day, explore.chosen) })
 }
