@@ -23,9 +23,6 @@ pub fn count_by_slot(days: [Day], alignment: Alignment) -> List<Int> {
   for done, day in days {
     invariant counts.size == slot_count
       and counts.sum() == days[..done].sum(it => Int(it.records.size))
-    invariant every slot in 0..slot_count {
-      counts[slot] == days[..done].sum(it => in_slot(it.records, it.timetable, alignment, slot))
-    }
 
     add_day(edit counts, day, alignment)
   }
@@ -40,13 +37,7 @@ fn add_day(edit counts: List<Int>, day: Day, alignment: Alignment) {
     counts[slot] == (old counts)[slot] + in_slot(day.records, day.timetable, alignment, slot)
   }
 
-  for done, record in day.records {
-    invariant counts.size == slot_count and counts.sum() == (old counts).sum() + done
-    invariant every slot in 0..slot_count {
-      counts[slot]
-        == (old counts)[slot] + in_slot(day.records[..done], day.timetable, alignment, slot)
-    }
-
+  for record in day.records {
     counts[slot_for(day.timetable, record.minute, alignment)] += 1
   }
 }

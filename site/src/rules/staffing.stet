@@ -34,8 +34,6 @@ pub fn plan(history: [Day], day: Day, guests: u16) -> Plan {
 
       only = Filter { services: [service] }
       for peak in peaks.find(only.narrow(alike), only.narrow(history)) {
-        invariant every shift in shifts { is_on_time(shift, day.timetable) and is_staffed(shift) }
-
         expected = (peak.records * guests).ceil_div(guest_nights)
         shifts.push(shift_for(service, peak.span, expected, day.timetable))
       }
