@@ -5,6 +5,7 @@
 :root {
   --font-heading: "Iowan Old Style", "Palatino Linotype", Palatino, Georgia, "Liberation Serif", serif;
   --card: light-dark(#ffffff, #121932);
+  --secondary: light-dark(#f0ebdf, #252e52);
   --night: #0c1226;
   --night-line: #ffffff1f;
   --night-text: #b4bcd6;

@@ -71,7 +71,7 @@ pub view Breakdowns() {
   />
   <p class="hint">
     if explore.chosen == (Filter {}) {
-      "Click a bar to filter by it."
+      "Bars are per 100 guests. Click one to filter."
     } else {
       <button class="link" on.click={explore.clear_filters()}>"Clear the filters"</button>
     }

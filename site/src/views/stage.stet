@@ -22,7 +22,7 @@ pub view Stage() {
         <BrushLayer/>
       </div>
       <p class="caption">
-        "Each speck is a record, and each white line a prayer. "
+        "The days run down. A speck is a record, and a white line is a prayer. "
         <span class="tally">
           "{curve.records_drawn.with_commas()} records on {explore.shown_days.size.with_commas()} days"
         </span>
