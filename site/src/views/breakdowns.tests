@@ -59,3 +59,12 @@ test "a filter narrows the chart, until it's clicked again or cleared" {
   tab.click("Clear the filters")
   expect tab.texts(css(".tally")) == everything
 }
+
+test "a bar's length is its share of the highest rate in its group" {
+  set_time_limit(120s)
+  days = logbook.recorded_days()
+  calls = by_hand.count(days, (_, it) => it.service == :elevator)
+  tables = by_hand.count(days, (_, it) => it.service == :dining)
+  style = open_page().attribute(css("#services .dining .track"), "style") else ""
+  expect style.contains("--size: {by_hand.per_hundred(tables, calls)}%")
+}

@@ -52,3 +52,18 @@ test "the curve's top stands at its rate on the scale" {
   twenty = (curve.y + curve.height - level.y - level.height) / curve.height
   expect (20.0 * (heights(tab, "laundry").max() else 0.0) / 100.0 / twenty).is_near(rate, 0.2)
 }
+
+test "each label on the ruler is over the time that it names" {
+  set_time_limit(120s)
+  tab = open_page()
+  chart = tab.bounding_box(css(".rows"))
+  six = tab.bounding_box(css(".ruler span", text: "06:00"))
+  expect (six.x + six.width / 2.0).is_near(chart.x + chart.width / 4.0, 1.0)
+
+  tab.click("Prayer time")
+  labels = tab.bounding_boxes(css(".ruler .prayer"))
+  for i, prayer in ["fajr", "dhuhr", "asr", "maghrib", "isha"] {
+    (x, _) = by_hand.points(tab.attribute(css(".line.{prayer}"), "d"))[0]
+    expect (labels[i].x + labels[i].width / 2.0).is_near(chart.x + chart.width * x / 1000.0, 1.0)
+  }
+}
