@@ -2,25 +2,35 @@
 // taken first, and its records are set aside, so that its blur on the other clock can't be mistaken
 // for another peak.
 import ./contest { clearly_beats }
+import ./filter { within }
 import ./hotel { Day }
 import ./profile { count_by_slot, record_count }
 import ./spans { Span, slot_minutes, span_of }
-import ./timetable { clock_time, minutes_per_day }
+import ./timetable { Alignment, clock_time, minutes_per_day }
 
 // `records` leaves out any that a sharper peak has already taken.
 pub data Peak { span: Span, records: Int }
 
 // A peak's height is the number of records in its busiest quarter of an hour, which is its crest.
-// `height_in_history` is how many the whole history has in that same quarter of an hour.
-data Candidate { span: Span, height: Int, height_in_history: Int }
-
 const crest_slots = 3
 const crests_per_day = minutes_per_day / (crest_slots * slot_minutes)
 
 // Fewer records than this may be together by chance.
 const lowest_height = 12
 
-// Returns the peaks, the sharpest first. Each is at least twice as high as the day's average.
+// Some records and the whole history, counted on one clock. `crest` is the first slot of the
+// records' busiest quarter of an hour.
+data Counted { alignment: Alignment, counts: List<Int>, history: [Int], crest: Int }
+
+fn Counted.of(days: [Day], alignment: Alignment, history: [Int]) -> Counted {
+  counts = count_by_slot(days, alignment)
+  Counted { alignment, crest: crest_of(counts), counts, history }
+}
+
+fn Counted.height(self) -> Int { height_at(@counts, @crest) }
+
+// Returns the peaks, the sharpest first. On one clock or the other, each is at least twice as high
+// as the day's average.
 //
 // Days from one time of year have much the same timetable, so a peak may be as sharp by either
 // clock. Then `history` decides, which has the same demand on all the days that there are.
@@ -33,13 +43,18 @@ pub fn find(days: [Day], history: [Day]) -> List<Peak> {
   history_by_prayer = count_by_slot(history, :nearest_prayer)
   var peaks = List<Peak>(), rest = days.list()
   loop {
-    by_clock = tallest(count_by_slot(rest, clock_time), history_by_clock, cutoff)
-    by_prayer = tallest(count_by_slot(rest, :nearest_prayer), history_by_prayer, cutoff)
-    best = sharper(by_clock, by_prayer)
-    if best.height < cutoff { return peaks }
+    by_clock = Counted.of(rest, clock_time, history_by_clock)
+    by_prayer = Counted.of(rest, :nearest_prayer, history_by_prayer)
+    if max(by_clock.height(), by_prayer.height()) < cutoff { return peaks }
+    span = if by_clock.height() >= by_prayer.height() {
+      sharpest(rest, by_clock, by_prayer, cutoff)
+    } else {
+      sharpest(rest, by_prayer, by_clock, cutoff)
+    }
+
     before = record_count(rest)
-    rest = outside(rest, best.span)
-    peaks.push(Peak { span: best.span, records: before - record_count(rest) })
+    rest = outside(rest, span)
+    peaks.push(Peak { span, records: before - record_count(rest) })
   }
 }
 
@@ -49,30 +64,33 @@ fn outside(days: [Day], span: Span) -> List<Day> {
   )
 }
 
-fn sharper(a: Candidate, b: Candidate) -> Candidate {
-  if clearly_beats(a.height, b.height) { return a }
-  if clearly_beats(b.height, a.height) { return b }
-  if b.height_in_history > a.height_in_history { b } else { a }
+// Returns the leader's tallest peak, on whichever clock it keeps.
+fn sharpest(days: [Day], leader: Counted, other: Counted, cutoff: Int) -> Span {
+  span = spread_from(leader.counts, leader.crest, cutoff)
+  if clearly_beats(leader.height(), other.height()) { return span }
+
+  // The other clock's tallest may be a different rush, so look for this one's records there.
+  twin = crest_of(count_by_slot(within(days, span), other.alignment))
+  keeps_other_clock = not clearly_beats(leader.height(), height_at(other.counts, twin))
+    and height_at(other.history, twin) > height_at(leader.history, leader.crest)
+  if keeps_other_clock { spread_from(other.counts, twin, cutoff) } else { span }
 }
 
-fn tallest(counts: [Int], history: [Int], cutoff: Int) -> Candidate {
+fn crest_of(counts: [Int]) -> Int {
   var crest = 0, height = 0
   for slot in 0..=counts.size - crest_slots {
     if height_at(counts, slot) > height { (crest, height) = (slot, height_at(counts, slot)) }
   }
 
-  // A tall peak goes right down to the cutoff, or its shoulder would be left to look like another.
-  Candidate {
-    span: spread_from(counts, crest, min(height.ceil_div(5), cutoff)),
-    height,
-    height_in_history: height_at(history, crest),
-  }
+  crest
 }
 
 fn height_at(counts: [Int], crest: Int) -> Int { counts[crest..crest + crest_slots].sum() }
 
-// A peak reaches out from its crest until it falls below the height `foot`.
-fn spread_from(counts: [Int], crest: Int, foot: Int) -> Span {
+// A peak reaches out from its crest until it falls below a fifth of its height. A tall one goes
+// right down to the cutoff, or its shoulder would be left to look like another.
+fn spread_from(counts: [Int], crest: Int, cutoff: Int) -> Span {
+  foot = min(height_at(counts, crest).ceil_div(5), cutoff)
   lowest = max(1, foot.ceil_div(crest_slots))
   var first = crest, last = crest + crest_slots - 1
   while first > 0 and counts[first - 1] >= lowest { first -= 1 }

@@ -17,6 +17,19 @@ test "where the days can't tell the clocks apart, the history does" {
   expect find([june], [june, winter_day(burst(at(3, 40), 2))])[0].span.anchor == :midnight
 }
 
+test "the history is asked about one rush at a time" {
+  // The rush before Fajr straddles a slot's edge by the prayer, and the one before Dhuhr does by
+  // the clock. So each clock's tallest is a different rush. The history has more at 03:40 than
+  // before Dhuhr, but far more still before Fajr.
+  times = timetable.Timetable { ..examples.summer, fajr: at(4, 11), dhuhr: at(12, 21) }
+  before_fajr = List.filled_by(45, i => record(at(3, 40) + i % 15))
+  before_dhuhr = List.filled_by(45, i => record(at(11, 51) + i % 15))
+  june = Day { ..summer_day(before_fajr + before_dhuhr), timetable: times }
+  january = winter_day(burst(at(3, 40), 3) + burst(at(5, 8), 9) + burst(at(11, 58), 2))
+  expect find([june], [june, january]).map(peak => peak.span.anchor.name).sorted()
+    == ["dhuhr", "fajr"]
+}
+
 test "each peak is found once, on its own clock" {
   days = [
     winter_day(burst(at(5, 10), 3) + burst(at(8, 0), 2)),
