@@ -51,8 +51,10 @@ which were planted in the invented records are found again, and are staffed.
 - Each clock is scored by the records in its busiest 36 five-minute slots. A verdict needs 200
   records, and a lead of over 2% that's also more than the score's square root.
 - A date is planned from the other recorded days of its kind: ordinary days, Ramadan's first twenty,
-  its last ten, or the days at Mina. Fridays are kept apart, except at Mina. The plan ignores the
-  brush and the filters, and staffs each peak for its average rate.
+  its last ten, or the days at Mina. Fridays are kept apart. The plan ignores the brush and the
+  filters, and staffs each peak for its average rate.
+- Only three Fridays at Mina are recorded, which is too few to show their peaks. So such a date's
+  peaks are found in those and the ordinary Fridays together, and scaled to the three's demand.
 - "Today" is Mecca's date.
 
 ## The code

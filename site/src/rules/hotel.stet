@@ -31,6 +31,8 @@ pub fn Day.season(self) -> Season { @islamic.month.season }
 
 pub fn Day.weekday(self) -> Weekday { calendar.weekday_of(@date) }
 
+pub fn Day.is_friday(self) -> Bool { @weekday() == :friday }
+
 pub fn Day.guests_on(self, floor: Floor) -> Int { @guests[floor - 1] }
 
 pub fn Day.guest_count(self) -> Int { @guests.sum(count => Int(count)) }

@@ -2,6 +2,8 @@
 import ./filter { Filter }
 import ./hotel { Day, Service }
 import ./peaks { Peak }
+import ./profile { record_count }
+import ./rates
 import ./spans { Span }
 import ./timetable { Minute, Timetable }
 
@@ -14,34 +16,43 @@ pub data Shift { service: Service, peak: Span, start: Int, end: Int, expected: I
 
 pub data Plan { shifts: List<Shift>, days_learned_from: Int }
 
-// Fridays have hours of their own, except at Mina, where there are too few of them to tell.
+// Fridays have hours of their own.
 pub fn are_alike(a: Day, b: Day) -> Bool {
-  routine = a.islamic.routine()
-  routine == b.islamic.routine()
-    and (routine == :mina or (a.weekday() == :friday) == (b.weekday() == :friday))
+  a.islamic.routine() == b.islamic.routine() and a.is_friday() == b.is_friday()
+}
+
+// The Fridays at Mina are too few and too quiet to show their peaks. The guests who stay behind
+// keep an ordinary Friday's hours, so those are learned from too.
+fn shows_the_hours_of(other: Day, day: Day) -> Bool {
+  is_friday_at_mina = day.is_friday() and day.islamic.routine() == :mina
+  is_ordinary_friday = other.is_friday() and other.islamic.routine() == :ordinary
+  are_alike(other, day) or (is_friday_at_mina and is_ordinary_friday)
 }
 
 // A date that's in the history isn't planned from its own records.
 pub fn plan(history: [Day], day: Day, guests: u16) -> Plan {
   claim every shift in result.shifts { is_on_time(shift, day.timetable) and is_staffed(shift) }
 
-  alike = history.filter(other => other.date != day.date and are_alike(other, day))
-  guest_nights = alike.sum(other => other.guest_count())
+  models = history.filter(other => other.date != day.date and shows_the_hours_of(other, day))
+  alike = models.filter(other => are_alike(other, day))
   var shifts = List<Shift>()
-  if guests > 0 and guest_nights > 0 {
-    for service in Service.all {
-      invariant every shift in shifts { is_on_time(shift, day.timetable) and is_staffed(shift) }
+  for service in Service.all {
+    invariant every shift in shifts { is_on_time(shift, day.timetable) and is_staffed(shift) }
 
-      only = Filter { services: [service] }
-      for peak in peaks.find(only.narrow(alike), only.narrow(history)) {
-        expected = (peak.records * guests).ceil_div(guest_nights)
-        shifts.push(shift_for(service, peak.span, expected, day.timetable))
-      }
+    only = Filter { services: [service] }
+    usual = rates.measure(alike, only)
+    if guests == 0 or usual.records == 0 or usual.guest_nights == 0 { continue }
+    demand = only.narrow(models)
+    total = record_count(demand)
+    for peak in peaks.find(demand, only.narrow(history)) {
+      // The peak gets its share of what this many guests would bring on a day of this kind.
+      expected = (peak.records * usual.records * guests).ceil_div(total * usual.guest_nights)
+      shifts.push(shift_for(service, peak.span, expected, day.timetable))
     }
   }
 
   shifts.sort_by(shift => shift.start)
-  Plan { shifts, days_learned_from: alike.size }
+  Plan { shifts, days_learned_from: models.size }
 }
 
 // Staff come 10 to 14 minutes before the peak, and leave within 5 minutes after it.

@@ -1,5 +1,7 @@
-import ../invented/habits
+import ../invented/habits { Habit }
 import ../invented/logbook
+import ../views/by_hand
+import ../words
 import ./calendar { IslamicDate }
 import ./examples { at, civil, record, summer_day, winter_day }
 
@@ -56,6 +58,26 @@ test "Fridays and Ramadan aren't planned from ordinary days" {
   })
 }
 
+test "a Friday at Mina takes its times from ordinary Fridays, and its size from its own kind" {
+  at_mina = IslamicDate { year: 1446, month: :dhul_hijjah, day: 10 }
+  rush = List.filled_by(60, i => record(at(11, 0) + i / 3))
+  friday = Day { ..winter_day(rush), date: civil("2025-01-17") }
+  mina_friday = Day { ..winter_day(rush[..6]), date: civil("2025-06-06"), islamic: at_mina }
+  mina_saturday = Day {
+    ..winter_day(List.filled(30, record(at(12, 0)))),
+    date: civil("2025-06-07"),
+    islamic: at_mina,
+  }
+
+  past = [friday, mina_friday, mina_saturday]
+
+  next_friday = plan(past, Day { ..mina_friday, date: civil("2027-05-14") }, 80)
+  expect next_friday.shifts.map(it => (it.peak.from, it.peak.to, it.expected)) == [(660, 680, 12)]
+  expect next_friday.days_learned_from == 2
+  next_saturday = plan(past, Day { ..mina_saturday, date: civil("2027-05-15") }, 80)
+  expect next_saturday.shifts.map(it => (it.peak.from, it.peak.to, it.expected)) == [(720, 725, 60)]
+}
+
 test "a shift may begin before midnight" {
   shift = shift_for(:dining, Span { anchor: :midnight, from: 0, to: 30 }, 5, examples.winter)
   expect (shift.start, shift.end, shift.staff) == (-10, 30, 1)
@@ -74,23 +96,80 @@ test "a plan adds up its shifts" {
   expect roster.covered([record(500, service: :dining), record(500), record(659), record(660)]) == 2
 }
 
-test "on each kind of day, someone is on duty at the height of each invented habit" {
-  // In 2029 the prayers are furthest from where they were in the recorded Ramadans.
-  date = civil(
-    each(
-      "2028-07-03",
-      "2028-12-22",
-      "2029-01-17",
-      "2029-01-19",
-      "2029-02-07",
-      "2029-02-09",
-      "2029-04-23",
-    )
-  )
-  day = logbook.booked_days().first_where(it => it.date == date) else panic("it's in the almanac")
+fn booked(date: Str) -> Day {
+  logbook.booked_days().first_where(it => it.date == civil(date)) else panic("it's in the almanac")
+}
+
+// The habits that are spread over hours are the background, and not rushes.
+fn rushes_on(day: Day) -> List<Habit> { habits.habits_on(day).filter(it => it.spread < 60) }
+
+fn is_for(shift: Shift, habit: Habit) -> Bool {
+  shift.service == habit.service
+    and shift.peak.anchor == habit.anchor
+    and shift.peak.from < habit.offset < shift.peak.to
+}
+
+// Names each habit that doesn't have just one shift on its own clock, and each stray shift.
+fn mistakes(roster: Plan, day: Day) -> List<Text> {
+  rushes = rushes_on(day)
+  missed = rushes.filter(habit => roster.shifts.count(shift => is_for(shift, habit)) != 1)
+  strays = roster.shifts.filter(shift => rushes.count(habit => is_for(shift, habit)) != 1)
+  missed.map(it => "{day.date}: missed {it.service.name} at {it.anchor.name} {it.offset}")
+    + strays.map(it => "{day.date}: stray {it.service.name} at {words.span(it.peak)}")
+}
+
+// A Friday and another day of each routine. In 2029 the prayers are furthest from where they were
+// in the recorded Ramadans.
+const kinds_of_day: List<Text> = [
+  "2028-07-03",
+  "2028-12-22",
+  "2029-01-17",
+  "2029-01-19",
+  "2029-02-07",
+  "2029-02-09",
+  "2029-04-23",
+  "2027-05-14",
+  "2027-05-15",
+]
+
+test "on each kind of day, each invented habit has one shift on its own clock, and no shift is stray" {
+  day = booked(each(kinds_of_day))
   roster = plan(logbook.recorded_days(), day, 200)
-  for habit in habits.habits_on(day).filter(it => it.spread < 60) {
+  expect mistakes(roster, day) == []
+  for habit in rushes_on(day) {
     height = record(day.timetable.time_of(habit.anchor) + habit.offset, service: habit.service)
     expect roster.covered([height]) == 1
+  }
+}
+
+fn is_in(span: Span, day: Day, minute: Int) -> Bool {
+  span.from <= minute - day.timetable.time_of(span.anchor) < span.to
+}
+
+test "on each kind of day, a shift expects what its peak brought on such days, for these guests" {
+  // The Friday at Mina has a test of its own.
+  day = booked(each(kinds_of_day.filter(date => date != "2027-05-14")))
+  recorded = logbook.recorded_days()
+  alike = recorded.filter(
+    it => it.islamic.routine() == day.islamic.routine()
+      and (it.date.weekday() == 5) == (day.date.weekday() == 5)
+  )
+  shifts = plan(recorded, day, 200).shifts
+  expect not shifts.is_empty()
+  for shift in shifts {
+    // Where two peaks overlap, a record may count toward either.
+    others = shifts.filter(it => it.service == shift.service and it != shift)
+    most = by_hand.count(
+      alike,
+      (past, it) => it.service == shift.service and is_in(shift.peak, past, it.minute),
+    )
+    fewest = by_hand.count(
+      alike,
+      (past, it) => it.service == shift.service
+        and is_in(shift.peak, past, it.minute)
+        and not others.any(other => is_in(other.peak, past, it.minute)),
+    )
+    nights = by_hand.guests(alike)
+    expect (200 * fewest).ceil_div(nights) <= shift.expected <= (200 * most).ceil_div(nights)
   }
 }
