@@ -87,14 +87,24 @@ fn crest_of(counts: [Int]) -> Int {
 
 fn height_at(counts: [Int], crest: Int) -> Int { counts[crest..crest + crest_slots].sum() }
 
+// One quiet slot doesn't end a peak if there's enough just past it to look like another. `step` is
+// −1 to the left of the crest, and 1 to its right.
+fn reaches(counts: [Int], slot: Int, step: Int, lowest: Int, cutoff: Int) -> Bool {
+  if counts[slot] >= lowest { return true }
+  past = if step < 0 { slot - crest_slots } else { slot + 1 }
+  0 <= past <= counts.size - crest_slots
+    and counts[slot + step] >= lowest
+    and height_at(counts, past) >= cutoff
+}
+
 // A peak reaches out from its crest until it falls below a fifth of its height. A tall one goes
 // right down to the cutoff, or its shoulder would be left to look like another.
 fn spread_from(counts: [Int], crest: Int, cutoff: Int) -> Span {
   foot = min(height_at(counts, crest).ceil_div(5), cutoff)
   lowest = max(1, foot.ceil_div(crest_slots))
   var first = crest, last = crest + crest_slots - 1
-  while first > 0 and counts[first - 1] >= lowest { first -= 1 }
-  while last + 1 < counts.size and counts[last + 1] >= lowest { last += 1 }
+  while first > 0 and reaches(counts, first - 1, -1, lowest, cutoff) { first -= 1 }
+  while last + 1 < counts.size and reaches(counts, last + 1, 1, lowest, cutoff) { last += 1 }
 
   // A spike that's narrower than a crest leaves empty slots at the crest's ends.
   while first < last and counts[first] < lowest { first += 1 }

@@ -41,6 +41,12 @@ test "each peak is found once, on its own clock" {
   ]
 }
 
+test "five quiet minutes don't split a peak in two, but ten do" {
+  expect peaks_of([winter_day(burst(at(11, 0), 3) + burst(at(11, 25), 2) + burst(at(10, 35), 2))])
+    == [Peak { span: Span { anchor: :midnight, from: 635, to: 705 }, records: 140 }]
+  expect peaks_of([winter_day(burst(at(11, 0), 3) + burst(at(11, 30), 2))]).size == 2
+}
+
 test "a spike takes just its own slot, even at the end of the day" {
   expect peaks_of([winter_day(List.filled(30, record(at(23, 59))))])
     == [Peak { span: Span { anchor: :midnight, from: 1435, to: 1440 }, records: 30 }]

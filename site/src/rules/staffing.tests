@@ -173,3 +173,10 @@ test "on each kind of day, a shift expects what its peak brought on such days, f
     expect (200 * fewest).ceil_div(nights) <= shift.expected <= (200 * most).ceil_div(nights)
   }
 }
+
+test "a recorded date in Ramadan or at Mina is planned as well without its own records" {
+  set_time_limit(180s)
+  recorded = logbook.recorded_days()
+  special = recorded.filter(day => day.islamic.routine() != :ordinary)
+  expect special.flat_map(day => mistakes(plan(recorded, day, 200), day)) == []
+}
