@@ -2,6 +2,8 @@
 // tests compare what's shown with these.
 import ../rules/hotel { Day, Record }
 
+const every_floor: List<Int> = [1, 2, 3, 4, 5, 6, 7, 8]
+
 pub fn count(days: [Day], is_counted: fn(Day, Record) -> Bool) -> Int {
   var total = 0
   for day in days {
@@ -13,7 +15,7 @@ pub fn count(days: [Day], is_counted: fn(Day, Record) -> Bool) -> Int {
   total
 }
 
-pub fn guests(days: [Day], floors: [Int] = [1, 2, 3, 4, 5, 6, 7, 8]) -> Int {
+pub fn guests(days: [Day], floors: [Int] = every_floor) -> Int {
   days.sum(day => floors.sum(floor => Int(day.guests[floor - 1])))
 }
 
@@ -49,8 +51,14 @@ pub fn five_minute_counts(days: [Day], place: fn(Day, Record) -> (Int, Int)) -> 
 }
 
 // Returns the hourly rate of the busiest five minutes.
-pub fn highest_rate(days: [Day], place: fn(Day, Record) -> (Int, Int)) -> Text {
-  per_hundred(12 * (five_minute_counts(days, place).max() else 0), guests(days))
+pub fn highest_rate(days: [Day], place: fn(Day, Record) -> (Int, Int), floors: [Int] = every_floor) -> Text {
+  per_hundred(12 * (five_minute_counts(days, place).max() else 0), guests(days, floors))
+}
+
+// Returns the share of the records that the busiest three hours hold.
+pub fn busiest_share(days: [Day], place: fn(Day, Record) -> (Int, Int)) -> Text {
+  counts = five_minute_counts(days, place).sorted().reversed()
+  "{(100.0 * F64(counts[..36].sum()) / F64(counts.sum())).to_fixed(0)}%"
 }
 
 // Returns the points of a path such as "M0,0 L5,-2".

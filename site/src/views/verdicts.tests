@@ -1,15 +1,10 @@
 import test_tabs { css }
 import ../invented/logbook
-import ../rules/hotel { Day, Record, Service }
-import ./by_hand
+import ../rules/hotel { Day, Service }
+import ./by_hand { busiest_share }
 import ./driving { brush_title, open_page }
 
 with test_tabs
-
-fn busiest_share(days: [Day], place: fn(Day, Record) -> (Int, Int)) -> Text {
-  counts = by_hand.five_minute_counts(days, place).sorted().reversed()
-  "{(100.0 * F64(counts[..36].sum()) / F64(counts.sum())).to_fixed(0)}%"
-}
 
 test "each service's scores come from its own records" {
   set_time_limit(120s)
