@@ -1,6 +1,7 @@
 import test_tabs { BrowserTab, css, open_tab, wait }
 import ../invented/logbook
 import ./by_hand
+import ./driving { brush_nine_to_ten, open_page }
 
 with test_tabs
 
@@ -63,4 +64,37 @@ test "a filter in mid-glide paints just its own records" {
   wait(2s)
   expect brightness(tab, (345.0 + 62.0) / 1535.0) > 50
   expect brightness(tab, (345.0 - 30.0) / 1535.0) < 5
+}
+
+test "the picture allows for a chosen floor's guests, and dims what's outside the brush" {
+  set_time_limit(120s)
+  tab = open_page()
+  tab.click("Fajr")
+  rush = (345.0 + 35.0) / 1535.0
+  whole_hotel = brightness(tab, rush)
+
+  // One floor's specks are sparser, but each is eight times as bright.
+  tab.click("Floor 5")
+  expect brightness(tab, rush) > whole_hotel / 2
+  tab.click("Floor 5")
+  tab.click("Clock time")
+  tour_buses = brightness(tab, 595.0 / 1440.0)
+  laundry = brightness(tab, 1005.0 / 1440.0)
+  brush_nine_to_ten(tab)
+  expect brightness(tab, 595.0 / 1440.0) == tour_buses
+  expect 0 < brightness(tab, 1005.0 / 1440.0) < laundry / 2
+}
+
+test "each year, Ramadan and Hajj is named beside its first day that's shown" {
+  set_time_limit(120s)
+  tab = open_page()
+  expect tab.texts(css(".landmark"))
+    == ["1445", "Ramadan", "Hajj", "1446", "Ramadan", "Hajj", "1447", "Ramadan", "Hajj"]
+
+  // The three Ramadans had 30, 29 and 30 days.
+  tab.click("Ramadan")
+  expect tab.texts(css(".landmark")) == ["1445", "1446", "1447"]
+  style = tab.attribute(css(".landmark", text: "1447"), "style") else ""
+  top = style.cut(':').1?.cut('%').0.trim().to_float() else panic("it's placed by a percentage")
+  expect top.is_near(100.0 * 59.0 / 89.0, 0.01)
 }

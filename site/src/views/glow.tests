@@ -23,3 +23,18 @@ test "a record is dimmed unless it's in the brush by its own day's timetable" {
   brushed = at_noon(days, Span { anchor: :dhuhr, from: -20, to: 0 })
   expect brushed[0] == at_noon(days)[0] and 0 < brushed[1] < brushed[0]
 }
+
+test "with a floor chosen, brightness goes by that floor's guests" {
+  days = [winter_day([record(at(12, 0), floor: 2)])]
+  alone = [Day { ..days[0], guests: [0, 30, 0, 0, 0, 0, 0, 0] }]
+  across = places(days, Axis(days, clock_time))
+  expect paint(days, across, Filter { floors: [2] }, none) == paint(alone, across, Filter {}, none)
+  expect paint(days, across, Filter {}, none) != paint(alone, across, Filter {}, none)
+}
+
+test "each record has one speck, at its minute on its own day's timetable" {
+  days = [winter_day([record(at(5, 20)), record(at(9, 0))]), summer_day([record(at(3, 50))])]
+
+  // Fajr's axis runs from −340 to +1190.
+  expect places(days, Axis(days, :from(:fajr))) == [320.5, 540.5, 320.5].map(it => it / 1530.0)
+}

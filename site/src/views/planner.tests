@@ -1,4 +1,4 @@
-import test_tabs { BrowserTab, css, role }
+import test_tabs { BrowserTab, css, role, wait }
 import ../invented/logbook
 import ../rules/examples { civil }
 import ../rules/staffing
@@ -103,4 +103,26 @@ test "a mistaken date or number of guests gets advice and no plan" {
 
   tab.click("Today")
   expect heading(tab) == "22 Ramadan 1448 Mon 1 Mar 2027"
+}
+
+test "today turns at Mecca's midnight, which is 21:00 UTC" {
+  set_time_limit(120s)
+  tab = open_page()
+  wait(11h + 50m)
+  tab.click("Today")
+  expect heading(tab) == "22 Ramadan 1448 Mon 1 Mar 2027"
+  wait(20m)
+  tab.click("Today")
+  expect heading(tab) == "23 Ramadan 1448 Tue 2 Mar 2027"
+}
+
+test "on the Day of Arafah, the one rush before Dhuhr is given by the prayer" {
+  set_time_limit(120s)
+  tab = open_page()
+  tab.click("Day of Arafah")
+  expect heading(tab) == "9 Dhul Hijjah 1448 Sat 15 May 2027"
+  expect shifts(tab)
+      .filter(row => row.contains("before Dhuhr"))
+      .map(row => row.words().list()[..3].join(" "))
+    == ["11:20–12:15 Elevators 45–5"]
 }

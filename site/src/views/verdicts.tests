@@ -39,6 +39,19 @@ test "picking a peak shows it on the chart, by its own clock" {
     and tab.attribute("Dining", "aria-pressed") == "false"
 }
 
+test "in a short season, each peak is still listed on its own clock, in the day's order" {
+  set_time_limit(120s)
+  tab = open_page()
+  for bar in ["Ramadan", "Friday"] { tab.click(bar) }
+  anchors = tab.texts(css(".elevator .peaks button")).map(
+    label => ["Fajr", "Dhuhr", "Asr", "Maghrib", "Isha"].first_where(it => label.contains(it))
+      else "clock"
+  )
+
+  // The night vigil is on only four of these twelve Fridays, so it doesn't stand out.
+  expect anchors.join(" ") == "Fajr Fajr clock Dhuhr Dhuhr Asr Asr Maghrib Maghrib Isha Isha"
+}
+
 test "a few days on one floor get no verdict" {
   set_time_limit(120s)
   tab = open_page()
