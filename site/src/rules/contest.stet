@@ -31,9 +31,29 @@ pub fn Contest.verdict(self) -> Verdict {
   claim if result == :prayers { @by_prayer > @by_clock }
   claim if result == :clock { @by_clock > @by_prayer }
 
+  // With 200 records, a clock is named exactly when its lead is clear.
+  claim (result == :too_few) == (@total < 200)
+  claim (result == :prayers) == (@total >= 200 and has_clear_lead(@by_prayer, @by_clock))
+  claim (result == :clock) == (@total >= 200 and has_clear_lead(@by_clock, @by_prayer))
+
   if @total < fewest_records { return :too_few }
   if clearly_beats(@by_prayer, @by_clock) { return :prayers }
   if clearly_beats(@by_clock, @by_prayer) { :clock } else { :too_close }
+}
+
+// The score is over 102% of the other, and ahead of it by more than its own square root.
+spec fn has_clear_lead(score: Int, other: Int) -> Bool {
+  score > other and 100 * score > 102 * other and (score - other) * (score - other) > score
+}
+
+// Neither clock is favored, and one that gathers twice as much is never left unnamed.
+pub proof fn is_even_handed(total: Int, a: Size, b: Size) {
+  require a <= 1_000_000_000 and b <= 1_000_000_000  // A lead is squared, and has to fit an Int.
+
+  spec as_given = Contest { total, by_clock: a, by_prayer: b }.verdict()
+  spec swapped = Contest { total, by_clock: b, by_prayer: a }.verdict()
+  claim (as_given == :clock) == (swapped == :prayers)
+  claim if total >= 200 and a >= 2 * b and a > 4 { as_given == :clock }
 }
 
 // A lead has to be over 2%, and more than chance would give, which is about a count's square root.
