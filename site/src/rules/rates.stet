@@ -1,7 +1,9 @@
 // Rates, which allow for how many guests were staying.
-import ./filter { Filter, allows }
+import ./filter { Filter, allows, within }
 import ./hotel { Day, Floor, floor_count }
-import ./spans { Slot, slot_minutes }
+import ./profile { count_by_slot }
+import ./spans { Slot, Span, slot_minutes }
+import ./timetable { Alignment }
 
 // A guest who stays for three of the days counts as three guest nights.
 pub data Rate { records: Int = 0, guest_nights: Int = 0 }
@@ -26,11 +28,18 @@ pub fn guests_staying(day: Day, filter: Filter) -> Int {
   // The guests are that night's, and only those on the chosen floors.
   claim if filter.floors.is_empty() { result == day.guest_count() }
   claim if filter.floors.size == 1 { result == day.guests[filter.floors[0] - 1] }
+  claim if not filter.floors.is_empty() {
+    result == range_list(0, floor_count)
+      .sum(i => if filter.floors.has(i + 1) { Int(day.guests[i]) } else { 0 })
+  }
 
   all_floors.sum(floor => if allows(filter.floors, floor) { day.guests_on(floor) } else { 0 })
 }
 
 pub fn measure_day(day: Day, filter: Filter) -> Rate {
+  claim result.records == day.records.count(it => filter.allows_record(it))
+  claim result.guest_nights == guests_staying(day, filter)
+
   Rate {
     records: day.records.count(record => filter.allows_record(record)),
     guest_nights: guests_staying(day, filter),
@@ -57,6 +66,19 @@ pub fn measure(days: [Day], filter: Filter) -> Rate {
   }
 
   total
+}
+
+// The curve counts the records of the days that `narrow` gives, and divides by the guests that
+// `measure` gives. By any alignment, those are the same records, and the guests of the same days.
+pub proof fn the_curve_has_its_own_guests(days: [Day], filter: Filter, alignment: Alignment) {
+  claim count_by_slot(filter.narrow(days), alignment).sum() == measure(days, filter).records
+  claim filter.narrow(days).sum(day => guests_staying(day, filter))
+    == measure(days, filter).guest_nights
+}
+
+// A brush changes which records are counted, and never which guests.
+pub proof fn a_brush_keeps_the_guests(days: [Day], filter: Filter, span: Span) {
+  claim measure(within(days, span), filter).guest_nights == measure(days, filter).guest_nights
 }
 
 // Returns the records an hour for each hundred guests, in each of these slots.

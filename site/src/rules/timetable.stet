@@ -25,6 +25,8 @@ pub data Timetable { fajr: Minute, dhuhr: Minute, asr: Minute, maghrib: Minute, 
   where fajr < dhuhr < asr < maghrib < isha
 
 pub fn Timetable.time_of(self, anchor: Anchor) -> Minute {
+  claim result == [0, @fajr, @dhuhr, @asr, @maghrib, @isha][Int(anchor)]
+
   match anchor {
     :midnight => 0
     :fajr => @fajr

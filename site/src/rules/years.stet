@@ -28,6 +28,13 @@ pub fn lay_out(days: [Day], year: Int) -> List<Int?> {
 }
 
 pub fn years_of(days: [Day]) -> List<Int> {
+  // Every Islamic year that has a day gets a strip, and just one.
+  claim every year: Int {
+    result.has(year) == days.any(day => day.islamic.year == year)
+  }
+
+  claim every later in 0..result.size { not result[..later].has(result[later]) }
+
   var years = List<Int>()
   for day in days { years.push_unique(day.islamic.year) }
   years

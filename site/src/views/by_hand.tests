@@ -51,7 +51,11 @@ pub fn five_minute_counts(days: [Day], place: fn(Day, Record) -> (Int, Int)) -> 
 }
 
 // Returns the hourly rate of the busiest five minutes.
-pub fn highest_rate(days: [Day], place: fn(Day, Record) -> (Int, Int), floors: [Int] = every_floor) -> Text {
+pub fn highest_rate(
+  days: [Day],
+  place: fn(Day, Record) -> (Int, Int),
+  floors: [Int] = every_floor,
+) -> Text {
   per_hundred(12 * (five_minute_counts(days, place).max() else 0), guests(days, floors))
 }
 
