@@ -3,10 +3,12 @@
 // for another peak.
 import ./contest { clearly_beats }
 import ./filter { within }
-import ./hotel { Day }
-import ./profile { count_by_slot, record_count }
-import ./spans { Span, slot_minutes, span_of }
-import ./timetable { Alignment, clock_time, minutes_per_day }
+import ./hotel { Day, Record }
+import ./profile { a_span_holds_its_slots, count_by_slot, count_in, record_count }
+import ./spans { Span, slot_at, slot_count, slot_minutes, span_of }
+import ./timetable { Alignment, Timetable, clock_time, minutes_per_day }
+
+part proofs/peaks
 
 // `records` leaves out any that a sharper peak has already taken.
 pub data Peak { span: Span, records: Int }
@@ -23,6 +25,10 @@ const lowest_height = 12
 data Counted { alignment: Alignment, counts: List<Int>, history: [Int], crest: Int }
 
 fn Counted.of(days: [Day], alignment: Alignment, history: [Int]) -> Counted {
+  claim result.alignment == alignment and result.counts == count_by_slot(days, alignment)
+  claim 0 <= result.crest <= slot_count - crest_slots
+  claim is_level(result.counts, max(0, quarter_hour(result.counts, result.crest)) + 1)
+
   counts = count_by_slot(days, alignment)
   Counted { alignment, crest: crest_of(counts), counts, history }
 }
@@ -38,14 +44,33 @@ pub fn find(days: [Day], history: [Day]) -> List<Peak> {
   // Together, the peaks never claim more records than there are.
   claim result.sum(peak => peak.records) <= record_count(days)
 
+  // A peak has the records that are in it on their own day, and in no sharper peak.
+  claim are_counted(result, days)
+  claim every peak in result { peak.records > 0 }
+  claim terminates
+
+  // No rush is missed. By either clock, what the peaks leave has no quarter of an hour that's tall
+  // enough to be another.
+  claim has_no_rush(left_by(spans_of(result), days), cutoff_for(days))
+
   cutoff = max(lowest_height, 2 * record_count(days) / crests_per_day)
   history_by_clock = count_by_slot(history, clock_time)
   history_by_prayer = count_by_slot(history, :nearest_prayer)
   var peaks = List<Peak>(), rest = days.list()
   loop {
+    invariant rest == left_by(spans_of(peaks), days) and are_counted(peaks, days)
+    invariant peaks.sum(peak => peak.records) + record_count(rest) == record_count(days)
+    invariant every peak in peaks { peak.records > 0 }
+    decreases record_count(rest)
+
     by_clock = Counted.of(rest, clock_time, history_by_clock)
     by_prayer = Counted.of(rest, :nearest_prayer, history_by_prayer)
-    if max(by_clock.height(), by_prayer.height()) < cutoff { return peaks }
+    if max(by_clock.height(), by_prayer.height()) < cutoff {
+      prove is_level(by_clock.counts, cutoff) and is_level(by_prayer.counts, cutoff)
+      prove has_no_rush(rest, cutoff) and cutoff == cutoff_for(days)
+      return peaks
+    }
+
     span = if by_clock.height() >= by_prayer.height() {
       sharpest(rest, by_clock, by_prayer, cutoff)
     } else {
@@ -54,11 +79,58 @@ pub fn find(days: [Day], history: [Day]) -> List<Peak> {
 
     before = record_count(rest)
     rest = outside(rest, span)
-    peaks.push(Peak { span, records: before - record_count(rest) })
+    peak = Peak { span, records: before - record_count(rest) }
+    proof one_more_peak(peaks, peak, days)
+    peaks.push(peak)
   }
 }
 
+pub spec fn spans_of(peaks: [Peak]) -> [Span] { peaks.map(peak => peak.span) }
+
+// The same days, without the records that are in any of these spans.
+pub spec fn left_by(taken: [Span], days: [Day]) -> [Day] {
+  days.map(day => Day { ..day, records: left_on(taken, day.timetable, day.records) })
+}
+
+spec fn left_on(taken: [Span], times: Timetable, records: [Record]) -> [Record] {
+  records.filter(it => every span in taken { not span.holds(times, it.minute) })
+}
+
+spec fn are_counted(peaks: [Peak], days: [Day]) -> Bool {
+  every i, peak in peaks {
+    peak.records == count_in(peak.span, left_by(spans_of(peaks[..i]), days))
+  }
+}
+
+pub spec fn cutoff_for(days: [Day]) -> Int {
+  max(12, 2 * days.sum(day => Int(day.records.size)) / 96)
+}
+
+pub spec fn has_no_rush(days: [Day], cutoff: Int) -> Bool {
+  is_level(count_by_slot(days, clock_time), cutoff)
+    and is_level(count_by_slot(days, :nearest_prayer), cutoff)
+}
+
+spec fn is_level(counts: [Int], cutoff: Int) -> Bool {
+  every slot in 0..counts.size - 2 { quarter_hour(counts, slot) < cutoff }
+}
+
+spec fn quarter_hour(counts: [Int], slot: Int) -> Int {
+  if 0 <= slot < counts.size - 2 { counts[slot] + counts[slot + 1] + counts[slot + 2] } else { 0 }
+}
+
+spec fn without(span: Span, days: [Day]) -> [Day] {
+  days.map(day => Day {
+    ..day,
+    records: day.records.filter(it => not span.holds(day.timetable, it.minute)),
+  })
+}
+
 fn outside(days: [Day], span: Span) -> List<Day> {
+  claim result == without(span, days)
+  claim result.sum(day => Int(day.records.size)) + count_in(span, days)
+    == days.sum(day => Int(day.records.size))
+
   days.map(
     day => day.with_records(day.records.filter(it => not span.holds(day.timetable, it.minute)))
   )
@@ -66,26 +138,48 @@ fn outside(days: [Day], span: Span) -> List<Day> {
 
 // Returns the leader's tallest peak, on whichever clock it keeps.
 fn sharpest(days: [Day], leader: Counted, other: Counted, cutoff: Int) -> Span {
+  proved require leader.counts == count_by_slot(days, leader.alignment)
+  proved require other.counts == count_by_slot(days, other.alignment)
+  proved require 0 <= leader.crest <= slot_count - crest_slots
+    and quarter_hour(leader.counts, leader.crest) >= lowest_height
+  claim count_in(result, days) > 0
+
   span = spread_from(leader.counts, leader.crest, cutoff)
+  proof a_span_holds_its_slots(days, leader.alignment, slot_at(span.anchor, span.from), span)
   if clearly_beats(leader.height(), other.height()) { return span }
 
   // The other clock's tallest may be a different rush, so look for this one's records there.
   twin = crest_of(count_by_slot(within(days, span), other.alignment))
   keeps_other_clock = not clearly_beats(leader.height(), height_at(other.counts, twin))
     and height_at(other.history, twin) > height_at(leader.history, leader.crest)
-  if keeps_other_clock { spread_from(other.counts, twin, cutoff) } else { span }
+  if not keeps_other_clock { return span }
+  moved = spread_from(other.counts, twin, cutoff)
+  proof a_span_holds_its_slots(days, other.alignment, slot_at(moved.anchor, moved.from), moved)
+  moved
 }
 
 fn crest_of(counts: [Int]) -> Int {
+  require counts.size >= crest_slots
+  claim 0 <= result <= counts.size - crest_slots
+  claim is_level(counts, max(0, quarter_hour(counts, result)) + 1)
+
   var crest = 0, height = 0
-  for slot in 0..=counts.size - crest_slots {
+  for slot in 0..counts.size - crest_slots + 1 {
+    invariant 0 <= crest <= counts.size - crest_slots
+      and height <= max(0, quarter_hour(counts, crest))
+    invariant every earlier in 0..slot { quarter_hour(counts, earlier) <= height }
+
     if height_at(counts, slot) > height { (crest, height) = (slot, height_at(counts, slot)) }
   }
 
   crest
 }
 
-fn height_at(counts: [Int], crest: Int) -> Int { counts[crest..crest + crest_slots].sum() }
+fn height_at(counts: [Int], crest: Int) -> Int {
+  claim result == quarter_hour(counts, crest)
+
+  counts[crest..crest + crest_slots].sum()
+}
 
 // One quiet slot doesn't end a peak if there's enough just past it to look like another. `step` is
 // −1 to the left of the crest, and 1 to its right.
@@ -100,6 +194,13 @@ fn reaches(counts: [Int], slot: Int, step: Int, lowest: Int, cutoff: Int) -> Boo
 // A peak reaches out from its crest until it falls below a fifth of its height. A tall one goes
 // right down to the cutoff, or its shoulder would be left to look like another.
 fn spread_from(counts: [Int], crest: Int, cutoff: Int) -> Span {
+  proved require counts.size == slot_count
+    and 0 <= crest <= slot_count - crest_slots
+    and quarter_hour(counts, crest) > 0
+  claim -minutes_per_day <= result.from < minutes_per_day
+  claim result.covers(span_of(slot_at(result.anchor, result.from)))
+  claim counts[slot_at(result.anchor, result.from)] > 0
+
   foot = min(height_at(counts, crest).ceil_div(5), cutoff)
   lowest = max(1, foot.ceil_div(crest_slots))
   var first = crest, last = crest + crest_slots - 1
@@ -107,7 +208,21 @@ fn spread_from(counts: [Int], crest: Int, cutoff: Int) -> Span {
   while last + 1 < counts.size and reaches(counts, last + 1, 1, lowest, cutoff) { last += 1 }
 
   // A spike that's narrower than a crest leaves empty slots at the crest's ends.
-  while first < last and counts[first] < lowest { first += 1 }
+  spec top = if counts[crest] >= lowest {
+    crest
+  } else if counts[crest + 1] >= lowest {
+    crest + 1
+  } else {
+    crest + 2
+  }
+
+  prove counts[top] >= lowest
+  while first < last and counts[first] < lowest {
+    invariant 0 <= first <= top <= last < counts.size
+
+    first += 1
+  }
+
   while first < last and counts[last] < lowest { last -= 1 }
 
   span_over(first, last)

@@ -1,6 +1,6 @@
 // Many days' records, laid over each other by one alignment.
 import ./hotel { Day, Record }
-import ./spans { slot_count, slot_for }
+import ./spans { Slot, Span, slot_count, slot_for, span_of }
 import ./timetable { Alignment, Timetable }
 
 pub fn record_count(days: [Day]) -> Int { days.sum(day => Int(day.records.size)) }
@@ -28,6 +28,22 @@ pub fn count_by_slot(days: [Day], alignment: Alignment) -> List<Int> {
   }
 
   counts
+}
+
+// How many of the records are in the span, on their own day.
+pub spec fn count_in(span: Span, days: [Day]) -> Int {
+  days.sum(day => day.records.count(it => span.holds(day.timetable, it.minute)))
+}
+
+// By any alignment, a brush that covers a slot holds all the records that are counted there.
+pub proof fn a_span_holds_its_slots(days: [Day], alignment: Alignment, slot: Slot, span: Span) {
+  require span.covers(span_of(slot))
+  claim count_by_slot(days, alignment)[slot] <= count_in(span, days)
+
+  prove every day in days {
+    in_slot(day.records, day.timetable, alignment, slot)
+      <= day.records.count(it => span.holds(day.timetable, it.minute))
+  }
 }
 
 fn add_day(edit counts: List<Int>, day: Day, alignment: Alignment) {

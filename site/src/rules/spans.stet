@@ -13,6 +13,10 @@ pub fn Span.holds(self, times: Timetable, minute: Minute) -> Bool {
   @from <= times.minutes_from(@anchor, minute) < @to
 }
 
+pub spec fn Span.covers(self, other: Span) -> Bool {
+  @anchor == other.anchor and @from <= other.from and other.to <= @to
+}
+
 // Returns where the span falls on one day's clock.
 pub fn Span.by_clock(self, times: Timetable) -> Span {
   claim every minute: Minute { result.holds(times, minute) == @holds(times, minute) }
