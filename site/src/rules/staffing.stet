@@ -33,7 +33,8 @@ fn shows_the_hours_of(other: Day, day: Day) -> Bool {
 pub fn plan(history: [Day], day: Day, guests: u16) -> Plan {
   claim every shift in result.shifts { is_on_time(shift, day.timetable) and is_staffed(shift) }
 
-  models = history.filter(other => other.date != day.date and shows_the_hours_of(other, day))
+  others = history.filter(other => other.date != day.date)
+  models = others.filter(other => shows_the_hours_of(other, day))
   alike = models.filter(other => are_alike(other, day))
   var shifts = List<Shift>()
   for service in Service.all {
@@ -44,7 +45,7 @@ pub fn plan(history: [Day], day: Day, guests: u16) -> Plan {
     if guests == 0 or usual.records == 0 or usual.guest_nights == 0 { continue }
     demand = only.narrow(models)
     total = record_count(demand)
-    for peak in peaks.find(demand, only.narrow(history)) {
+    for peak in peaks.find(demand, only.narrow(others)) {
       // The peak gets its share of what this many guests would bring on a day of this kind.
       expected = (peak.records * usual.records * guests).ceil_div(total * usual.guest_nights)
       shifts.push(shift_for(service, peak.span, expected, day.timetable))

@@ -49,6 +49,12 @@ test "there are no shifts without guests, or without other days to learn from" {
   expect plan(history(), winter_day(), 40) == Plan { shifts: [], days_learned_from: 0 }
 }
 
+test "a date's own records don't even settle which clock a peak keeps" {
+  // One other day can't tell the clocks apart, and this date's own rush is before its Fajr.
+  own = Day { ..spring_day(), records: List.filled_by(40, i => record(at(4, 13) + i / 2)) }
+  expect plan(history() + [own], own, 40) == plan(history(), spring_day(), 40)
+}
+
 test "Fridays and Ramadan aren't planned from ordinary days" {
   expect are_alike(winter_day(), summer_day())
   expect not are_alike(winter_day(), Day { ..winter_day(), date: civil("2025-01-17") })
