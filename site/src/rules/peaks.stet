@@ -51,7 +51,7 @@ pub fn find(days: [Day], history: [Day]) -> List<Peak> {
 
   // No rush is missed. By either clock, what the peaks leave has no quarter of an hour that's tall
   // enough to be another.
-  claim has_no_rush(left_by(spans_of(result), days), cutoff_for(days))
+  claim leaves_no_rush(spans_of(result), days)
 
   cutoff = max(lowest_height, 2 * record_count(days) / crests_per_day)
   history_by_clock = count_by_slot(history, clock_time)
@@ -88,7 +88,7 @@ pub fn find(days: [Day], history: [Day]) -> List<Peak> {
 pub spec fn spans_of(peaks: [Peak]) -> [Span] { peaks.map(peak => peak.span) }
 
 // The same days, without the records that are in any of these spans.
-pub spec fn left_by(taken: [Span], days: [Day]) -> [Day] {
+spec fn left_by(taken: [Span], days: [Day]) -> [Day] {
   days.map(day => Day { ..day, records: left_on(taken, day.timetable, day.records) })
 }
 
@@ -96,17 +96,20 @@ spec fn left_on(taken: [Span], times: Timetable, records: [Record]) -> [Record] 
   records.filter(it => every span in taken { not span.holds(times, it.minute) })
 }
 
-spec fn are_counted(peaks: [Peak], days: [Day]) -> Bool {
+pub spec fn are_counted(peaks: [Peak], days: [Day]) -> Bool {
   every i, peak in peaks {
     peak.records == count_in(peak.span, left_by(spans_of(peaks[..i]), days))
   }
 }
 
-pub spec fn cutoff_for(days: [Day]) -> Int {
-  max(12, 2 * days.sum(day => Int(day.records.size)) / 96)
+pub spec fn leaves_no_rush(taken: [Span], days: [Day]) -> Bool {
+  opaque
+  has_no_rush(left_by(taken, days), cutoff_for(days))
 }
 
-pub spec fn has_no_rush(days: [Day], cutoff: Int) -> Bool {
+spec fn cutoff_for(days: [Day]) -> Int { max(12, 2 * days.sum(day => Int(day.records.size)) / 96) }
+
+spec fn has_no_rush(days: [Day], cutoff: Int) -> Bool {
   is_level(count_by_slot(days, clock_time), cutoff)
     and is_level(count_by_slot(days, :nearest_prayer), cutoff)
 }

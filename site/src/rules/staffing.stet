@@ -1,9 +1,9 @@
 // Turning the peaks of past days into staffing times for one date.
 import ./filter { Filter }
 import ./hotel { Day, Service }
-import ./peaks { Peak }
+import ./peaks { Peak, leaves_no_rush }
 import ./profile { record_count }
-import ./rates
+import ./rates { Rate }
 import ./spans { Span }
 import ./timetable { Minute, Timetable }
 
@@ -29,31 +29,198 @@ fn shows_the_hours_of(other: Day, day: Day) -> Bool {
   are_alike(other, day) or (is_friday_at_mina and is_ordinary_friday)
 }
 
-// A date that's in the history isn't planned from its own records.
+// The days that a date is planned from. A date that's in the history isn't one of its own `others`.
+// `models` are those that show its hours, and `alike` are those of just its kind.
+data Sources { others: List<Day>, models: List<Day>, alike: List<Day> }
+
+fn sources_for(history: [Day], day: Day) -> Sources {
+  claim every other in result.others + result.models + result.alike { other.date != day.date }
+  claim result.models == history.filter(it => it.date != day.date and shows_the_hours_of(it, day))
+  claim result.alike == history.filter(it => it.date != day.date and are_alike(it, day))
+
+  // A Friday is only planned from Fridays, and a day of fasting from days of fasting, and no other
+  // day is planned from those.
+  claim every other in result.models + result.alike {
+    (other.weekday() == :friday) == (day.weekday() == :friday)
+      and (other.islamic.month == :ramadan) == (day.islamic.month == :ramadan)
+  }
+
+  Sources {
+    others: history.filter(it => it.date != day.date),
+    models: history.filter(it => it.date != day.date and shows_the_hours_of(it, day)),
+    alike: history.filter(it => it.date != day.date and are_alike(it, day)),
+  }
+}
+
+// One service's peaks on the model days, which have `total` of its records, and its usual rate on
+// the days that are alike.
+data Lesson { peaks: List<Peak>, total: Int, usual: Rate }
+
+fn Sources.learn(self, service: Service) -> Lesson {
+  spec shown = demand_on(@models, service)
+  claim result.total == shown.sum(day => Int(day.records.size))
+  claim result.usual.records
+    == @alike.sum(day => Int(day.records.count(it => it.service == service)))
+  claim result.usual.guest_nights == @alike.sum(day => day.guest_count())
+  claim peaks.are_counted(result.peaks, shown) and every peak in result.peaks { peak.records > 0 }
+  claim leaves_no_rush(peaks.spans_of(result.peaks), shown)
+
+  only = Filter { services: [service] }
+  demand = only.narrow(@models)
+  prove every day: Day { only.allows_day(day) }
+  prove every it: hotel.Record { only.allows_record(it) == (it.service == service) }
+  prove @models.filter(day => only.allows_day(day)) == @models
+  prove every day in @models {
+    day.records.filter(it => only.allows_record(it))
+      == day.records.filter(it => it.service == service)
+  }
+
+  prove demand == shown
+  Lesson {
+    peaks: peaks.find(demand, only.narrow(@others)),
+    total: record_count(demand),
+    usual: rates.measure(@alike, only),
+  }
+}
+
+spec fn demand_on(days: [Day], service: Service) -> [Day] {
+  days.map(day => Day { ..day, records: day.records.filter(it => it.service == service) })
+}
+
+fn Lesson.needs_staff(self, guests: u16) -> Bool {
+  guests > 0 and @usual.records > 0 and @usual.guest_nights > 0
+}
+
 pub fn plan(history: [Day], day: Day, guests: u16) -> Plan {
+  spec learned_from = sources_for(history, day)
   claim every shift in result.shifts { is_on_time(shift, day.timetable) and is_staffed(shift) }
 
-  others = history.filter(other => other.date != day.date)
-  models = others.filter(other => shows_the_hours_of(other, day))
-  alike = models.filter(other => are_alike(other, day))
-  var shifts = List<Shift>()
-  for service in Service.all {
-    invariant every shift in shifts { is_on_time(shift, day.timetable) and is_staffed(shift) }
+  // The shifts are just those of each service's peaks, in the order that they start.
+  claim every service: Service {
+    is_permutation(
+      result.shifts.filter(it => it.service == service),
+      shifts_for(learned_from, service, day.timetable, guests),
+    )
+  }
 
-    only = Filter { services: [service] }
-    usual = rates.measure(alike, only)
-    if guests == 0 or usual.records == 0 or usual.guest_nights == 0 { continue }
-    demand = only.narrow(models)
-    total = record_count(demand)
-    for peak in peaks.find(demand, only.narrow(others)) {
-      // The peak gets its share of what this many guests would bring on a day of this kind.
-      expected = (peak.records * usual.records * guests).ceil_div(total * usual.guest_nights)
-      shifts.push(shift_for(service, peak.span, expected, day.timetable))
+  claim every i in 1..result.shifts.size { result.shifts[i - 1].start <= result.shifts[i].start }
+
+  // No rush goes unstaffed. Outside a service's shifts, the days that were learned from have no
+  // quarter of an hour that's busy enough to be a peak, by either clock.
+  claim every service: Service {
+    if guests > 0 and is_used(service, learned_from.alike) {
+      leaves_no_rush(peaks_staffed(result.shifts, service), demand_on(learned_from.models, service))
     }
   }
 
+  // Nobody is called in for nothing.
+  claim every shift in result.shifts { guests > 0 and shift.expected > 0 and shift.staff > 0 }
+  claim result.days_learned_from == learned_from.models.size
+
+  sources = sources_for(history, day)
+  var shifts = List<Shift>()
+  for done, service in Service.all {
+    invariant every shift in shifts {
+      is_on_time(shift, day.timetable)
+        and is_staffed(shift)
+        and guests > 0
+        and shift.expected > 0
+        and shift.staff > 0
+        and Int(shift.service) < done
+    }
+
+    invariant every earlier: Service {
+      if Int(earlier) < done {
+        shifts.filter(it => it.service == earlier)
+          == shifts_for(sources, earlier, day.timetable, guests)
+      }
+    }
+
+    invariant every earlier: Service {
+      if Int(earlier) < done and guests > 0 and is_used(earlier, sources.alike) {
+        leaves_no_rush(peaks_staffed(shifts, earlier), demand_on(sources.models, earlier))
+      }
+    }
+
+    more = shifts_for(sources, service, day.timetable, guests)
+    prove Int(service) == done
+    prove shifts.filter(it => it.service == service) == []
+      and more.filter(it => it.service == service) == more
+    prove every other: Service {
+      other == service or more.filter(it => it.service == other) == []
+    }
+
+    shifts.append(more)
+  }
+
+  spec unsorted = shifts
   shifts.sort_by(shift => shift.start)
-  Plan { shifts, days_learned_from: models.size }
+  prove every service: Service {
+    leaves_no_rush(peaks_staffed(unsorted, service), demand_on(sources.models, service))
+      == leaves_no_rush(peaks_staffed(shifts, service), demand_on(sources.models, service))
+  } by {
+    prove is_permutation(
+      unsorted.filter(it => it.service == service),
+      shifts.filter(it => it.service == service),
+    )
+    peaks.order_is_ignored(
+      peaks_staffed(unsorted, service),
+      peaks_staffed(shifts, service),
+      demand_on(sources.models, service),
+    )
+  }
+
+  Plan { shifts, days_learned_from: sources.models.size }
+}
+
+spec fn is_used(service: Service, days: [Day]) -> Bool {
+  days.sum(day => Int(day.records.count(it => it.service == service))) > 0
+    and days.sum(day => day.guest_count()) > 0
+}
+
+spec fn peaks_staffed(shifts: [Shift], service: Service) -> [Span] {
+  shifts.filter(it => it.service == service).map(it => it.peak)
+}
+
+fn shifts_for(sources: Sources, service: Service, times: Timetable, guests: u16) -> List<Shift> {
+  // Each peak gets one shift, which expects the right amount.
+  spec learned = sources.learn(service)
+  claim result.size == if learned.needs_staff(guests) { learned.peaks.size } else { 0 }
+  claim every i, shift in result {
+    shift.service == service
+      and shift.peak == learned.peaks[i].span
+      and expects_its_share(shift, learned.peaks[i], learned, guests)
+  }
+
+  claim every shift in result {
+    shift.service == service
+      and is_on_time(shift, times)
+      and is_staffed(shift)
+      and guests > 0
+      and shift.expected > 0
+      and shift.staff > 0
+  }
+
+  claim if guests > 0 and is_used(service, sources.alike) {
+    leaves_no_rush(result.map(it => it.peak), demand_on(sources.models, service))
+  }
+
+  lesson = sources.learn(service)
+  if not lesson.needs_staff(guests) { return [] }
+  lesson.peaks.map(peak => {
+    expected = (peak.records * lesson.usual.records * guests).ceil_div(
+      lesson.total * lesson.usual.guest_nights
+    )
+    shift_for(service, peak.span, expected, times)
+  })
+}
+
+// A peak gets its share of what this many guests would bring on a day of this kind, rounded up.
+spec fn expects_its_share(shift: Shift, peak: Peak, lesson: Lesson, guests: Int) -> Bool {
+  whole = lesson.total * lesson.usual.guest_nights
+  (shift.expected - 1) * whole
+    < peak.records * lesson.usual.records * guests
+    <= shift.expected * whole
 }
 
 // Staff come 10 to 14 minutes before the peak, and leave within 5 minutes after it.
@@ -70,6 +237,7 @@ spec fn is_staffed(shift: Shift) -> Bool {
 }
 
 fn shift_for(service: Service, peak: Span, expected: Int, times: Timetable) -> Shift {
+  claim result.service == service and result.peak == peak and result.expected == expected
   claim is_on_time(result, times) and is_staffed(result)
 
   // No guest who comes during the peak finds that its staff have gone, or aren't there yet.

@@ -28,3 +28,25 @@ proof fn one_more_on_a_day(taken: [Span], span: Span, times: Timetable, records:
     one_more_on_a_day(taken, span, times, records[..records.size - 1])
   }
 }
+
+pub proof fn order_is_ignored(a: [Span], b: [Span], days: [Day]) {
+  require is_permutation(a, b)
+  claim leaves_no_rush(a, days) == leaves_no_rush(b, days)
+
+  prove every day in days {
+    left_on(a, day.timetable, day.records) == left_on(b, day.timetable, day.records)
+  } by {
+    order_is_ignored_on_a_day(a, b, day.timetable, day.records)
+  }
+
+  prove left_by(a, days) == left_by(b, days)
+}
+
+proof fn order_is_ignored_on_a_day(a: [Span], b: [Span], times: Timetable, records: [Record]) {
+  require is_permutation(a, b)
+  claim left_on(a, times, records) == left_on(b, times, records)
+
+  if records.size > 0 {
+    order_is_ignored_on_a_day(a, b, times, records[..records.size - 1])
+  }
+}
