@@ -5,8 +5,32 @@ import ./spans { Slot, Span, slot_minutes }
 import ./timetable { Alignment, Anchor, Minute, Timetable, minutes_per_day, prayers }
 
 pub type Axis { pub readonly alignment: Alignment, pub readonly lanes: List<Span> }
+  // No anchor has two lanes, and each lane is made of whole slots.
+  claim every later in 0..@lanes.size {
+    every earlier in 0..later { Int(@lanes[earlier].anchor) < Int(@lanes[later].anchor) }
+  }
+  claim every lane in @lanes { is_whole_slots(lane) }
+
+spec fn is_whole_slots(lane: Span) -> Bool {
+  lane.from % 5 == 0
+    and lane.to % 5 == 0
+    and -minutes_per_day <= lane.from
+    and lane.to <= minutes_per_day
+}
 
 pub fn Axis.new(days: [Day], alignment: Alignment) -> Axis {
+  claim result.alignment == alignment
+
+  // Every minute of every day has a lane to go in.
+  claim every day in days {
+    every minute: Minute {
+      any lane in result.lanes {
+        lane.anchor == day.timetable.anchor_for(minute, alignment)
+          and lane.holds(day.timetable, minute)
+      }
+    }
+  }
+
   anchors: List<Anchor> = match alignment {
     :from(anchor) => [anchor]
     :nearest_prayer => prayers
@@ -16,7 +40,7 @@ pub fn Axis.new(days: [Day], alignment: Alignment) -> Axis {
 }
 
 fn lane_for(days: [Day], anchor: Anchor, alignment: Alignment) -> Span {
-  claim result.anchor == anchor and result.from % 5 == 0 and result.to % 5 == 0
+  claim result.anchor == anchor and is_whole_slots(result)
 
   // No minute of any day falls off the end of its lane.
   claim every day in days {
@@ -57,14 +81,58 @@ pub fn Axis.length(self) -> Int { @lanes.sum(lane => lane.minutes()) }
 
 // The slots that the axis shows, from left to right.
 pub fn Axis.slots(self) -> List<Slot> {
+  claim is_ascending(result)
+  claim every slot: Slot {
+    result.has(slot) == any lane in @lanes { lane.covers(spans.span_of(slot)) }
+  }
+
   var slots = List<Slot>()
-  for lane in @lanes {
-    for offset in lane.from..lane.to by slot_minutes {
-      slots.push(spans.slot_at(lane.anchor, offset))
+  for done, lane in @lanes {
+    invariant is_ascending(slots)
+    invariant every slot: Slot {
+      slots.has(slot) == any earlier in @lanes[..done] { earlier.covers(spans.span_of(slot)) }
     }
+
+    more = slots_in(lane)
+    prove every slot in slots { Int(spans.span_of(slot).anchor) < Int(lane.anchor) }
+    prove every slot in slots {
+      every next in more { slot < next }
+    }
+
+    slots.append(more)
   }
 
   slots
+}
+
+spec fn is_ascending(slots: [Slot]) -> Bool {
+  every later in 0..slots.size {
+    every earlier in 0..later { slots[earlier] < slots[later] }
+  }
+}
+
+fn slots_in(lane: Span) -> List<Slot> {
+  proved require is_whole_slots(lane)
+  claim is_ascending(result)
+  claim every slot: Slot { result.has(slot) == lane.covers(spans.span_of(slot)) }
+
+  first = spans.slot_at(lane.anchor, lane.from)
+  count = lane.minutes() / slot_minutes
+  prove every slot: Slot {
+    lane.covers(spans.span_of(slot)) == (first <= slot < first + count)
+  }
+
+  found: List<Slot> = List.filled_by(count, i => first + i)
+  prove every slot in first..first + count { found[slot - first] == slot }
+  found
+}
+
+// An axis that's made for some days shows each of their minutes in just one of its columns.
+pub proof fn shows_each_minute_once(days: [Day], alignment: Alignment, day: Day, minute: Minute) {
+  require days.has(day)
+
+  spec slots = Axis(days, alignment).slots()
+  claim slots.has(spans.slot_for(day.timetable, minute, alignment)) and is_ascending(slots)
 }
 
 // Returns the place of the anchor itself, or none if it has no lane here.
