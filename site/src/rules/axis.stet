@@ -87,21 +87,7 @@ pub fn Axis.slots(self) -> List<Slot> {
   }
 
   var slots = List<Slot>()
-  for done, lane in @lanes {
-    invariant is_ascending(slots)
-    invariant every slot: Slot {
-      slots.has(slot) == any earlier in @lanes[..done] { earlier.covers(spans.span_of(slot)) }
-    }
-
-    more = slots_in(lane)
-    prove every slot in slots { Int(spans.span_of(slot).anchor) < Int(lane.anchor) }
-    prove every slot in slots {
-      every next in more { slot < next }
-    }
-
-    slots.append(more)
-  }
-
+  for lane in @lanes { slots.append(slots_in(lane)) }
   slots
 }
 
@@ -118,10 +104,6 @@ fn slots_in(lane: Span) -> List<Slot> {
 
   first = spans.slot_at(lane.anchor, lane.from)
   count = lane.minutes() / slot_minutes
-  prove every slot: Slot {
-    lane.covers(spans.span_of(slot)) == (first <= slot < first + count)
-  }
-
   found: List<Slot> = List.filled_by(count, i => first + i)
   prove every slot in first..first + count { found[slot - first] == slot }
   found

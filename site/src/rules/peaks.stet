@@ -60,16 +60,11 @@ pub fn find(days: [Day], history: [Day]) -> List<Peak> {
   loop {
     invariant rest == left_by(spans_of(peaks), days) and are_counted(peaks, days)
     invariant peaks.sum(peak => peak.records) + record_count(rest) == record_count(days)
-    invariant every peak in peaks { peak.records > 0 }
     decreases record_count(rest)
 
     by_clock = Counted.of(rest, clock_time, history_by_clock)
     by_prayer = Counted.of(rest, :nearest_prayer, history_by_prayer)
-    if max(by_clock.height(), by_prayer.height()) < cutoff {
-      prove is_level(by_clock.counts, cutoff) and is_level(by_prayer.counts, cutoff)
-      prove has_no_rush(rest, cutoff) and cutoff == cutoff_for(days)
-      return peaks
-    }
+    if max(by_clock.height(), by_prayer.height()) < cutoff { return peaks }
 
     span = if by_clock.height() >= by_prayer.height() {
       sharpest(rest, by_clock, by_prayer, cutoff)
@@ -219,7 +214,6 @@ fn spread_from(counts: [Int], crest: Int, cutoff: Int) -> Span {
     crest + 2
   }
 
-  prove counts[top] >= lowest
   while first < last and counts[first] < lowest {
     invariant 0 <= first <= top <= last < counts.size
 

@@ -39,11 +39,6 @@ pub spec fn count_in(span: Span, days: [Day]) -> Int {
 pub proof fn a_span_holds_its_slots(days: [Day], alignment: Alignment, slot: Slot, span: Span) {
   require span.covers(span_of(slot))
   claim count_by_slot(days, alignment)[slot] <= count_in(span, days)
-
-  prove every day in days {
-    in_slot(day.records, day.timetable, alignment, slot)
-      <= day.records.count(it => span.holds(day.timetable, it.minute))
-  }
 }
 
 fn add_day(edit counts: List<Int>, day: Day, alignment: Alignment) {

@@ -7,6 +7,8 @@ import ./rates { Rate }
 import ./spans { Span }
 import ./timetable { Minute, Timetable }
 
+part proofs/staffing
+
 pub const lead_minutes = 10
 const roster_step = 5
 
@@ -67,14 +69,8 @@ fn Sources.learn(self, service: Service) -> Lesson {
 
   only = Filter { services: [service] }
   demand = only.narrow(@models)
-  prove every day: Day { only.allows_day(day) }
   prove every it: hotel.Record { only.allows_record(it) == (it.service == service) }
   prove @models.filter(day => only.allows_day(day)) == @models
-  prove every day in @models {
-    day.records.filter(it => only.allows_record(it))
-      == day.records.filter(it => it.service == service)
-  }
-
   prove demand == shown
   Lesson {
     peaks: peaks.find(demand, only.narrow(@others)),
@@ -105,8 +101,8 @@ pub fn plan(history: [Day], day: Day, guests: u16) -> Plan {
 
   claim every i in 1..result.shifts.size { result.shifts[i - 1].start <= result.shifts[i].start }
 
-  // No rush goes unstaffed. Outside a service's shifts, the days that were learned from have no
-  // quarter of an hour that's busy enough to be a peak, by either clock.
+  // No rush goes unstaffed. Outside the peaks that a service's shifts are for, the model days have
+  // no quarter of an hour that's busy enough to be another, by either clock.
   claim every service: Service {
     if guests > 0 and is_used(service, learned_from.alike) {
       leaves_no_rush(peaks_staffed(result.shifts, service), demand_on(learned_from.models, service))
@@ -114,21 +110,14 @@ pub fn plan(history: [Day], day: Day, guests: u16) -> Plan {
   }
 
   // Nobody is called in for nothing.
-  claim every shift in result.shifts { guests > 0 and shift.expected > 0 and shift.staff > 0 }
+  claim every shift in result.shifts { is_needed(shift, guests) }
   claim result.days_learned_from == learned_from.models.size
 
   sources = sources_for(history, day)
   var shifts = List<Shift>()
   for done, service in Service.all {
-    invariant every shift in shifts {
-      is_on_time(shift, day.timetable)
-        and is_staffed(shift)
-        and guests > 0
-        and shift.expected > 0
-        and shift.staff > 0
-        and Int(shift.service) < done
-    }
-
+    invariant every shift in shifts { is_on_time(shift, day.timetable) and is_staffed(shift) }
+    invariant every shift in shifts { is_needed(shift, guests) and Int(shift.service) < done }
     invariant every earlier: Service {
       if Int(earlier) < done {
         shifts.filter(it => it.service == earlier)
@@ -144,33 +133,18 @@ pub fn plan(history: [Day], day: Day, guests: u16) -> Plan {
 
     more = shifts_for(sources, service, day.timetable, guests)
     prove Int(service) == done
-    prove shifts.filter(it => it.service == service) == []
-      and more.filter(it => it.service == service) == more
-    prove every other: Service {
-      other == service or more.filter(it => it.service == other) == []
-    }
-
+    proof services_stay_apart(shifts, more, service)
     shifts.append(more)
   }
 
   spec unsorted = shifts
   shifts.sort_by(shift => shift.start)
-  prove every service: Service {
-    leaves_no_rush(peaks_staffed(unsorted, service), demand_on(sources.models, service))
-      == leaves_no_rush(peaks_staffed(shifts, service), demand_on(sources.models, service))
-  } by {
-    prove is_permutation(
-      unsorted.filter(it => it.service == service),
-      shifts.filter(it => it.service == service),
-    )
-    peaks.order_is_ignored(
-      peaks_staffed(unsorted, service),
-      peaks_staffed(shifts, service),
-      demand_on(sources.models, service),
-    )
-  }
-
+  proof sorting_leaves_no_rush(unsorted, shifts, sources.models)
   Plan { shifts, days_learned_from: sources.models.size }
+}
+
+spec fn is_needed(shift: Shift, guests: Int) -> Bool {
+  guests > 0 and shift.expected > 0 and shift.staff > 0
 }
 
 spec fn is_used(service: Service, days: [Day]) -> Bool {
@@ -192,15 +166,8 @@ fn shifts_for(sources: Sources, service: Service, times: Timetable, guests: u16)
       and expects_its_share(shift, learned.peaks[i], learned, guests)
   }
 
-  claim every shift in result {
-    shift.service == service
-      and is_on_time(shift, times)
-      and is_staffed(shift)
-      and guests > 0
-      and shift.expected > 0
-      and shift.staff > 0
-  }
-
+  claim every shift in result { shift.service == service and is_needed(shift, guests) }
+  claim every shift in result { is_on_time(shift, times) and is_staffed(shift) }
   claim if guests > 0 and is_used(service, sources.alike) {
     leaves_no_rush(result.map(it => it.peak), demand_on(sources.models, service))
   }

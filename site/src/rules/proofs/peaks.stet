@@ -10,7 +10,6 @@ proof fn one_more_peak(peaks: [Peak], peak: Peak, days: [Day]) {
 
   spec taken = spans_of(peaks)
   prove spans_of(peaks + [peak]) == taken + [peak.span]
-  prove every i in 0..=peaks.size { (peaks + [peak])[..i] == peaks[..i] }
   prove every day in days {
     left_on(taken + [peak.span], day.timetable, day.records)
       == left_on(taken, day.timetable, day.records)
@@ -38,8 +37,6 @@ pub proof fn order_is_ignored(a: [Span], b: [Span], days: [Day]) {
   } by {
     order_is_ignored_on_a_day(a, b, day.timetable, day.records)
   }
-
-  prove left_by(a, days) == left_by(b, days)
 }
 
 proof fn order_is_ignored_on_a_day(a: [Span], b: [Span], times: Timetable, records: [Record]) {
