@@ -52,6 +52,18 @@ test "in a short season, each peak is still listed on its own clock, in the day'
   expect anchors.join(" ") == "Fajr Fajr clock Dhuhr Dhuhr Asr Asr Maghrib Maghrib Isha Isha"
 }
 
+test "choosing a weekday or a season doesn't move a rush to the other clock" {
+  set_time_limit(120s)
+  tab = open_page()
+  tab.click("Sunday")
+  expect tab.count(css(".laundry .peaks button")) == 4
+  expect tab.texts(css(".laundry .peaks .by-prayer")) == []
+
+  // On a Friday, only the tour buses keep the wall clock.
+  for bar in ["Sunday", "Friday", "Hajj"] { tab.click(bar) }
+  expect tab.texts(css(".elevator .peaks button")).filter(it => it.has(':')) == ["09:40–10:20"]
+}
+
 test "a few days on one floor get no verdict" {
   set_time_limit(120s)
   tab = open_page()
