@@ -1,8 +1,11 @@
-import ../invented/habits
+import ../invented/habits { Habit }
 import ../invented/logbook
+import ../words
+import ./calendar { Season, Weekday }
 import ./examples { at, record, summer_day, winter_day }
 import ./filter { Filter }
 import ./hotel { Record, Service }
+import ./rates { all_floors }
 
 // This many records a minute, for twenty minutes.
 fn burst(start: Int, each_minute: Int) -> List<Record> {
@@ -70,6 +73,50 @@ test "the invented guests' habits are all found in their records, each on the ri
       peak => peak.span.anchor == habit.anchor and peak.span.from < habit.offset < peak.span.to
     )
   }
+}
+
+// Each way to choose one of these, and the way to choose none.
+fn none_or_one<T: Copy + Owned>(choices: [T]) -> List<List<T>> {
+  var ways: List<List<T>> = [[]]
+  for choice in choices { ways.push([choice]) }
+  ways
+}
+
+fn rushes_on(days: [Day], service: Service) -> Set<Habit> {
+  Set.of(
+    days
+      .flat_map(day => habits.habits_on(day))
+      .filter(it => it.service == service and it.spread < 60)
+  )
+}
+
+// A habit reaches two spreads each way, and the lowest floor is six minutes off its middle.
+fn is_part_of(span: Span, habit: Habit) -> Bool {
+  reach = 2 * habit.spread + 6
+  span.anchor == habit.anchor and span.from - reach <= habit.offset <= span.to + reach
+}
+
+test "on any floor, season and weekday, each peak is on the clock of the habit that made it" {
+  set_time_limit(240s)
+  service = each(Service.all)
+  history = Filter { services: [service] }.narrow(logbook.recorded_days())
+  var mistakes = List<Text>()
+  for seasons in none_or_one(Season.all) {
+    for weekdays in none_or_one(Weekday.all) {
+      days = Filter { seasons, weekdays }.narrow(history)
+      rushes = rushes_on(days, service)
+      for floors in none_or_one(all_floors) {
+        chosen = Filter { floors, seasons, weekdays }
+        for peak in find(chosen.narrow(days), history) {
+          if not rushes.any(habit => is_part_of(peak.span, habit)) {
+            mistakes.push("{words.span(peak.span)} for {words.floors_and_days(chosen)}")
+          }
+        }
+      }
+    }
+  }
+
+  expect mistakes == []
 }
 
 test "pointing near a rise picks it, and pointing at nothing picks nothing" {
