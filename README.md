@@ -65,7 +65,9 @@ still hid a small peak, split one, or gave one to the wrong clock on a few of th
 - Each clock is scored by the records in its busiest 36 five-minute slots. A verdict needs 200
   records, and a lead of over 2% that's also more than the score's square root.
 - A peak needs a quarter of an hour with 12 records, and twice the day's average. Where it's about as
-  sharp by both clocks, the whole history decides. Five quiet minutes don't split it in two.
+  sharp by both clocks, the history of every floor and season decides, with Fridays kept apart. If
+  that shows no clear lead for the prayer, it keeps the wall clock. Five quiet minutes don't split it
+  in two.
 - A date is planned from the other recorded days of its kind: ordinary days, Ramadan's first twenty,
   its last ten, or the days at Mina. Fridays are kept apart. The plan ignores the brush and the
   filters, and staffs each peak for its average rate.

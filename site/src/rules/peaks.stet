@@ -54,8 +54,9 @@ pub fn find(days: [Day], history: [Day]) -> List<Peak> {
   claim leaves_no_rush(spans_of(result), days)
 
   cutoff = max(lowest_height, 2 * record_count(days) / crests_per_day)
-  history_by_clock = count_by_slot(history, clock_time)
-  history_by_prayer = count_by_slot(history, :nearest_prayer)
+  comparable = comparable_to(days, history)
+  history_by_clock = count_by_slot(comparable, clock_time)
+  history_by_prayer = count_by_slot(comparable, :nearest_prayer)
   var peaks = List<Peak>(), rest = days.list()
   loop {
     invariant rest == left_by(spans_of(peaks), days) and are_counted(peaks, days)
@@ -78,6 +79,17 @@ pub fn find(days: [Day], history: [Day]) -> List<Peak> {
     proof one_more_peak(peaks, peak, days)
     peaks.push(peak)
   }
+}
+
+// Friday's noon rushes come at their own times, so other days' rushes would be mistaken for them.
+fn comparable_to(days: [Day], history: [Day]) -> List<Day> {
+  claim every past in result {
+    any day in days { (day.weekday() == :friday) == (past.weekday() == :friday) }
+  }
+
+  has_friday = days.any(day => day.is_friday())
+  has_other = days.any(day => not day.is_friday())
+  history.filter(past => if past.is_friday() { has_friday } else { has_other })
 }
 
 pub spec fn spans_of(peaks: [Peak]) -> [Span] { peaks.map(peak => peak.span) }
@@ -144,16 +156,40 @@ fn sharpest(days: [Day], leader: Counted, other: Counted, cutoff: Int) -> Span {
 
   span = spread_from(leader.counts, leader.crest, cutoff)
   proof a_span_holds_its_slots(days, leader.alignment, slot_at(span.anchor, span.from), span)
-  if clearly_beats(leader.height(), other.height()) { return span }
+  if towers_over(leader.height(), other.height()) { return span }
 
   // The other clock's tallest may be a different rush, so look for this one's records there.
   twin = crest_of(count_by_slot(within(days, span), other.alignment))
-  keeps_other_clock = not clearly_beats(leader.height(), height_at(other.counts, twin))
-    and height_at(other.history, twin) > height_at(leader.history, leader.crest)
-  if not keeps_other_clock { return span }
+  if towers_over(leader.height(), height_at(other.counts, twin)) { return span }
+
+  // A prayer has to be clearly the better guide, or the peak keeps the wall clock.
+  (own, rival) = (height_near(leader.history, leader.crest), height_near(other.history, twin))
+  keeps_own_clock = if leader.alignment == clock_time {
+    not clearly_beats(rival, own)
+  } else {
+    clearly_beats(own, rival)
+  }
+
+  if keeps_own_clock { return span }
   moved = spread_from(other.counts, twin, cutoff)
   proof a_span_holds_its_slots(days, other.alignment, slot_at(moved.anchor, moved.from), moved)
   moved
+}
+
+// The leader was picked for being the taller, so it takes twice what chance gives to be sure.
+fn towers_over(height: Int, other: Int) -> Bool {
+  lead = height - other
+  lead > 0 and lead * lead > 4 * height
+}
+
+// A few days' crest can be a little off the history's, by chance or on a floor that leaves early.
+fn height_near(counts: [Int], crest: Int) -> Int {
+  var height = 0
+  for slot in max(0, crest - crest_slots)..=min(counts.size - crest_slots, crest + crest_slots) {
+    height = max(height, height_at(counts, slot))
+  }
+
+  height
 }
 
 fn crest_of(counts: [Int]) -> Int {
