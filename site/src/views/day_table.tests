@@ -37,3 +37,17 @@ test "a prayer's brush is given by each day's own clock" {
   expect tab.texts(css("#days tbody td"))[..3]
     == ["1 Ramadan 1446", "Sat 1 Mar 2025", "18:19–18:49"]
 }
+
+test "a brush that reaches past midnight is given only the hours that it counts" {
+  set_time_limit(120s)
+  tab = open_page()
+  tab.click("45–15 min before Fajr")
+  tab.type("Start of the brush", "-300")
+  tab.type(css("#days input"), "2025-06-21")
+
+  // Fajr was at 04:11 that day, and is at 05:41 at the latest.
+  expect tab.texts(css("#days tbody td"))[2] == "00:00–03:56"
+  expect tab.texts(css(".drift")) == ["Starts between 00:00 and 00:41 by the clock."]
+  tab.type("End of the brush", "1190")
+  expect tab.texts(css("#days tbody td"))[2] == "All day"
+}
