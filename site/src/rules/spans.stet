@@ -21,6 +21,9 @@ pub spec fn Span.covers(self, other: Span) -> Bool {
 pub fn Span.by_clock(self, times: Timetable) -> Span {
   claim every minute: Minute { result.holds(times, minute) == @holds(times, minute) }
 
+  // It names no hours of the days on either side, whose records the span doesn't hold.
+  claim result.anchor == :midnight and 0 <= result.from and result.to <= minutes_per_day
+
   Span { anchor: :midnight, from: times.time_of(@anchor) + @from, to: times.time_of(@anchor) + @to }
 }
 
