@@ -17,14 +17,20 @@ pub spec fn Span.covers(self, other: Span) -> Bool {
   @anchor == other.anchor and @from <= other.from and other.to <= @to
 }
 
-// Returns where the span falls on one day's clock.
-pub fn Span.by_clock(self, times: Timetable) -> Span {
-  claim every minute: Minute { result.holds(times, minute) == @holds(times, minute) }
+// Returns the hours that the span holds on one day's clock, or none if it misses that day.
+pub fn Span.by_clock(self, times: Timetable) -> Span? {
+  claim every minute: Minute {
+    @holds(times, minute) == (result is some(hours) and hours.from <= minute < hours.to)
+  }
 
   // It names no hours of the days on either side, whose records the span doesn't hold.
-  claim result.anchor == :midnight and 0 <= result.from and result.to <= minutes_per_day
+  claim if result is some(hours) {
+    hours.anchor == :midnight and 0 <= hours.from and hours.to <= minutes_per_day
+  }
 
-  Span { anchor: :midnight, from: times.time_of(@anchor) + @from, to: times.time_of(@anchor) + @to }
+  from = max(0, times.time_of(@anchor) + @from)
+  to = min(minutes_per_day, times.time_of(@anchor) + @to)
+  if from < to { Span { anchor: :midnight, from, to } } else { none }
 }
 
 pub const slot_minutes = 5

@@ -40,8 +40,9 @@ pub view BrushSummary() {
 
 fn drift(span: Span) -> Text {
   if span.anchor == :midnight { return "Starts at the same clock time every day." }
-  starts = explore.shown_days.map(day => day.timetable.time_of(span.anchor) + span.from)
-  (some(earliest), some(latest)) = (starts.min(), starts.max()) else return ""
+  starts = explore.shown_days.filter_map(day => span.by_clock(day.timetable)?.from)
+  (some(earliest), some(latest)) =
+    (starts.min(), starts.max()) else return "None of these days has those minutes."
   "Starts between {words.clock(earliest)} and {words.clock(latest)} by the clock."
 }
 

@@ -42,6 +42,21 @@ test "a click picks a peak, which is counted by each day's own timetable" {
   expect tab.texts(css(".summary dd"))[0] == count.with_commas()
 }
 
+test "a brush has no start on the days that it misses" {
+  set_time_limit(120s)
+  tab = open_page()
+  tab.click("20–45 min after Isha")
+  tab.type("End of the brush", "290")
+  tab.type("Start of the brush", "270")
+
+  // Isha is from 19:08 on, and past 19:29 the brush would start on the next day.
+  expect tab.texts(css(".drift")) == ["Starts between 23:38 and 23:59 by the clock."]
+
+  // Isha is after 20:00 all through Ramadan.
+  tab.click("Ramadan")
+  expect tab.texts(css(".drift")) == ["None of these days has those minutes."]
+}
+
 test "the slider follows the brush and moves its edges, but can't empty it" {
   set_time_limit(120s)
   tab = open_page()

@@ -6,6 +6,7 @@ import ../brush
 import ../explore
 import ../rules/hotel { Day }
 import ../rules/rates
+import ../rules/timetable { minutes_per_day }
 import ../words
 
 pub data DayRow {
@@ -19,6 +20,12 @@ pub data DayRow {
 
 pub DayRow is fields.Fields
 
+fn brushed_hours(day: Day) -> Text {
+  span = brush.settled_span else return "All day"
+  hours = span.by_clock(day.timetable) else panic("a row's day has a record in the brush")
+  if hours.minutes() == minutes_per_day { "All day" } else { words.span(hours) }
+}
+
 fn row_for(day: Day) -> DayRow? {
   if not explore.chosen.allows_day(day) { return none }
   measured = rates.measure_day(day, explore.chosen)
@@ -26,11 +33,7 @@ fn row_for(day: Day) -> DayRow? {
   DayRow {
     islamic: words.islamic_date(day.islamic),
     date: day.date,
-    clock: if brush.settled_span is some(span) {
-      words.span(span.by_clock(day.timetable))
-    } else {
-      "All day"
-    },
+    clock: brushed_hours(day),
     guests: measured.guest_nights,
     records: measured.records,
     rate: try measured.per_hundred_guests(),
