@@ -1,7 +1,7 @@
 import test_tabs { css }
 import ../invented/logbook
 import ./by_hand
-import ./driving { brush_nine_to_ten, open_page }
+import ./driving { brush_nine_to_ten, brush_title, open_page }
 
 with test_tabs
 
@@ -50,4 +50,13 @@ test "a brush that reaches past midnight is given only the hours that it counts"
   expect tab.texts(css(".drift")) == ["Starts between 00:00 and 00:41 by the clock."]
   tab.type("End of the brush", "1190")
   expect tab.texts(css("#days tbody td"))[2] == "All day"
+}
+
+test "Escape empties the search, and leaves the brush" {
+  set_time_limit(120s)
+  tab = open_page()
+  brush_nine_to_ten(tab)
+  tab.type(css("#days input"), "Ramadan")
+  tab.press_in(css("#days input"), "escape")
+  expect tab.value(css("#days input")) == "" and brush_title(tab) == "09:00–10:00"
 }
