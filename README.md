@@ -8,7 +8,7 @@ clock-time average blurs. The hotel is invented, with about 296,000 records over
 - **Switch** between clock time, prayer time (minutes from the nearest prayer) and minutes from one
   prayer. Every record slides to its new place.
 - **Click a peak, or drag,** to brush it. The services, floors, weekdays, seasons and days then show
-  just those records, and each bar is a filter too. Escape clears the brush.
+  just those records, and each bar is a filter too. Escape clears the brush, except in a field.
 - **See which clock** each service follows, and each of its peaks. With a keyboard, pick a peak
   there, and move its edges with the slider.
 - **Choose a date** to get its shifts, which you can download as CSV.

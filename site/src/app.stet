@@ -5,7 +5,7 @@ import ./views/stage { Stage }
 import ./views/verdicts { Verdicts }
 
 view Page() {
-  <main class="flow" on.keydown.escape={brush.escape()}>
+  <main class="flow" on.keydown.escape={if not event.in_text_field { brush.escape() }}>
     <header>
       <hgroup>
         <h1>"Two Clocks"</h1>
