@@ -60,3 +60,10 @@ test "Escape empties the search, and leaves the brush" {
   tab.press_in(css("#days input"), "escape")
   expect tab.value(css("#days input")) == "" and brush_title(tab) == "09:00–10:00"
 }
+
+test "a day is found by its civil date, as the table writes it" {
+  set_time_limit(120s)
+  tab = open_page()
+  tab.type(css("#days input"), "Fri 28 Feb 2025")
+  expect tab.texts(css("#days tbody td"))[..2] == ["29 Shaban 1446", "Fri 28 Feb 2025"]
+}
