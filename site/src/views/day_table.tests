@@ -67,3 +67,17 @@ test "a day is found by its civil date, as the table writes it" {
   tab.type(css("#days input"), "Fri 28 Feb 2025")
   expect tab.texts(css("#days tbody td"))[..2] == ["29 Shaban 1446", "Fri 28 Feb 2025"]
 }
+
+test "each row that's shown is found by the dates that it shows" {
+  set_time_limit(120s)
+  tab = open_page()
+  rows = tab.texts(css("#days tbody tr"))
+  cells = tab.texts(css("#days tbody td")).chunks(6).map(it => it.list())
+  expect rows.size == 10
+  for i, row in rows {
+    for date in cells[i][..2] {
+      tab.type(css("#days input"), date)
+      expect tab.texts(css("#days tbody tr")).has(row)
+    }
+  }
+}
