@@ -12,6 +12,7 @@ import ../words
 pub data DayRow {
   islamic: Text,
   date: time.Date,
+  date_text: Text,
   clock: Text,
   guests: Int,
   records: Int,
@@ -33,6 +34,7 @@ fn row_for(day: Day) -> DayRow? {
   DayRow {
     islamic: words.islamic_date(day.islamic),
     date: day.date,
+    date_text: words.date(day.date),
     clock: brushed_hours(day),
     guests: measured.guest_nights,
     records: measured.records,
@@ -45,7 +47,7 @@ pub view DayTable() {
   live rows = brush.settled_days.filter_map(day => row_for(day))
   live columns = [
     column("islamic", "Islamic date", sortable: false),
-    column("date", "Civil date"),
+    column("date", "Civil date", also_shows: ["date_text"]),
     column("clock", "Brush by the clock", searchable: false),
     column("guests", "Guests", cell_class: "wide-only", searchable: false),
     column("records", "Records", cell_class: "wide-only", searchable: false),
@@ -68,7 +70,7 @@ pub view DayTable() {
     <data_table.Table table={@table} label="Days" empty="No record is in the brush.">
       view cell(row, field) {
         match field {
-          "date" => "{words.date(row.date)}"
+          "date" => "{row.date_text}"
           "rate" => <b>{row.rate.to_fixed(1)}</b>
           else => "{@table.cell_text(row, field)}"
         }
