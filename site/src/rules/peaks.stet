@@ -83,9 +83,9 @@ pub fn find(days: [Day], history: [Day]) -> List<Peak> {
 
 // Friday's noon rushes come at their own times, so other days' rushes would be mistaken for them.
 fn comparable_to(days: [Day], history: [Day]) -> List<Day> {
-  claim every past in result {
-    any day in days { (day.weekday() == :friday) == (past.weekday() == :friday) }
-  }
+  claim result == history.filter(
+    past => days.any(day => (day.weekday() == :friday) == (past.weekday() == :friday))
+  )
 
   has_friday = days.any(day => day.is_friday())
   has_other = days.any(day => not day.is_friday())

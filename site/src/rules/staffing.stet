@@ -37,6 +37,7 @@ data Sources { others: List<Day>, models: List<Day>, alike: List<Day> }
 
 fn sources_for(history: [Day], day: Day) -> Sources {
   claim every other in result.others + result.models + result.alike { other.date != day.date }
+  claim result.others == history.filter(it => it.date != day.date)
   claim result.models == history.filter(it => it.date != day.date and shows_the_hours_of(it, day))
   claim result.alike == history.filter(it => it.date != day.date and are_alike(it, day))
 
@@ -47,11 +48,36 @@ fn sources_for(history: [Day], day: Day) -> Sources {
       and (other.islamic.month == :ramadan) == (day.islamic.month == :ramadan)
   }
 
+  // Nor are the last ten nights or the days at Mina mixed with others, but for the hours of a
+  // Friday at Mina.
+  claim every other in result.models + result.alike { is_in_last_ten(other) == is_in_last_ten(day) }
+  claim every other in result.alike { is_at_mina(other) == is_at_mina(day) }
+  claim every other in result.models {
+    is_at_mina(other) == is_at_mina(day) or (is_at_mina(day) and day.weekday() == :friday)
+  }
+
+  // Nothing else keeps a day out, whatever its year, its season or its guests.
+  claim every other in history {
+    if other.date != day.date
+        and (other.weekday() == :friday) == (day.weekday() == :friday)
+        and (other.islamic.month == :ramadan) == (day.islamic.month == :ramadan)
+        and is_in_last_ten(other) == is_in_last_ten(day)
+        and is_at_mina(other) == is_at_mina(day) {
+      result.alike.has(other) and result.models.has(other)
+    }
+  }
+
   Sources {
     others: history.filter(it => it.date != day.date),
     models: history.filter(it => it.date != day.date and shows_the_hours_of(it, day)),
     alike: history.filter(it => it.date != day.date and are_alike(it, day)),
   }
+}
+
+spec fn is_in_last_ten(day: Day) -> Bool { day.islamic.month == :ramadan and day.islamic.day > 20 }
+
+spec fn is_at_mina(day: Day) -> Bool {
+  day.islamic.month == :dhul_hijjah and 8 <= day.islamic.day <= 12
 }
 
 // One service's peaks on the model days, which have `total` of its records, and its usual rate on
