@@ -150,7 +150,7 @@ view Totals(plan: Plan, date: time.Date, guests: Int) {
     <div><dt>"Days learned from"</dt><dd>"{plan.days_learned_from}"</dd></div>
     if explore.days.first_where(it => it.date == date) is some(past) {
       <div>
-        <dt>"That day's demand covered"</dt>
+        <dt>"That day's demand in shift hours"</dt>
         <dd>"{words.percent(plan.covered(past.records), past.records.size)}%"</dd>
       </div>
     }

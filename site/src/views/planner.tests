@@ -48,7 +48,7 @@ test "iftar is staffed at the date's own Maghrib, for its own guests" {
   expect lines[1..].map(line => line.trim().replace("\"", "").replace(",", " ")) == shifts(tab)
 }
 
-test "a past date's totals say how much of its own demand the plan met" {
+test "a past date's totals say how much of its own demand came in shift hours" {
   set_time_limit(120s)
   days = logbook.recorded_days()
   day = days.first_where(it => it.date == civil("2025-01-15")) else panic("it was recorded")

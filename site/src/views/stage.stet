@@ -27,6 +27,9 @@ pub view Stage() {
           "{curve.records_drawn.with_commas()} records on {explore.shown_days.size.with_commas()} days"
         </span>
         ", whichever way they're aligned."
+        if explore.alignment == :nearest_prayer {
+          " The curve dips halfway between prayers because only some days have those minutes."
+        }
       </p>
     </div>
     <aside aria-label="In the brush">

@@ -22,6 +22,14 @@ test "the peak's height is read from the records, by each clock" {
   expect tab.texts(css(".ruler .prayer")) == ["Asr"]
 }
 
+test "in prayer time, the caption says that the dips between prayers aren't lulls" {
+  set_time_limit(120s)
+  tab = open_page()
+  expect not tab.has_text(css(".caption"), "only some days have those minutes")
+  tab.click("Prayer time")
+  expect tab.has_text(css(".caption"), "only some days have those minutes")
+}
+
 fn heights(tab: BrowserTab, service: Str) -> List<F64> {
   by_hand.points(tab.attribute(css(".layer.{service}"), "d"))[1..=288].map(point => -point.1)
 }
