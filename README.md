@@ -8,7 +8,7 @@ clock-time average blurs. The hotel is invented, with about 296,000 records over
 - **Switch** between clock time, prayer time (minutes from the nearest prayer) and minutes from one
   prayer. Every record slides to its new place.
 - **Click a peak, or drag,** to brush it. The services, floors, weekdays, seasons and days then show
-  just those records, and each bar is a filter too. Escape clears the brush, except in a field.
+  just those records, and each bar is a filter too. Outside a field, Escape clears the brush.
 - **See which clock** each service follows, and each of its peaks. With a keyboard, pick a peak
   there, and move its edges with the slider.
 - **Choose a date** to get its shifts, which you can download as CSV.
@@ -21,9 +21,21 @@ It's written in Stet, whose pages are experimental. It has only been tried in Ch
 
 ## Open questions about the brief
 
+- **Should a shift be staffed for its peak's average, or for its crest?** Here it's the average, so
+  guests would queue at most crests. On 1 March 2027, iftar's busiest quarter of an hour brings about
+  37 tables, and its staff can seat 25. Staffing for the crest would take up to half as many again.
+- **Whose guests should the curve count between two prayers?** Here it's every day's, so its area is
+  the day's demand. But only some days have those minutes, so it dips there, and lunch looks like two
+  peaks. At 100 minutes after Dhuhr it shows 2.4, where the days that have those minutes had 12.7.
+  Counting just those days would mend that, but under a narrow filter a stray record could then be
+  the tallest peak.
+- **Should a brush in prayer time stop at its lane?** Here it holds all of its minutes on every day,
+  even those that are nearer the next prayer and are drawn in that lane. Of the records from 200 to
+  250 minutes after Fajr, over half are lit in Dhuhr's lane, outside the band.
 - **Where does a day end?** Here it's at midnight. A record at 00:30 uses the new day's timetable,
   its Islamic date, and the guests of the night that begins on that day. So "27 Ramadan" is a civil
-  day, although the Islamic date begins at the sunset before.
+  day, although the Islamic date begins at the sunset before. The 8% of records that come before Fajr
+  could count toward the night before instead.
 - **How much can one member of staff do?** The hourly figures in `rules/hotel.stet` are made up, and
   the page states them under the shifts.
 - **Does a Friday at Mina keep an ordinary Friday's hours?** Here it does. Only three are recorded,
@@ -35,13 +47,13 @@ It's written in Stet, whose pages are experimental. It has only been tried in Ch
 | Rule | Proved | Only tested |
 |-|-|-|
 | Changing the alignment never loses or duplicates a record | By any alignment, the five-minute counts add up to the number of records. The axis has just one column for each minute of each day that it was made for. | Stacking the curve, and placing the specks and the brush's band |
-| Each record is aligned by its own day's timetable | Each count has just the records that their own day's timetable puts in those five minutes. No prayer is nearer than the "nearest". A brush keeps just the records that are in it on their own day. Neither it nor a filter changes a day's timetable, dates or guests. | Which span a click or a drag picks |
+| Each record is aligned by its own day's timetable | Each count has just the records that their own day's timetable puts in those five minutes. No prayer is nearer than the "nearest". A brush keeps just the records that are in it on their own day. Neither it nor a filter changes a day's timetable, dates or guests. A brush's hours on a day are just the minutes that it holds there. | Which span a click or a drag picks |
 | Seasons are compared by the supplied Islamic dates | Each Islamic year is listed once, every date of it has its place, and two dates share a place only if they have the same month and day. The season filter goes by the supplied month. | Which season a month is in, and which weekday a date is |
-| Rates allow for the guests staying that night | A filter keeps just the chosen days, and their records of the chosen services and floors. The guests are that night's, on the chosen floors. Under one filter, a rate's records and guests come from the same days, and so do the curve's. A brush never changes the guests. There's no rate exactly when there are no guests. | The division, and that each part of the page passes the right filter and brush |
+| Rates allow for the guests staying that night | A filter keeps just the chosen days, and their records of the chosen services and floors. The guests are that night's, on the chosen floors. Under one filter, a rate's records and guests come from the same days, and so do those of the curve as a whole. A brush never changes the guests. There's no rate exactly when there are no guests. | The division, and that each part of the page passes the right filter and brush |
 | A demand's clock is the one that gathers it more closely | Given the two scores, a clock is named exactly when there are 200 records and its lead is clear, as defined below. Neither clock is favored. | The scores |
 | No rush is missed | What the peaks leave has no quarter of an hour, by either clock, that's busy enough to be another. Each peak has some records, and none is counted in two. The search ends. | Which clock a peak is given to, where its edges are, and that there are no stray peaks |
-| Shifts fit the chosen date's own timetable | Each shift starts 10 to 14 minutes before its peak, and ends under 5 minutes after it. It has the fewest staff who can see to what's expected, and at least one. | The totals, the timeline and the CSV |
-| Each peak is staffed for the date's guests | If there are guests, and days of that kind had guests and used the service, each of its peaks gets one shift. There are no other shifts. A shift expects its peak's share of what that many guests bring on such days, rounded up. A date isn't planned from its own records, Fridays aren't mixed with other days, and nor is Ramadan. | Which dates are the last ten nights and the days at Mina |
+| Shifts fit the chosen date's own timetable | Each shift starts 10 to 14 minutes before its peak, and ends under 5 minutes after it. It has the fewest staff who could see to what's expected if it came evenly through the peak, and at least one. | The totals, the timeline and the CSV |
+| Each peak is staffed for the date's guests | If there are guests, and days of that kind had guests and used the service, each of its peaks gets one shift. There are no other shifts. A shift expects its peak's share of what that many guests bring on such days, rounded up. A date isn't planned from its own records. Its peaks are found and sized on all the other days of its kind, as listed below, and on no others, except that a Friday at Mina may find its peaks on ordinary Fridays too. | Which clock a peak keeps, which the other seasons help to settle |
 
 The proofs stop at `rules/`, and are about calls that return. That a timetable's prayers are in order
 and that a span isn't empty are checked at run time, as are the indexes and sums that the compiler
@@ -53,15 +65,19 @@ all four filters and a brush on at once.
 
 Other tests check that each habit which was planted in the invented records gets one shift, on its
 own clock, and that there's no other shift. They try a Friday and another day of each kind, and every
-recorded date in Ramadan and at Mina. That's a fact about these records. With other seeds, chance
-still hid a small peak, split one, or gave one to the wrong clock on a few of those dates.
+recorded date in Ramadan and at Mina. Another checks the clock of each peak that the page lists, for
+every way to choose at most one floor, one season and one weekday.
+
+Those are facts about these records. With other seeds, chance hid a small peak, split one, or gave one
+to the wrong clock on up to 13 of about 150 dates. Even with these records, a narrow filter can list a
+peak's shoulder as another peak, about once in 500 peaks. With several floors, seasons or weekdays
+chosen together, about one peak in 4,000 is on the wrong clock.
 
 ## What else you might notice
 
-- A brush keeps its own clock, so it holds the same records when the alignment changes. One that
-  reaches toward the next prayer can light records in that prayer's lane too.
-- A rate over several days is all their records over all their guests. In prayer time the curve
-  tapers between two prayers, where only some days have those minutes.
+- A brush keeps its own clock, so it holds the same records when the alignment changes. It stops at
+  each day's midnights.
+- A rate over several days is all their records over all their guests.
 - Each clock is scored by the records in its busiest 36 five-minute slots. A verdict needs 200
   records, and a lead of over 2% that's also more than the score's square root.
 - A peak needs a quarter of an hour with 12 records, and twice the day's average. Where it's about as
@@ -70,8 +86,9 @@ still hid a small peak, split one, or gave one to the wrong clock on a few of th
   in two.
 - A date is planned from the other recorded days of its kind: ordinary days, Ramadan's first twenty,
   its last ten, or the days at Mina. Fridays are kept apart. The plan ignores the brush and the
-  filters, and staffs each peak for its average rate.
+  filters. A past date shows how much of its demand came in shift hours, however few were on duty.
 - "Today" is Mecca's date.
+- Nothing is saved, so a reload forgets the brush, the filters and the date.
 
 ## The code
 
