@@ -19,28 +19,24 @@ It's written in Stet, whose pages are experimental. It has only been tried in Ch
     stet prove --thorough
     stet test --thorough --scripts     # needs Chromium
 
-## Open questions about the brief
+## Rules that the owner has settled
 
-- **Should a shift be staffed for its peak's average, or for its crest?** Here it's the average, so
-  guests would queue at most crests. On 1 March 2027, iftar's busiest quarter of an hour brings about
-  37 tables, and its staff can seat 25. Staffing for the crest would take up to half as many again.
-- **Whose guests should the curve count between two prayers?** Here it's every day's, so its area is
-  the day's demand. But only some days have those minutes, so it dips there, and lunch looks like two
-  peaks. At 100 minutes after Dhuhr it shows 2.4, where the days that have those minutes had 12.7.
-  Counting just those days would mend that, but under a narrow filter a stray record could then be
-  the tallest peak.
-- **Should a brush in prayer time stop at its lane?** Here it holds all of its minutes on every day,
-  even those that are nearer the next prayer and are drawn in that lane. Of the records from 200 to
-  250 minutes after Fajr, over half are lit in Dhuhr's lane, outside the band.
-- **Where does a day end?** Here it's at midnight. A record at 00:30 uses the new day's timetable,
-  its Islamic date, and the guests of the night that begins on that day. So "27 Ramadan" is a civil
-  day, although the Islamic date begins at the sunset before. The 8% of records that come before Fajr
-  could count toward the night before instead.
-- **How much can one member of staff do?** The hourly figures in `rules/hotel.stet` are made up, and
-  the page states them under the shifts.
-- **Does a Friday at Mina keep an ordinary Friday's hours?** Here it does. Only three are recorded,
-  which is too few to show their peaks. So such a date's peaks are found in those and the ordinary
-  Fridays together, and are scaled to the demand on the Fridays at Mina.
+- **A shift is staffed for its peak's crest.** That's the three five-minute slots in a row, on the
+  peak's own clock, that hold most of its own records on the days it was found on, or all of a
+  shorter peak. It's scaled to the date's guests as "Expect" is, rounding up. A shift has the fewest
+  staff who can see to that many in 15 minutes, and to all that it expects within the peak.
+- **Where three hours are too close to call, the busiest hour is compared.** If that has a clear
+  lead, the card shows the hour's shares and says so. Otherwise it keeps those of the three hours.
+- **A day ends at midnight.** A record at 00:30 uses the new day's timetable, its Islamic date, and
+  the guests of the night that begins on that day. So "27 Ramadan" is a civil day, although the
+  Islamic date begins at the sunset before.
+- **A brush holds all of its minutes on every day,** even those that are nearer the next prayer, and
+  so are lit in that prayer's lane, outside the band.
+- **A Friday at Mina borrows ordinary Fridays' hours.** Only three are recorded, which is too few to
+  show their peaks. So such a date's peaks are found in those and the ordinary Fridays together, and
+  are scaled to the demand on the Fridays at Mina. The page says how few days set the size.
+- **The hourly capacities** are the made-up figures in `rules/hotel.stet`, and the page states them
+  under the shifts.
 
 ## The rules, and how they're checked
 
