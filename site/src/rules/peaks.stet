@@ -6,12 +6,13 @@ import ./filter { within }
 import ./hotel { Day, Record }
 import ./profile { a_span_holds_its_slots, count_by_slot, count_in, record_count }
 import ./spans { Span, slot_at, slot_count, slot_minutes, span_of }
-import ./timetable { Alignment, Timetable, clock_time, minutes_per_day }
+import ./timetable { Alignment, Anchor, Timetable, clock_time, minutes_per_day }
 
 part proofs/peaks
 
-// `records` leaves out any that a sharper peak has already taken.
-pub data Peak { span: Span, records: Int }
+// `records` leaves out any that a sharper peak has already taken, and `busiest` is how many of them
+// are in its crest.
+pub data Peak { span: Span, records: Int, busiest: Int }
 
 // A peak's height is the number of records in its busiest quarter of an hour, which is its crest.
 const crest_slots = 3
@@ -73,12 +74,18 @@ pub fn find(days: [Day], history: [Day]) -> List<Peak> {
       sharpest(rest, by_prayer, by_clock, cutoff)
     }
 
-    before = record_count(rest)
+    own = within(rest, span)
+    peak = Peak { span, records: record_count(own), busiest: busiest_from(span.anchor, own) }
     rest = outside(rest, span)
-    peak = Peak { span, records: before - record_count(rest) }
     proof one_more_peak(peaks, peak, days)
     peaks.push(peak)
   }
+}
+
+// This counts from the anchor itself, since on some days a peak reaches nearer to the next prayer.
+fn busiest_from(anchor: Anchor, days: [Day]) -> Int {
+  counts = count_by_slot(days, :from(anchor))
+  height_at(counts, crest_of(counts))
 }
 
 // Friday's noon rushes come at their own times, so other days' rushes would be mistaken for them.

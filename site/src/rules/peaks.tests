@@ -39,20 +39,44 @@ test "each peak is found once, on its own clock" {
     summer_day(burst(at(3, 40), 3) + burst(at(8, 0), 2)),
   ]
   expect peaks_of(days) == [
-    Peak { span: Span { anchor: :fajr, from: -30, to: -10 }, records: 120 },
-    Peak { span: Span { anchor: :midnight, from: 480, to: 500 }, records: 80 },
+    Peak { span: Span { anchor: :fajr, from: -30, to: -10 }, records: 120, busiest: 90 },
+    Peak { span: Span { anchor: :midnight, from: 480, to: 500 }, records: 80, busiest: 60 },
   ]
 }
 
 test "five quiet minutes don't split a peak in two, but ten do" {
   expect peaks_of([winter_day(burst(at(11, 0), 3) + burst(at(11, 25), 2) + burst(at(10, 35), 2))])
-    == [Peak { span: Span { anchor: :midnight, from: 635, to: 705 }, records: 140 }]
+    == [Peak { span: Span { anchor: :midnight, from: 635, to: 705 }, records: 140, busiest: 45 }]
   expect peaks_of([winter_day(burst(at(11, 0), 3) + burst(at(11, 30), 2))]).size == 2
 }
 
 test "a spike takes just its own slot, even at the end of the day" {
   expect peaks_of([winter_day(List.filled(30, record(at(23, 59))))])
-    == [Peak { span: Span { anchor: :midnight, from: 1435, to: 1440 }, records: 30 }]
+    == [Peak { span: Span { anchor: :midnight, from: 1435, to: 1440 }, records: 30, busiest: 30 }]
+}
+
+test "a crest is the three fullest slots in a row, and not the three fullest" {
+  each_slot = [20, 8, 8, 15, 14, 13]
+  records =
+    List.filled_by(6, i => List.filled(each_slot[i], record(600 + 5 * i))).flat_map(it => it)
+  expect peaks_of([winter_day(records)]).map(peak => (peak.records, peak.busiest)) == [(78, 42)]
+}
+
+test "a crest has all of its peak's records, even those that are nearer the next prayer" {
+  // From 46 minutes after Maghrib, Isha is the nearer.
+  days = [winter_day(burst(at(18, 35), 3)), summer_day(burst(at(19, 35), 3))]
+  expect peaks_of(days)[0]
+    == Peak { span: Span { anchor: :maghrib, from: 35, to: 50 }, records: 90, busiest: 90 }
+}
+
+test "a crest has none of a sharper peak's records" {
+  // In winter the rush before Fajr comes in the midst of the one at five o'clock, and takes it all.
+  days = [
+    winter_day(burst(at(5, 10), 9) + burst(at(5, 0), 2) + burst(at(5, 20), 2)),
+    summer_day(burst(at(3, 40), 9) + burst(at(5, 0), 2) + burst(at(5, 20), 2)),
+  ]
+  expect peaks_of(days)[1]
+    == Peak { span: Span { anchor: :midnight, from: 300, to: 340 }, records: 80, busiest: 30 }
 }
 
 test "level demand, a few records and no days have no peaks" {
