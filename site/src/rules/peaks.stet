@@ -16,7 +16,8 @@ pub data Peak { span: Span, records: Int, busiest: Int }
 
 // A peak's height is the number of records in its busiest quarter of an hour, which is its crest.
 const crest_slots = 3
-const crests_per_day = minutes_per_day / (crest_slots * slot_minutes)
+pub const crest_minutes = crest_slots * slot_minutes
+const crests_per_day = minutes_per_day / crest_minutes
 
 // Fewer records than this may be together by chance.
 const lowest_height = 12

@@ -1,7 +1,7 @@
 // Turning the peaks of past days into staffing times for one date.
 import ./filter { Filter }
 import ./hotel { Day, Service }
-import ./peaks { Peak, leaves_no_rush }
+import ./peaks { Peak, crest_minutes, leaves_no_rush }
 import ./profile { record_count }
 import ./rates { Rate }
 import ./spans { Span }
@@ -13,8 +13,17 @@ pub const lead_minutes = 10
 const roster_step = 5
 
 // `start` and `end` are minutes from the date's midnight, and may reach into the days beside it.
-// `expected` is how many records its peak should bring.
-pub data Shift { service: Service, peak: Span, start: Int, end: Int, expected: Int, staff: Int }
+// `expected` is how many records its peak should bring, and `busiest` is how many of them should
+// come in its busiest quarter of an hour.
+pub data Shift {
+  service: Service,
+  peak: Span,
+  start: Int,
+  end: Int,
+  expected: Int,
+  busiest: Int,
+  staff: Int,
+}
 
 pub data Plan { shifts: List<Shift>, days_learned_from: Int }
 
@@ -183,13 +192,14 @@ spec fn peaks_staffed(shifts: [Shift], service: Service) -> [Span] {
 }
 
 fn shifts_for(sources: Sources, service: Service, times: Timetable, guests: u16) -> List<Shift> {
-  // Each peak gets one shift, which expects the right amount.
+  // Each peak gets one shift, which expects the right amount, in all and at its crest.
   spec learned = sources.learn(service)
   claim result.size == if learned.needs_staff(guests) { learned.peaks.size } else { 0 }
   claim every i, shift in result {
     shift.service == service
       and shift.peak == learned.peaks[i].span
-      and expects_its_share(shift, learned.peaks[i], learned, guests)
+      and is_share(shift.expected, learned.peaks[i].records, learned, guests)
+      and is_share(shift.busiest, learned.peaks[i].busiest, learned, guests)
   }
 
   claim every shift in result { shift.service == service and is_needed(shift, guests) }
@@ -201,19 +211,21 @@ fn shifts_for(sources: Sources, service: Service, times: Timetable, guests: u16)
   lesson = sources.learn(service)
   if not lesson.needs_staff(guests) { return [] }
   lesson.peaks.map(peak => {
-    expected = (peak.records * lesson.usual.records * guests).ceil_div(
-      lesson.total * lesson.usual.guest_nights
-    )
-    shift_for(service, peak.span, expected, times)
+    expected = lesson.scale(peak.records, guests)
+    shift_for(service, peak.span, expected, lesson.scale(peak.busiest, guests), times)
   })
 }
 
-// A peak gets its share of what this many guests would bring on a day of this kind, rounded up.
-spec fn expects_its_share(shift: Shift, peak: Peak, lesson: Lesson, guests: Int) -> Bool {
+// Turns some of the model days' records into what this many guests would bring on one day.
+fn Lesson.scale(self, records: Int, guests: u16) -> Int {
+  (records * @usual.records * guests).ceil_div(@total * @usual.guest_nights)
+}
+
+// The amount is these records' share of what this many guests would bring on a day of this kind,
+// rounded up.
+spec fn is_share(amount: Int, records: Int, lesson: Lesson, guests: Int) -> Bool {
   whole = lesson.total * lesson.usual.guest_nights
-  (shift.expected - 1) * whole
-    < peak.records * lesson.usual.records * guests
-    <= shift.expected * whole
+  (amount - 1) * whole < records * lesson.usual.records * guests <= amount * whole
 }
 
 // Staff come 10 to 14 minutes before the peak, and leave within 5 minutes after it.
@@ -223,14 +235,21 @@ spec fn is_on_time(shift: Shift, times: Timetable) -> Bool {
     and 0 <= shift.end - (anchor + shift.peak.to) < 5
 }
 
-// The staff can see to all that's expected within the peak itself, and one fewer couldn't.
+// The staff can keep up, and one fewer couldn't.
 spec fn is_staffed(shift: Shift) -> Bool {
-  work_each = shift.service.hourly_capacity * (shift.peak.to - shift.peak.from)
-  (shift.staff - 1) * work_each < 60 * shift.expected <= shift.staff * work_each
+  can_keep_up(shift.staff, shift) and not can_keep_up(shift.staff - 1, shift)
 }
 
-fn shift_for(service: Service, peak: Span, expected: Int, times: Timetable) -> Shift {
-  claim result.service == service and result.peak == peak and result.expected == expected
+// This many can see to the crest in a quarter of an hour, and to all that's expected within the
+// peak.
+spec fn can_keep_up(staff: Int, shift: Shift) -> Bool {
+  hourly = staff * shift.service.hourly_capacity
+  4 * shift.busiest <= hourly and 60 * shift.expected <= hourly * (shift.peak.to - shift.peak.from)
+}
+
+fn shift_for(service: Service, peak: Span, expected: Int, busiest: Int, times: Timetable) -> Shift {
+  claim result.service == service and result.peak == peak
+  claim result.expected == expected and result.busiest == busiest
   claim is_on_time(result, times) and is_staffed(result)
 
   // No guest who comes during the peak finds that its staff have gone, or aren't there yet.
@@ -247,8 +266,16 @@ fn shift_for(service: Service, peak: Span, expected: Int, times: Timetable) -> S
     start: (anchor + peak.from - lead_minutes).floor_div(roster_step) * roster_step,
     end: (anchor + peak.to).ceil_div(roster_step) * roster_step,
     expected,
-    staff: (60 * expected).ceil_div(service.hourly_capacity * peak.minutes()),
+    busiest,
+    staff: max(
+      staff_for(service, busiest, crest_minutes),
+      staff_for(service, expected, peak.minutes()),
+    ),
   }
+}
+
+fn staff_for(service: Service, records: Int, minutes: Int) -> Int {
+  (60 * records).ceil_div(service.hourly_capacity * minutes)
 }
 
 pub fn Shift.is_on_at(self, minute: Int) -> Bool { @start <= minute < @end }

@@ -25,7 +25,8 @@ fn spring_day() -> Day {
 }
 
 test "a peak is moved to the date's own Fajr, and scaled to its guests" {
-  // The peak is from 04:13 to 04:33. A marshal sees to 6.7 calls in that time, so 90 need 14.
+  // The peak is from 04:13 to 04:33. Any 15 minutes of it bring 67.5 calls, and a marshal sees
+  // to 5.
   expect plan(two_seasons(), spring_day(), 90).shifts == [
     Shift {
       service: :elevator,
@@ -33,9 +34,26 @@ test "a peak is moved to the date's own Fajr, and scaled to its guests" {
       start: at(4, 0),
       end: at(4, 35),
       expected: 90,
+      busiest: 68,
       staff: 14,
     },
   ]
+}
+
+test "a shift is staffed for its crest, however quiet the rest of its peak is" {
+  // These 40 guests make 6 calls in each five minutes of an hour, and 30 more at half past.
+  calls =
+    List.filled_by(72, i => record(at(9, 0) + 5 * (i / 6))) + List.filled(30, record(at(9, 30)))
+  shifts = plan([winter_day(calls)], spring_day(), 50).shifts
+  expect shifts.map(it => (it.peak.minutes(), it.expected, it.busiest, it.staff))
+    == [(60, 128, 60, 12)]
+}
+
+test "a peak that's shorter than a crest is all crest, and is still seen to before it ends" {
+  // In a quarter of an hour, 4 marshals would do.
+  shifts = plan([winter_day(List.filled(20, record(at(9, 0))))], spring_day(), 40).shifts
+  expect shifts.map(it => (it.peak.minutes(), it.expected, it.busiest, it.staff))
+    == [(5, 20, 20, 12)]
 }
 
 test "a peak that keeps the clock stays where it is" {
@@ -85,16 +103,16 @@ test "a Friday at Mina takes its times from ordinary Fridays, and its size from 
 }
 
 test "a shift may begin before midnight" {
-  shift = shift_for(:dining, Span { anchor: :midnight, from: 0, to: 30 }, 5, examples.winter)
+  shift = shift_for(:dining, Span { anchor: :midnight, from: 0, to: 30 }, 5, 2, examples.winter)
   expect (shift.start, shift.end, shift.staff) == (-10, 30, 1)
 }
 
 test "a plan adds up its shifts" {
   times = examples.winter
   shifts: List<Shift> = [
-    shift_for(:dining, Span { anchor: :midnight, from: 480, to: 540 }, 30, times),
-    shift_for(:laundry, Span { anchor: :midnight, from: 530, to: 590 }, 16, times),
-    shift_for(:elevator, Span { anchor: :midnight, from: 600, to: 660 }, 80, times),
+    shift_for(:dining, Span { anchor: :midnight, from: 480, to: 540 }, 30, 7, times),
+    shift_for(:laundry, Span { anchor: :midnight, from: 530, to: 590 }, 16, 4, times),
+    shift_for(:elevator, Span { anchor: :midnight, from: 600, to: 660 }, 80, 20, times),
   ]
   roster = Plan { shifts, days_learned_from: 1 }
   expect most_on_duty(roster.shifts) == 3 + 2
@@ -152,7 +170,26 @@ fn is_in(span: Span, day: Day, minute: Int) -> Bool {
   span.from <= minute - day.timetable.time_of(span.anchor) < span.to
 }
 
-test "on each kind of day, a shift expects what its peak brought on such days, for these guests" {
+// Returns how far into a shift's peak each of its records came.
+fn offsets_in(shift: Shift, days: [Day], leaving_out: [Shift] = []) -> List<Int> {
+  days.flat_map(
+    day => day.records
+      .filter(it => it.service == shift.service and is_in(shift.peak, day, it.minute))
+      .filter(it => not leaving_out.any(other => is_in(other.peak, day, it.minute)))
+      .map(it => Int(it.minute) - day.timetable.time_of(shift.peak.anchor) - shift.peak.from)
+  )
+}
+
+fn fullest_quarter(offsets: [Int]) -> Int {
+  var most = 0
+  for start in 0..=(offsets.max() else 0) by 5 {
+    most = max(most, offsets.count(it => start <= it < start + 15))
+  }
+
+  most
+}
+
+test "on each kind of day, a shift expects what its peak and its crest brought on such days, for these guests" {
   // The Friday at Mina has a test of its own.
   day = booked(each(kinds_of_day.filter(date => date != "2027-05-14")))
   recorded = logbook.recorded_days()
@@ -165,18 +202,15 @@ test "on each kind of day, a shift expects what its peak brought on such days, f
   for shift in shifts {
     // Where two peaks overlap, a record may count toward either.
     others = shifts.filter(it => it.service == shift.service and it != shift)
-    most = by_hand.count(
-      alike,
-      (past, it) => it.service == shift.service and is_in(shift.peak, past, it.minute),
-    )
-    fewest = by_hand.count(
-      alike,
-      (past, it) => it.service == shift.service
-        and is_in(shift.peak, past, it.minute)
-        and not others.any(other => is_in(other.peak, past, it.minute)),
-    )
+    most = offsets_in(shift, alike)
+    fewest = offsets_in(shift, alike, leaving_out: others)
     nights = by_hand.guests(alike)
-    expect (200 * fewest).ceil_div(nights) <= shift.expected <= (200 * most).ceil_div(nights)
+    expect (200 * fewest.size).ceil_div(nights)
+      <= shift.expected
+      <= (200 * most.size).ceil_div(nights)
+    expect (200 * fullest_quarter(fewest)).ceil_div(nights)
+      <= shift.busiest
+      <= (200 * fullest_quarter(most)).ceil_div(nights)
   }
 }
 

@@ -13,6 +13,17 @@ fn shifts(tab: BrowserTab) -> List<Text> { tab.texts(css("#staffing tbody tr")) 
 
 fn totals(tab: BrowserTab) -> List<Text> { tab.texts(css("#staffing dd")) }
 
+// Returns the lines of the first CSV, without its quotes or the mark at its start.
+fn downloaded(tab: BrowserTab) -> List<Text> {
+  tab.downloads()[0]
+    .text()
+    .replace("\u{feff}", "")
+    .replace("\"", "")
+    .trim()
+    .lines()
+    .map(line => line.trim())
+}
+
 test "iftar is staffed at the date's own Maghrib, for its own guests" {
   set_time_limit(120s)
   alike = logbook.recorded_days()
@@ -22,6 +33,14 @@ test "iftar is staffed at the date's own Maghrib, for its own guests" {
     (day, it) => it.service == :dining and -5 <= Int(it.minute) - day.timetable.maghrib < 25,
   )
   tables = (seated * 100).ceil_div(by_hand.guests(alike))
+  by_start = [-5, 0, 5, 10].map(
+    start => by_hand.count(
+      alike,
+      (day, it) => it.service == :dining
+        and start <= Int(it.minute) - day.timetable.maghrib < start + 15,
+    )
+  )
+  busiest = ((by_start.max() else 0) * 100).ceil_div(by_hand.guests(alike))
 
   tab = open_page()
   tab.click("First of Ramadan")
@@ -31,21 +50,46 @@ test "iftar is staffed at the date's own Maghrib, for its own guests" {
   expect heading(tab) == "1 Ramadan 1448 Mon 8 Feb 2027"
   expect totals(tab)[0] == "100" and totals(tab)[3] == "{alike.size}"
 
-  // Maghrib is at 18:14, and a server sees to five tables in the half hour.
+  // Maghrib is at 18:14, and two servers see to five tables in a quarter of an hour.
   iftar: List<Text> = [
     "17:55–18:40",
     "Dining",
     "5 min before Maghrib to 25 after",
     "{tables} tables",
-    "{tables.ceil_div(5)} servers",
+    "{busiest} tables",
+    "{(2 * busiest).ceil_div(5)} servers",
   ]
   expect shifts(tab).has(iftar.join(" "))
 
   tab.click("Download as CSV")
-  file = tab.downloads()[0]
-  lines = file.text().trim().lines()
-  expect file.name == "staffing-2027-02-08.csv"
-  expect lines[1..].map(line => line.trim().replace("\"", "").replace(",", " ")) == shifts(tab)
+  expect tab.downloads()[0].name == "staffing-2027-02-08.csv"
+  expect downloaded(tab)[1..].map(line => line.replace(",", " ")) == shifts(tab)
+}
+
+test "the table and the CSV give each shift's busiest 15 minutes, and the staff for them" {
+  set_time_limit(120s)
+  tab = open_page()
+  expect totals(tab) == ["236", "70.8", "20", "25"] and shifts(tab).size == 17
+  expect tab.texts(css("#staffing th"))
+    == ["On duty", "Service", "For the peak at", "Expect", "Busiest 15 min", "Staff"]
+  expect tab.has_text(css("#staffing"), "sized to keep up with its busiest 15 minutes")
+  tab.click("Download as CSV")
+  lines = downloaded(tab)
+  expect lines[0] == "On duty,Service,For the peak at,Expect,Busiest 15 min,Staff"
+  expect lines[1..].map(line => line.replace(",", " ")) == shifts(tab)
+  expect lines.has(
+    "18:05–18:50,Dining,5 min before Maghrib to 25 after,47 tables,36 tables,15 servers"
+  )
+  expect lines.has("03:30–04:45,Dining,105–45 min before Fajr,55 tables,24 tables,10 servers")
+  expect lines.has("11:40–12:25,Elevators,40–10 min before Dhuhr,22 calls,15 calls,3 marshals")
+  expect lines.has("22:30–23:35,Laundry,22:40–23:35,19 bags,9 bags,5 attendants")
+}
+
+test "for one guest, each shift has one person" {
+  set_time_limit(120s)
+  tab = open_page()
+  tab.type("Guests that night", "1")
+  expect tab.texts(css("#staffing .shift")) == List.filled(17, "1") and totals(tab)[1] == "13.8"
 }
 
 test "a past date's totals say how much of its own demand came in shift hours" {

@@ -16,6 +16,7 @@ pub data ShiftRow {
   service: Service,
   staff: Int,
   expected: Int,
+  busiest: Int,
   peak: Text,
 }
 
@@ -30,6 +31,7 @@ fn row_for(shift: Shift) -> ShiftRow {
     service: shift.service,
     staff: shift.staff,
     expected: shift.expected,
+    busiest: shift.busiest,
     peak: words.span(shift.peak),
   }
 }
@@ -40,6 +42,7 @@ fn ShiftRow.text_of(self, field: Str) -> Text {
     "service" => @service.label
     "staff" => @staff.with_noun(@service.worker, "{@service.worker}s")
     "expected" => @expected.with_noun(@service.unit, "{@service.unit}s")
+    "busiest" => @busiest.with_noun(@service.unit, "{@service.unit}s")
     else => @peak
   }
 }
@@ -51,6 +54,7 @@ pub view ShiftTable(shifts: [Shift], date: time.Date) {
     column("service", "Service", cell_class: "card-top"),
     column("peak", "For the peak at", sortable: false),
     column("expected", "Expect", cell_class: "wide-only"),
+    column("busiest", "Busiest 15 min", cell_class: "wide-only"),
     column("staff", "Staff"),
   ]
   live table = data_table.table(
@@ -77,7 +81,8 @@ pub view ShiftTable(shifts: [Shift], date: time.Date) {
   </data_table.Table>
   <div class="row">
     <p class="muted">
-      "These are the staff for the peaks, on top of the usual cover. They start at least {lead_minutes} minutes early. In an hour, "
+      "These are the staff for the peaks, on top of the usual cover. Each shift is sized to keep up with its busiest 15 minutes, "
+      "and starts at least {lead_minutes} minutes early. In an hour, "
       {Service.all.map(it => "one {it.worker} sees to {it.hourly_capacity} {it.unit}s").join(", ")}
       "."
     </p>

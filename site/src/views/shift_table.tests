@@ -2,7 +2,7 @@ import ../rules/spans { Span }
 
 fn hours_of(start: Int, end: Int) -> Text {
   peak = Span { anchor: :midnight, from: start + 10, to: end }
-  row_for(Shift { service: :elevator, peak, start, end, expected: 1, staff: 1 }).hours
+  row_for(Shift { service: :elevator, peak, start, end, expected: 1, busiest: 1, staff: 1 }).hours
 }
 
 test "a shift that crosses midnight says which other day it reaches into" {
