@@ -25,7 +25,8 @@ pub data Shift {
   staff: Int,
 }
 
-pub data Plan { shifts: List<Shift>, days_learned_from: Int }
+// Of the days that its hours are learned from, only those of just the date's kind set its size.
+pub data Plan { shifts: List<Shift>, days_learned_from: Int, days_sized_from: Int }
 
 // Fridays have hours of their own.
 pub fn are_alike(a: Day, b: Day) -> Bool {
@@ -147,6 +148,7 @@ pub fn plan(history: [Day], day: Day, guests: u16) -> Plan {
   // Nobody is called in for nothing.
   claim every shift in result.shifts { is_needed(shift, guests) }
   claim result.days_learned_from == learned_from.models.size
+  claim result.days_sized_from == learned_from.alike.size
 
   sources = sources_for(history, day)
   var shifts = List<Shift>()
@@ -175,7 +177,7 @@ pub fn plan(history: [Day], day: Day, guests: u16) -> Plan {
   spec unsorted = shifts
   shifts.sort_by(shift => shift.start)
   proof sorting_leaves_no_rush(unsorted, shifts, sources.models)
-  Plan { shifts, days_learned_from: sources.models.size }
+  Plan { shifts, days_learned_from: sources.models.size, days_sized_from: sources.alike.size }
 }
 
 spec fn is_needed(shift: Shift, guests: Int) -> Bool {

@@ -64,7 +64,8 @@ test "a peak that keeps the clock stays where it is" {
 test "there are no shifts without guests, or without other days to learn from" {
   expect plan(history(), spring_day(), 0).shifts.is_empty()
   expect plan([], spring_day(), 40).shifts.is_empty()
-  expect plan(history(), winter_day(), 40) == Plan { shifts: [], days_learned_from: 0 }
+  expect plan(history(), winter_day(), 40)
+    == Plan { shifts: [], days_learned_from: 0, days_sized_from: 0 }
 }
 
 test "a date's own records don't even settle which clock a peak keeps" {
@@ -97,7 +98,7 @@ test "a Friday at Mina takes its times from ordinary Fridays, and its size from 
 
   next_friday = plan(past, Day { ..mina_friday, date: civil("2027-05-14") }, 80)
   expect next_friday.shifts.map(it => (it.peak.from, it.peak.to, it.expected)) == [(660, 680, 12)]
-  expect next_friday.days_learned_from == 2
+  expect next_friday.days_learned_from == 2 and next_friday.days_sized_from == 1
   next_saturday = plan(past, Day { ..mina_saturday, date: civil("2027-05-15") }, 80)
   expect next_saturday.shifts.map(it => (it.peak.from, it.peak.to, it.expected)) == [(720, 725, 60)]
 }
@@ -114,7 +115,7 @@ test "a plan adds up its shifts" {
     shift_for(:laundry, Span { anchor: :midnight, from: 530, to: 590 }, 16, 4, times),
     shift_for(:elevator, Span { anchor: :midnight, from: 600, to: 660 }, 80, 20, times),
   ]
-  roster = Plan { shifts, days_learned_from: 1 }
+  roster = Plan { shifts, days_learned_from: 1, days_sized_from: 1 }
   expect most_on_duty(roster.shifts) == 3 + 2
   expect roster.staff_minutes() == (3 + 2 + 4) * 70
   expect roster.covered([record(500, service: :dining), record(500), record(659), record(660)]) == 2

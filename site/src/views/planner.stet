@@ -147,7 +147,13 @@ view Totals(plan: Plan, date: time.Date, guests: Int) {
     <div><dt>"Guests"</dt><dd>"{guests}"</dd></div>
     <div><dt>"Staff hours"</dt><dd>{(F64(plan.staff_minutes()) / 60.0).to_fixed(1)}</dd></div>
     <div><dt>"Most staff at once"</dt><dd>"{staffing.most_on_duty(plan.shifts)}"</dd></div>
-    <div><dt>"Days learned from"</dt><dd>"{plan.days_learned_from}"</dd></div>
+    <div>
+      <dt>"Days learned from"</dt>
+      <dd>"{plan.days_learned_from}"</dd>
+      if plan.days_sized_from < plan.days_learned_from {
+        <dd class="muted">"Only {plan.days_sized_from} set the size"</dd>
+      }
+    </div>
     if explore.days.first_where(it => it.date == date) is some(past) {
       <div>
         <dt>"That day's demand in shift hours"</dt>

@@ -92,6 +92,22 @@ test "for one guest, each shift has one person" {
   expect tab.texts(css("#staffing .shift")) == List.filled(17, "1") and totals(tab)[1] == "13.8"
 }
 
+test "a Friday at Mina says how few days set its size, and other dates don't" {
+  set_time_limit(120s)
+  tab = open_page()
+  tab.type("Date", "2027-05-14")
+  expect totals(tab) == ["235", "22.5", "5", "140", "Only 3 set the size"]
+  expect shifts(tab).any(
+    row => row.starts_with("20:55–22:00 Dining") and row.ends_with(" 12 tables 6 tables 3 servers")
+  )
+  tab.type("Date", "2027-10-12")
+  expect totals(tab) == ["127", "38.5", "9", "822"]
+
+  // This is one of the three, and isn't planned from itself.
+  tab.type("Date", "2025-06-06")
+  expect totals(tab)[3..5] == ["139", "Only 2 set the size"]
+}
+
 test "a past date's totals say how much of its own demand came in shift hours" {
   set_time_limit(120s)
   days = logbook.recorded_days()
