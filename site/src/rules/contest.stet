@@ -1,29 +1,65 @@
 // Which clock a demand follows. The right one gathers its records into less of the day, so each is
-// scored by how many records its busiest three hours hold. Those needn't be in one piece.
+// scored by how many records its busiest three hours hold. Those needn't be in one piece. A demand
+// may fit in three hours by either clock, and then its busiest hour can still tell them apart.
 import ./hotel { Day }
 import ./profile
 import ./spans { slot_minutes }
 import ./timetable { Alignment, clock_time }
 
-const busiest_slots = 3 * 60 / slot_minutes
+// How many of the fullest slots a score adds up.
+pub table Window | slots: Int {
+  three_hours    | 3 * 60 / slot_minutes
+  hour           | 60 / slot_minutes
+}
 
 // A handful of records fits in three hours by any clock.
 const fewest_records = 200
 
 pub type Verdict = prayers | clock | too_close | too_few
 
-pub data Contest { total: Int, by_clock: Int, by_prayer: Int }
+pub data Contest { total: Int, by_clock: Int, by_prayer: Int, window: Window = :three_hours }
 
 pub fn Contest.of(days: [Day]) -> Contest {
-  Contest {
-    total: profile.record_count(days),
-    by_clock: score(days, clock_time),
-    by_prayer: score(days, :nearest_prayer),
-  }
+  spec wide = over(
+    :three_hours,
+    profile.record_count(days),
+    ranked(days, clock_time),
+    ranked(days, :nearest_prayer),
+  )
+  spec close =
+    over(:hour, profile.record_count(days), ranked(days, clock_time), ranked(days, :nearest_prayer))
+
+  // The hour is given exactly when three hours are too close and it names a clock.
+  claim result
+    == if wide.verdict() == :too_close and close.verdict() is :prayers | :clock {
+      close
+    } else {
+      wide
+    }
+
+  // Looking closer never overturns a verdict, or gives one on too few records.
+  claim wide.verdict() == :too_close or result.verdict() == wide.verdict()
+
+  total = profile.record_count(days)
+  (by_clock, by_prayer) = (ranked(days, clock_time), ranked(days, :nearest_prayer))
+  three_hours = over(:three_hours, total, by_clock, by_prayer)
+  if three_hours.verdict() != :too_close { return three_hours }
+  hour = over(:hour, total, by_clock, by_prayer)
+  if hour.verdict() == :too_close { three_hours } else { hour }
 }
 
-fn score(days: [Day], alignment: Alignment) -> Int {
-  profile.count_by_slot(days, alignment).sorted_by(count => -count)[..busiest_slots].sum()
+// Returns how many records each slot holds, the fullest first.
+fn ranked(days: [Day], alignment: Alignment) -> List<Int> {
+  profile.count_by_slot(days, alignment).sorted_by(count => -count)
+}
+
+fn over(window: Window, total: Int, by_clock: [Int], by_prayer: [Int]) -> Contest {
+  Contest {
+    total,
+    by_clock: by_clock[..window.slots].sum(),
+    by_prayer: by_prayer[..window.slots].sum(),
+    window,
+  }
 }
 
 pub fn Contest.verdict(self) -> Verdict {

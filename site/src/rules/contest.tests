@@ -1,4 +1,6 @@
+import ../invented/logbook
 import ./examples { at, record, summer_day, winter_day }
+import ./filter { Filter }
 
 // A record a minute for three hours.
 fn rush(start: Int) -> List<hotel.Record> { List.filled_by(180, i => record(start + i)) }
@@ -16,8 +18,36 @@ test "a rush that always begins at five follows the clock" {
   expect contest.verdict() == :clock
 }
 
-test "days with one timetable can't tell the clocks apart" {
-  expect Contest.of([winter_day(rush(300)), winter_day(rush(300))]).verdict() == :too_close
+// Three records a minute for an hour.
+fn short_rush(start: Int) -> List<hotel.Record> { List.filled_by(180, i => record(start + i / 3)) }
+
+test "a rush that fits in three hours by either clock is settled by its busiest hour" {
+  after_fajr = Contest.of([winter_day(short_rush(at(5, 40))), summer_day(short_rush(at(4, 10)))])
+  expect after_fajr == Contest { total: 360, by_clock: 180, by_prayer: 360, window: :hour }
+  expect after_fajr.verdict() == :prayers
+  at_five = Contest.of([winter_day(short_rush(at(5, 0))), summer_day(short_rush(at(5, 0)))])
+  expect at_five == Contest { total: 360, by_clock: 360, by_prayer: 180, window: :hour }
+  expect at_five.verdict() == :clock
+}
+
+test "the busiest hour doesn't settle a few records" {
+  few = Contest.of([
+    winter_day(short_rush(at(5, 40))[..99]),
+    summer_day(short_rush(at(4, 10))[..99]),
+  ])
+  expect few == Contest { total: 198, by_clock: 198, by_prayer: 198, window: :three_hours }
+}
+
+test "days with one timetable can't tell the clocks apart, and keep their three hours' scores" {
+  contest = Contest.of([winter_day(rush(300)), winter_day(rush(300))])
+  expect contest == Contest { total: 360, by_clock: 360, by_prayer: 360, window: :three_hours }
+  expect contest.verdict() == :too_close
+}
+
+test "laundry's busiest hour is just clear enough in Ramadan" {
+  days = Filter { services: [:laundry], seasons: [:ramadan] }.narrow(logbook.recorded_days())
+  contest = Contest.of(days)
+  expect (contest.by_clock, contest.by_prayer) == (2405, 2351) and contest.verdict() == :clock
 }
 
 test "a small lead, or a few records, settle nothing" {

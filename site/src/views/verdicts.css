@@ -9,6 +9,7 @@ h3 { margin: 0; font-size: 0.8rem; letter-spacing: 0.08em; text-transform: upper
 .track span { display: block; height: 0.6rem; border-radius: 1rem; background: #8a8a9280 }
 .won .track span { background: var(--tint) }
 
+.window { margin: 0.3rem 0 0; font-size: 0.8rem }
 .lead { margin: 0.9rem 0 0.5rem; font-size: 0.8rem }
 .peaks { display: flex; flex-wrap: wrap; gap: 0.35rem }
 

@@ -66,6 +66,9 @@ view Card(service: Service) {
       total={@scores.total}
       has_won={@scores.verdict() == :prayers}
     />
+    if @scores.window == :hour {
+      <p class="window muted">"By its busiest hour, since three hours were too close to call."</p>
+    }
     <p class="lead muted">
       if @spans.is_empty() {
         "No peak stands out."

@@ -1,4 +1,4 @@
-import test_tabs { css }
+import test_tabs { BrowserTab, css }
 import ../invented/logbook
 import ../rules/hotel { Day, Service }
 import ./by_hand { busiest_share }
@@ -19,6 +19,25 @@ test "each service's scores come from its own records" {
       busiest_share(own, by_hand.from_nearest),
     ]
   }
+}
+
+fn card(tab: BrowserTab, service: Str) -> List<Text> {
+  tab.texts(css(".card.{service} :is(.verdict, .score b, .window)"))
+}
+
+test "where three hours are too close, a card shows the busiest hour if that decides it" {
+  set_time_limit(120s)
+  by_the_hour = "By its busiest hour, since three hours were too close to call."
+  tab = open_page()
+  tab.click("Ramadan")
+  expect card(tab, "dining") == ["Follows the prayers", "74%", "83%", by_the_hour]
+  expect card(tab, "laundry") == ["Follows the clock", "60%", "59%", by_the_hour]
+  expect card(tab, "elevator") == ["Follows the prayers", "50%", "57%"]
+  expect tab.texts(css(".score.won")) == ["Prayer time 57%", "Prayer time 83%", "Clock time 60%"]
+
+  // Here laundry's busiest hour holds 1,402 records by the clock, and 1,401 by the prayers.
+  for bar in ["Ramadan", "Quiet months"] { tab.click(bar) }
+  expect card(tab, "laundry") == ["Too close to call", "87%", "86%"]
 }
 
 test "picking a peak shows it on the chart, by its own clock" {
