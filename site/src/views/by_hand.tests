@@ -37,8 +37,8 @@ pub fn from_nearest(day: Day, record: Record) -> (Int, Int) {
   (nearest, offsets[nearest])
 }
 
-// `place` gives a lane, and the minutes in it.
-pub fn five_minute_counts(days: [Day], place: fn(Day, Record) -> (Int, Int)) -> List<Int> {
+// `place` gives a lane, and the minutes in it. A column is a lane, and which five minutes of it.
+fn five_minute_counts(days: [Day], place: fn(Day, Record) -> (Int, Int)) -> Map<(Int, Int), Int> {
   var counts = Map<(Int, Int), Int>()
   for day in days {
     for record in day.records {
@@ -47,7 +47,41 @@ pub fn five_minute_counts(days: [Day], place: fn(Day, Record) -> (Int, Int)) -> 
     }
   }
 
-  counts.values()
+  counts
+}
+
+// Goes through every minute of every day, and adds that day's guests to the column that it's in.
+pub fn guest_minutes(
+  days: [Day],
+  place: fn(Day, Record) -> (Int, Int),
+  floors: [Int] = every_floor,
+) -> Map<(Int, Int), Int> {
+  var totals = Map<(Int, Int), Int>()
+  for day in days {
+    staying = guests([day], floors)
+    for minute in 0..1440 {
+      (lane, minutes) = place(day, Record { minute, service: :elevator, floor: 1 })
+      totals.get_or_insert((lane, minutes.floor_div(5)), 0) += staying
+    }
+  }
+
+  totals
+}
+
+// Returns the hourly rate of each column that counts at least a quarter of the guests.
+pub fn column_rates(
+  days: [Day],
+  place: fn(Day, Record) -> (Int, Int),
+  floors: [Int] = every_floor,
+) -> Map<(Int, Int), F64> {
+  (counts, shown) = (five_minute_counts(days, place), F64(guests(days, floors)))
+  var rates = Map<(Int, Int), F64>()
+  for column, total in guest_minutes(days, place, floors) {
+    counted = F64(total) / 5.0
+    if counted >= shown / 4.0 { rates[column] = 1200.0 * F64(counts.get(column) else 0) / counted }
+  }
+
+  rates
 }
 
 // Returns the hourly rate of the busiest five minutes.
@@ -56,12 +90,12 @@ pub fn highest_rate(
   place: fn(Day, Record) -> (Int, Int),
   floors: [Int] = every_floor,
 ) -> Text {
-  per_hundred(12 * (five_minute_counts(days, place).max() else 0), guests(days, floors))
+  (column_rates(days, place, floors).values().max() else 0.0).to_fixed(1)
 }
 
 // Returns the share of the records that the busiest three hours hold.
 pub fn busiest_share(days: [Day], place: fn(Day, Record) -> (Int, Int)) -> Text {
-  counts = five_minute_counts(days, place).sorted().reversed()
+  counts = five_minute_counts(days, place).values().sorted().reversed()
   "{(100.0 * F64(counts[..36].sum()) / F64(counts.sum())).to_fixed(0)}%"
 }
 

@@ -1,5 +1,8 @@
 import test_tabs { BrowserTab, css }
-import ./driving { drawn_rates, open_page }
+import ../invented/logbook
+import ../rules/hotel { Day, Record }
+import ./by_hand
+import ./driving { brush_nine_to_ten, drawn_rates, open_page }
 
 with test_tabs
 
@@ -27,4 +30,50 @@ test "prayer time shows no lull in the middle of lunch" {
     == [late_lunch + 1, late_lunch + 2]
   expect tab.texts(css(".finding strong"))[0] == "36.4"
   expect tab.texts(css(".tally")) == ["75,403 records on 1,063 days"]
+}
+
+// Returns a record's lane and its minutes there, once this button has been pressed.
+fn place(button: Str, day: Day, record: Record) -> (Int, Int) {
+  times = day.timetable
+  origin = match button {
+    "Prayer time" => return by_hand.from_nearest(day, record)
+    "Clock time" => 0
+    "Fajr" => times.fajr
+    "Dhuhr" => times.dhuhr
+    "Asr" => times.asr
+    "Maghrib" => times.maghrib
+    else => times.isha
+  }
+
+  (0, Int(record.minute) - origin)
+}
+
+fn keep(days: [Day], is_kept: fn(Record) -> Bool) -> List<Day> {
+  days.map(day => Day { ..day, records: day.records.filter(it => is_kept(it)) })
+}
+
+test "by every alignment, each column has the rate of the days that have its minutes, or is hatched" {
+  set_time_limit(240s)
+  all = logbook.recorded_days()
+
+  // Floor 8 is closed on some of these days, and the brush is about halfway from Fajr to Dhuhr.
+  floors = [2, 8]
+  shown = keep(all.filter(day => day.date.weekday() == 1), it => floors.has(it.floor))
+  brushed = keep(shown, it => 540 <= it.minute < 600)
+  tab = open_page()
+  for bar in ["Monday", "Floor 2", "Floor 8"] { tab.click(bar) }
+  brush_nine_to_ten(tab)
+  for button in ["Clock time", "Prayer time", "Fajr", "Dhuhr", "Asr", "Maghrib", "Isha"] {
+    tab.click(button)
+    columns = by_hand.guest_minutes(all, (day, it) => place(button, day, it)).keys().sorted()
+    for (path, days) in [(".layer.laundry", shown), (".lit.laundry", brushed)] {
+      rates = by_hand.column_rates(days, (day, it) => place(button, day, it), floors)
+      for i, drawn in drawn_rates(tab, path, columns.size) {
+        expect drawn.is_near(rates.get(columns[i]) else 0.0, 0.05)
+      }
+
+      expect hatched(tab, columns.size).map(i => columns[i])
+        == columns.filter(it => not rates.has(it))
+    }
+  }
 }

@@ -4,7 +4,7 @@ import test_tabs { BrowserTab, css }
 import ../invented/logbook
 import ../rules/hotel { Day, Record, Service }
 import ./by_hand { per_hundred }
-import ./driving { brush_title, chart, open_page }
+import ./driving { brush_title, chart, drawn_rates, open_page }
 
 with test_tabs
 
@@ -64,20 +64,10 @@ fn clock(minute: Int) -> Text { "{(minute / 60).zero_pad(2)}:{(minute % 60).zero
 
 // Returns the hourly rate in each five minutes of Fajr's axis.
 fn rates_from_fajr(days: [Day]) -> List<F64> {
-  var counts = List.filled(1535 / 5, 0)
-  for day in days {
-    for record in day.records { counts[(345 + record.minute - day.timetable.fajr) / 5] += 1 }
-  }
+  rates = by_hand.column_rates(days, (day, it) => (0, Int(it.minute) - day.timetable.fajr), floors)
 
-  nights = F64(by_hand.guests(days, floors))
-  counts.map(count => 1200.0 * F64(count) / nights)
-}
-
-// Reads a path's heights off the curve's own scale.
-fn drawn_rates(tab: BrowserTab, path: Str) -> List<F64> {
-  style = tab.attribute(css(".level", text: "20"), "style") else ""
-  twenty = style.cut(':').1?.cut('%').0.trim().to_float() else panic("20 is on the scale")
-  by_hand.points(tab.attribute(css(path), "d"))[1..=1535 / 5].map(point => -20.0 * point.1 / twenty)
+  // A column with no rate has no curve.
+  List.filled_by(1535 / 5, i => rates.get((0, i - 345 / 5)) else 0.0)
 }
 
 test "the curve and its peaks are the chosen records over the chosen floors' guests" {
@@ -89,7 +79,7 @@ test "the curve and its peaks are the chosen records over the chosen floors' gue
     expect tab.count(css(layer)) == 2
     calls = keep(shown, (_, it) => it.service == :elevator)
     for (service, stacked) in [("elevator", calls), ("laundry", shown)] {
-      drawn = drawn_rates(tab, "{layer}.{service}")
+      drawn = drawn_rates(tab, "{layer}.{service}", 1535 / 5)
       for slot, rate in rates_from_fajr(stacked) { expect drawn[slot].is_near(rate, 0.05) }
     }
   }
