@@ -25,6 +25,10 @@ It's written in Stet, whose pages are experimental. It has only been tried in Ch
   peak's own clock, that hold most of its own records on the days it was found on, or all of a
   shorter peak. It's scaled to the date's guests as "Expect" is, rounding up. A shift has the fewest
   staff who can see to that many in 15 minutes, and to all that it expects within the peak.
+- **A column of the curve counts just the guests of the days that have its minutes,** by any
+  alignment, and in a brush's lit curve too. A day with two of the five minutes counts two fifths of
+  its guests. A column that counts under a quarter of the shown guests is hatched, has no curve, and
+  sets neither the scale nor a "peaks at" figure. Its records still count everywhere else.
 - **Where three hours are too close to call, the busiest hour is compared.** If that has a clear
   lead, the card shows the hour's shares and says so. Otherwise it keeps those of the three hours.
 - **A day ends at midnight.** A record at 00:30 uses the new day's timetable, its Islamic date, and

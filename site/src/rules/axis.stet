@@ -75,6 +75,17 @@ fn reach(times: Timetable, anchor: Anchor, alignment: Alignment) -> (Int, Int) {
   }
 }
 
+// Returns how many of a slot's five minutes one day has. Halfway between two prayers, and near
+// midnight, that depends on its timetable.
+pub fn minutes_in(slot: Slot, times: Timetable, alignment: Alignment) -> Int {
+  span = spans.span_of(slot)
+  origin = times.time_of(span.anchor)
+  is_anchor_in_use = times.anchor_for(origin, alignment) == span.anchor
+  if not is_anchor_in_use { return 0 }
+  (first, last) = reach(times, span.anchor, alignment)
+  max(0, min(last + 1, origin + span.to) - max(first, origin + span.from))
+}
+
 fn round_up(minutes: Int) -> Int { minutes.ceil_div(slot_minutes) * slot_minutes }
 
 pub fn Axis.length(self) -> Int { @lanes.sum(lane => lane.minutes()) }

@@ -1,4 +1,5 @@
 // Rates, which allow for how many guests were staying.
+import ./axis { Axis, minutes_in }
 import ./filter { Filter, allows, within }
 import ./hotel { Day, Floor, floor_count }
 import ./profile { count_by_slot }
@@ -68,8 +69,8 @@ pub fn measure(days: [Day], filter: Filter) -> Rate {
   total
 }
 
-// The curve counts the records of the days that `narrow` gives, and divides by the guests that
-// `measure` gives. By any alignment, those are the same records, and the guests of the same days.
+// The curve counts the records and the guests of the days that `narrow` gives. By any alignment,
+// those are the ones that `measure` gives for the figures beside it.
 pub proof fn the_curve_has_its_own_guests(days: [Day], filter: Filter, alignment: Alignment) {
   claim count_by_slot(filter.narrow(days), alignment).sum() == measure(days, filter).records
   claim filter.narrow(days).sum(day => guests_staying(day, filter))
@@ -81,10 +82,24 @@ pub proof fn a_brush_keeps_the_guests(days: [Day], filter: Filter, span: Span) {
   claim measure(within(days, span), filter).guest_nights == measure(days, filter).guest_nights
 }
 
-// Returns the records an hour for each hundred guests, in each of these slots.
-pub fn hourly(counts: [Int], slots: [Slot], guest_nights: Int) -> List<F64> {
-  slots.map(
-    slot => Rate { records: counts[slot] * 60 / slot_minutes, guest_nights }.per_hundred_guests()
-      else 0.0
-  )
+// Five minutes of the curve. Each guest counts once for each of those minutes that their day has.
+pub data Column { slot: Slot, guest_minutes: Int, is_thin: Bool }
+
+// Returns the axis's columns, for the days that are shown.
+pub fn columns(shown: [Day], filter: Filter, time_axis: Axis) -> List<Column> {
+  stays = shown.map(day => (day.timetable, guests_staying(day, filter)))
+  all_minutes = slot_minutes * stays.sum(((_, guests)) => guests)
+  time_axis.slots().map(slot => {
+    guest_minutes =
+      stays.sum(((times, guests)) => guests * minutes_in(slot, times, time_axis.alignment))
+
+    // With under a quarter of the guests, a stray record could be the tallest peak.
+    Column { slot, guest_minutes, is_thin: guest_minutes == 0 or 4 * guest_minutes < all_minutes }
+  })
+}
+
+// Returns the records an hour for each hundred guests, or none if the column is too thin for that.
+pub fn Column.hourly(self, counts: [Int]) -> F64? {
+  if @is_thin { return none }
+  100.0 * F64(60 * counts[@slot]) / F64(@guest_minutes)
 }

@@ -2,7 +2,7 @@ import test_tabs { BrowserTab, css }
 import ../invented/logbook
 import ../rules/hotel { Day, Record }
 import ./by_hand
-import ./driving { brush_nine_to_ten, drawn_rates, open_page }
+import ./driving { brush_nine_to_ten, brush_title, chart, drawn_rates, open_page }
 
 with test_tabs
 
@@ -30,6 +30,61 @@ test "prayer time shows no lull in the middle of lunch" {
     == [late_lunch + 1, late_lunch + 2]
   expect tab.texts(css(".finding strong"))[0] == "36.4"
   expect tab.texts(css(".tally")) == ["75,403 records on 1,063 days"]
+}
+
+test "a stray record in a thin column sets no peak and no scale, but can be brushed" {
+  set_time_limit(120s)
+  tab = open_page()
+  for button in ["Dining", "Hajj", "Wednesday", "Floor 7"] { tab.click(button) }
+  expect tab.texts(css(".finding strong"))[1] == "40.1"
+  tab.click("Prayer time")
+  expect tab.texts(css(".finding strong"))[0] == "40.1"
+  expect tab.texts(css(".level")) == ["10", "20", "30", "40"]
+  expect tab.texts(css(".tally")) == ["241 records on 25 days"]
+
+  // The record would make a rate of 375.
+  stray = late_lunch + 2
+  expect hatched(tab, prayer_columns).has(stray)
+  width = tab.bounding_box(chart()).width / F64(prayer_columns)
+  tab.point_at(chart(), width * (F64(stray) + 0.5), 80.0)
+  tab.pointer_down()
+  tab.point_at(chart(), width * (F64(stray) - 5.0), 80.0)
+  tab.pointer_up()
+  expect brush_title(tab) == "105–100 min before Asr"
+  brushed = by_hand.count(
+    logbook.recorded_days().filter(day => day.season() == :hajj and day.date.weekday() == 3),
+    (day, it) => it.service == :dining
+      and it.floor == 7
+      and -105 <= Int(it.minute) - day.timetable.asr < -100,
+  )
+  expect brushed > 0 and tab.texts(css(".summary dd"))[0] == "{brushed}"
+  expect drawn_rates(tab, ".lit", prayer_columns)[stray] == 0.0
+}
+
+test "the curve stays level as far as the hatching, which is as tall as the chart" {
+  set_time_limit(120s)
+  tab = open_page()
+  for button in ["Dining", "Prayer time"] { tab.click(button) }
+  curve = tab.bounding_box(css(".curve svg"))
+  expect tab.bounding_boxes(css(".hatch"))
+    .all(box => box.y == curve.y and box.height == curve.height)
+
+  // These are the corners from the middle of lunch's last column to the middle of its next.
+  corners = by_hand.points(tab.attribute(css(".layer"), "d"))
+    .map(((x, y)) => ((x * F64(prayer_columns) / 1000.0 - F64(late_lunch)).round_to(1), -y))
+    .filter(((across, _)) => 0.0 < across < 4.0)
+  (before, after) = (corners[0].1, corners[corners.size - 1].1)
+  expect before > 0.0 and after > 0.0
+  expect corners == [
+    (0.5, before),
+    (1.0, before),
+    (1.0, 0.0),
+    (1.5, 0.0),
+    (2.5, 0.0),
+    (3.0, 0.0),
+    (3.0, after),
+    (3.5, after),
+  ]
 }
 
 // Returns a record's lane and its minutes there, once this button has been pressed.

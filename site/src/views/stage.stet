@@ -27,8 +27,8 @@ pub view Stage() {
           "{curve.records_drawn.with_commas()} records on {explore.shown_days.size.with_commas()} days"
         </span>
         ", whichever way they're aligned."
-        if explore.alignment == :nearest_prayer {
-          " The curve dips halfway between prayers because only some days have those minutes."
+        if curve.has_hatching {
+          " Hatching marks minutes that only some days have, with under a quarter of the guests. That's too few for a rate, but their records still count."
         }
       </p>
     </div>

@@ -22,12 +22,16 @@ test "the peak's height is read from the records, by each clock" {
   expect tab.texts(css(".ruler .prayer")) == ["Asr"]
 }
 
-test "in prayer time, the caption says that the dips between prayers aren't lulls" {
+test "the caption explains the hatching, whenever there is some" {
   set_time_limit(120s)
   tab = open_page()
-  expect not tab.has_text(css(".caption"), "only some days have those minutes")
-  tab.click("Prayer time")
-  expect tab.has_text(css(".caption"), "only some days have those minutes")
+  expect tab.texts(css(".finding strong")) == ["22.9", "44.8"]
+  expect tab.count(css(".hatch")) == 0 and not tab.has_text(css(".caption"), "Hatching")
+  for alignment in ["Prayer time", "Isha"] {
+    tab.click(alignment)
+    expect tab.count(css(".hatch")) > 0
+    expect tab.has_text(css(".caption"), "Hatching marks minutes that only some days have")
+  }
 }
 
 fn heights(tab: BrowserTab, service: Str) -> List<F64> {
