@@ -68,3 +68,11 @@ test "a bar's length is its share of the highest rate in its group" {
   style = open_page().attribute(css("#services .dining .track"), "style") else ""
   expect style.contains("--size: {by_hand.per_hundred(tables, calls)}%")
 }
+
+test "choosing Quiet months doesn't move the bar below it" {
+  set_time_limit(120s)
+  tab = open_page()
+  before = tab.bounding_box("Quiet months").height
+  tab.click("Quiet months")
+  expect tab.bounding_box("Quiet months").height == before
+}
