@@ -1,4 +1,4 @@
-import test_tabs { css }
+import test_tabs { BrowserTab, css }
 import ../invented/logbook
 import ../rules/hotel { Day, Service }
 import ./by_hand
@@ -75,4 +75,28 @@ test "choosing Quiet months doesn't move the bar below it" {
   before = tab.bounding_box("Quiet months").height
   tab.click("Quiet months")
   expect tab.bounding_box("Quiet months").height == before
+}
+
+// Returns where each bar is, from the first one, on a desktop and on a phone.
+fn layouts(tab: BrowserTab) -> List<(F64, F64, F64)> {
+  var found = List<(F64, F64, F64)>()
+  for width in [360, 1280] {
+    tab.resize(width, 800)
+    expect not tab.overflows_horizontally(css(".bar .label"))
+    boxes = tab.bounding_boxes(css(".bar"))
+    found.append(boxes.map(box => (box.x - boxes[0].x, box.y - boxes[0].y, box.height)))
+  }
+
+  found
+}
+
+test "no bar moves or outgrows its label's room when they're chosen" {
+  set_time_limit(240s)
+  tab = open_page()
+  before = layouts(tab)
+  while tab.count(css(".bar[aria-pressed=false]")) > 0 {
+    tab.click(css(".bar", text: tab.texts(css(".bar[aria-pressed=false]"))[0]))
+  }
+
+  expect layouts(tab) == before
 }
