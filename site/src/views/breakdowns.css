@@ -12,10 +12,11 @@ h3 {
 .any { --tint: #8fa0d8 }
 .choosing [aria-pressed="false"] .track { opacity: 0.3 }
 .track::before { content: ""; display: block; border-radius: 2px; background: var(--tint) }
+.label { white-space: nowrap }
 .rate { font-variant-numeric: tabular-nums }
 
 .flat, .upright { display: grid; margin-inline: -0.35rem }
-.flat .bar { grid-template-columns: 5.4rem 1fr 2.7rem; align-items: center; gap: 0.4rem; min-height: 1.5rem; padding: 0 0.35rem }
+.flat .bar { grid-template-columns: minmax(6rem, max-content) 1fr 2.7rem; align-items: center; gap: 0.4rem; min-height: 1.5rem; padding: 0 0.35rem }
 .flat .track::before { width: var(--size); height: 0.55rem }
 .flat .rate { text-align: end }
 
