@@ -98,3 +98,11 @@ test "each year, Ramadan and Hajj is named beside its first day that's shown" {
   top = style.cut(':').1?.cut('%').0.trim().to_float() else panic("it's placed by a percentage")
   expect top.is_near(100.0 * 59.0 / 89.0, 0.01)
 }
+
+test "on a phone, the first year's label is clear of the night's specks" {
+  set_time_limit(120s)
+  tab = open_page()
+  tab.resize(390, 800)
+  expect not tab.bounding_box(css(".landmark", text: "1445"))
+    .overlaps(tab.bounding_box(css("#specks")))
+}
