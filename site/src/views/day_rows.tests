@@ -106,3 +106,16 @@ test "on a phone, the first year's label is clear of the night's specks" {
   expect not tab.bounding_box(css(".landmark", text: "1445"))
     .overlaps(tab.bounding_box(css("#specks")))
 }
+
+test "at any width, each year's and season's label is on the card, and beside the specks" {
+  set_time_limit(120s)
+  tab = open_page()
+  for width in [320, 390, 700, 720, 1280] {
+    tab.resize(width, 800)
+    (card, specks) = (tab.bounding_box(css(".stage")), tab.bounding_box(css("#specks")))
+    expect not tab.overflows_horizontally(css(".landmark"))
+    for label in tab.bounding_boxes(css(".landmark")) {
+      expect card.x <= label.x and label.x + label.width <= specks.x
+    }
+  }
+}
