@@ -25,6 +25,5 @@ aside { display: grid; align-content: start; gap: 0.7rem; padding: 1.1rem 1.25re
 
 @media (width < 44rem) {
   .charts, aside { padding-inline: 0.75rem }
-  .plot { --gutter: 0rem }
   .singles span { display: none }
 }
