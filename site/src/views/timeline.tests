@@ -18,3 +18,10 @@ test "the timeline has the date's own prayers, and each shift at its hours" {
   expect tab.texts(css(".dining .shift")).map(staff => "{staff} servers")
     == tab.texts(css("#staffing td", showing: "servers"))
 }
+
+test "on a phone, the timeline says that it goes on" {
+  set_time_limit(120s)
+  tab = open_page()
+  tab.resize(390, 800)
+  expect tab.has_text(css("#staffing"), "Scroll sideways for the rest of the day")
+}
