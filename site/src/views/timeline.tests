@@ -25,3 +25,14 @@ test "on a phone, the timeline says that it goes on" {
   tab.resize(390, 800)
   expect tab.has_text(css("#staffing"), "Scroll sideways for the rest of the day")
 }
+
+test "at any width, it says so exactly when some of the timeline is out of sight" {
+  set_time_limit(120s)
+  tab = open_page()
+  for width in 320..=1280 by 32 {
+    tab.resize(width, 800)
+    (frame, day) = (tab.bounding_box(css(".scroller")), tab.bounding_box(css(".timeline")))
+    is_cut_off = day.x + day.width > frame.x + frame.width
+    expect tab.has_text(css("#staffing"), "Scroll sideways") == is_cut_off
+  }
+}
