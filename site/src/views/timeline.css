@@ -1,5 +1,13 @@
+.frame { container-type: inline-size }
 .scroller { overflow-x: auto; border-radius: 0.75rem; background: var(--night); color: white; print-color-adjust: exact }
 .timeline { position: relative; min-width: 56rem; margin: 1rem 1rem 0.5rem 6rem }
+
+.more { display: none; align-items: center; justify-content: end; gap: 0.35rem; max-width: none; margin: 0.4rem 0 0; font-size: 0.85rem; font-weight: 600 }
+
+/* This is the timeline's least width, and the margin before it. */
+@container (width < 62rem) {
+  .more { display: flex }
+}
 
 .sky {
   height: 3rem;

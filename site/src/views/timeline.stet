@@ -1,4 +1,5 @@
 // One date's shifts on the clock, under its sky and its prayers.
+import icons { Icon }
 import ../rules/hotel { Service }
 import ../rules/staffing { Shift }
 import ../rules/timetable { Timetable, minutes_per_day, prayers }
@@ -10,28 +11,31 @@ fn across(minute: Int) -> F64 {
 }
 
 pub view Timeline(times: Timetable, shifts: [Shift]) {
-  <div class="scroller dark" role="group" aria-label="The shifts through the day" tabindex="0">
-    <div class="timeline">
-      <div
-        class="sky"
-        style.--dawn="{across(times.fajr)}%"
-        style.--noon="{across(times.dhuhr)}%"
-        style.--dusk="{across(times.maghrib)}%"
-      ></div>
-      for prayer in prayers {
-        <div class="prayer" style.left="{across(times.time_of(prayer))}%">
-          <span><b>{prayer.label}</b> " {words.clock(times.time_of(prayer))}"</span>
-        </div>
-      }
-      for service in Service.all {
-        <Lane service={service} shifts={shifts.filter(it => it.service == service)}/>
-      }
-      <div class="hours">
-        for hour in 2..24 by 2 {
-          <span style.left="{across(60 * hour)}%">{words.clock(60 * hour)}</span>
+  <div class="frame">
+    <div class="scroller dark" role="group" aria-label="The shifts through the day" tabindex="0">
+      <div class="timeline">
+        <div
+          class="sky"
+          style.--dawn="{across(times.fajr)}%"
+          style.--noon="{across(times.dhuhr)}%"
+          style.--dusk="{across(times.maghrib)}%"
+        ></div>
+        for prayer in prayers {
+          <div class="prayer" style.left="{across(times.time_of(prayer))}%">
+            <span><b>{prayer.label}</b> " {words.clock(times.time_of(prayer))}"</span>
+          </div>
         }
+        for service in Service.all {
+          <Lane service={service} shifts={shifts.filter(it => it.service == service)}/>
+        }
+        <div class="hours">
+          for hour in 2..24 by 2 {
+            <span style.left="{across(60 * hour)}%">{words.clock(60 * hour)}</span>
+          }
+        </div>
       </div>
     </div>
+    <p class="more">"Scroll sideways for the rest of the day" <Icon name={icons.arrow_right}/></p>
   </div>
 }
 
