@@ -83,6 +83,10 @@ test "the table and the CSV give each shift's busiest 15 minutes, and the staff 
   expect lines.has("03:30–04:45,Dining,105–45 min before Fajr,55 tables,24 tables,10 servers")
   expect lines.has("11:40–12:25,Elevators,40–10 min before Dhuhr,22 calls,15 calls,3 marshals")
   expect lines.has("22:30–23:35,Laundry,22:40–23:35,19 bags,9 bags,5 attendants")
+
+  // A phone leaves out "Expect", but not what the staff are sized for.
+  tab.resize(390, 800)
+  expect tab.is_visible("36 tables") and not tab.is_visible("47 tables")
 }
 
 test "for one guest, each shift has one person" {

@@ -54,7 +54,7 @@ pub view ShiftTable(shifts: [Shift], date: time.Date) {
     column("service", "Service", cell_class: "card-top"),
     column("peak", "For the peak at", sortable: false),
     column("expected", "Expect", cell_class: "wide-only"),
-    column("busiest", "Busiest 15 min", cell_class: "wide-only"),
+    column("busiest", "Busiest 15 min"),
     column("staff", "Staff"),
   ]
   live table = data_table.table(
