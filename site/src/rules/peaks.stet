@@ -75,9 +75,9 @@ pub fn find(days: [Day], history: [Day]) -> List<Peak> {
       sharpest(rest, by_prayer, by_clock, cutoff)
     }
 
-    own = within(rest, span)
+    (own, others) = split_by(span, rest)
     peak = Peak { span, records: record_count(own), busiest: busiest_from(span.anchor, own) }
-    rest = outside(rest, span)
+    rest = others
     proof one_more_peak(peaks, peak, days)
     peaks.push(peak)
   }
@@ -144,14 +144,25 @@ spec fn without(span: Span, days: [Day]) -> [Day] {
   })
 }
 
-fn outside(days: [Day], span: Span) -> List<Day> {
-  claim result == without(span, days)
-  claim result.sum(day => Int(day.records.size)) + count_in(span, days)
-    == days.sum(day => Int(day.records.size))
+// Returns the same days twice, with their records in the span and with the rest. Two filters would
+// make the whole search a quarter slower.
+fn split_by(span: Span, days: [Day]) -> (List<Day>, List<Day>) {
+  claim result.0 == within(days, span) and result.1 == without(span, days)
+  claim record_count(result.0) == count_in(span, days)
+  claim record_count(result.0) + record_count(result.1) == record_count(days)
 
-  days.map(
-    day => day.with_records(day.records.filter(it => not span.holds(day.timetable, it.minute)))
-  )
+  var inside = List<Day>(), outside = List<Day>()
+  for day in days {
+    var held = List<Record>(), rest = List<Record>()
+    for record in day.records {
+      if span.holds(day.timetable, record.minute) { held.push(record) } else { rest.push(record) }
+    }
+
+    inside.push(day.with_records(held))
+    outside.push(day.with_records(rest))
+  }
+
+  (inside, outside)
 }
 
 // Returns the leader's tallest peak, on whichever clock it keeps.
