@@ -78,12 +78,42 @@ fn reach(times: Timetable, anchor: Anchor, alignment: Alignment) -> (Int, Int) {
 // Returns how many of a slot's five minutes one day has. Halfway between two prayers, and near
 // midnight, that depends on its timetable.
 pub fn minutes_in(slot: Slot, times: Timetable, alignment: Alignment) -> Int {
+  // They're just the minutes whose records are counted in it.
+  claim result
+    == range_list(0, minutes_per_day).count(minute => is_in_slot(minute, slot, times, alignment))
+
   span = spans.span_of(slot)
   origin = times.time_of(span.anchor)
   is_anchor_in_use = times.anchor_for(origin, alignment) == span.anchor
   if not is_anchor_in_use { return 0 }
   (first, last) = reach(times, span.anchor, alignment)
-  max(0, min(last + 1, origin + span.to) - max(first, origin + span.from))
+  (from, to) = (max(first, origin + span.from), min(last + 1, origin + span.to))
+  proof count_of_run(slot, times, alignment, from, to, minutes_per_day)
+  max(0, to - from)
+}
+
+spec fn is_in_slot(minute: Int, slot: Slot, times: Timetable, alignment: Alignment) -> Bool {
+  0 <= minute < minutes_per_day and spans.slot_for(times, minute, alignment) == slot
+}
+
+// If a slot has the minutes in one run, this is how many of them come before `end`.
+proof fn count_of_run(
+  slot: Slot,
+  times: Timetable,
+  alignment: Alignment,
+  from: Int,
+  to: Int,
+  end: Int,
+) {
+  require 0 <= from and 0 <= end <= minutes_per_day
+  require every minute in 0..minutes_per_day {
+    is_in_slot(minute, slot, times, alignment) == (from <= minute < to)
+  }
+
+  claim range_list(0, end).count(minute => is_in_slot(minute, slot, times, alignment))
+    == max(0, min(to, end) - from)
+
+  if end > 0 { count_of_run(slot, times, alignment, from, to, end - 1) }
 }
 
 fn round_up(minutes: Int) -> Int { minutes.ceil_div(slot_minutes) * slot_minutes }

@@ -46,7 +46,8 @@ pub fn find(days: [Day], history: [Day]) -> List<Peak> {
   // Together, the peaks never claim more records than there are.
   claim result.sum(peak => peak.records) <= record_count(days)
 
-  // A peak has the records that are in it on their own day, and in no sharper peak.
+  // A peak has the records that are in it on their own day, and in no sharper peak, and its crest
+  // is the fullest quarter of an hour of those.
   claim are_counted(result, days)
   claim every peak in result { peak.records > 0 }
   claim terminates
@@ -62,8 +63,9 @@ pub fn find(days: [Day], history: [Day]) -> List<Peak> {
   var peaks = List<Peak>(), rest = days.list()
   loop {
     invariant rest == left_by(spans_of(peaks), days) and are_counted(peaks, days)
-    invariant peaks.sum(peak => peak.records) + record_count(rest) == record_count(days)
-    decreases record_count(rest)
+    invariant peaks.sum(peak => peak.records) + rest.sum(day => Int(day.records.size))
+      == record_count(days)
+    decreases rest.sum(day => Int(day.records.size))
 
     by_clock = Counted.of(rest, clock_time, history_by_clock)
     by_prayer = Counted.of(rest, :nearest_prayer, history_by_prayer)
@@ -85,6 +87,8 @@ pub fn find(days: [Day], history: [Day]) -> List<Peak> {
 
 // This counts from the anchor itself, since on some days a peak reaches nearer to the next prayer.
 fn busiest_from(anchor: Anchor, days: [Day]) -> Int {
+  claim is_crest(result, count_by_slot(days, :from(anchor)))
+
   counts = count_by_slot(days, :from(anchor))
   height_at(counts, crest_of(counts))
 }
@@ -112,9 +116,18 @@ spec fn left_on(taken: [Span], times: Timetable, records: [Record]) -> [Record] 
 }
 
 pub spec fn are_counted(peaks: [Peak], days: [Day]) -> Bool {
-  every i, peak in peaks {
-    peak.records == count_in(peak.span, left_by(spans_of(peaks[..i]), days))
-  }
+  every i, peak in peaks { is_counted(peak, left_by(spans_of(peaks[..i]), days)) }
+}
+
+spec fn is_counted(peak: Peak, days: [Day]) -> Bool {
+  peak.records == count_in(peak.span, days)
+    and is_crest(peak.busiest, count_by_slot(only_in(peak.span, days), :from(peak.span.anchor)))
+}
+
+// Some three slots in a row hold this many, and none hold more.
+spec fn is_crest(busiest: Int, counts: [Int]) -> Bool {
+  is_level(counts, busiest + 1)
+    and any slot in 0..counts.size - 2 { quarter_hour(counts, slot) == busiest }
 }
 
 pub spec fn leaves_no_rush(taken: [Span], days: [Day]) -> Bool {
@@ -137,6 +150,13 @@ spec fn quarter_hour(counts: [Int], slot: Int) -> Int {
   if 0 <= slot < counts.size - 2 { counts[slot] + counts[slot + 1] + counts[slot + 2] } else { 0 }
 }
 
+spec fn only_in(span: Span, days: [Day]) -> [Day] {
+  days.map(day => Day {
+    ..day,
+    records: day.records.filter(it => span.holds(day.timetable, it.minute)),
+  })
+}
+
 spec fn without(span: Span, days: [Day]) -> [Day] {
   days.map(day => Day {
     ..day,
@@ -147,9 +167,10 @@ spec fn without(span: Span, days: [Day]) -> [Day] {
 // Returns the same days twice, with their records in the span and with the rest. Two filters would
 // make the whole search a quarter slower.
 fn split_by(span: Span, days: [Day]) -> (List<Day>, List<Day>) {
-  claim result.0 == within(days, span) and result.1 == without(span, days)
-  claim record_count(result.0) == count_in(span, days)
-  claim record_count(result.0) + record_count(result.1) == record_count(days)
+  claim result.0 == only_in(span, days) and result.1 == without(span, days)
+  claim result.0.sum(day => Int(day.records.size)) == count_in(span, days)
+  claim result.1.sum(day => Int(day.records.size)) + count_in(span, days)
+    == days.sum(day => Int(day.records.size))
 
   var inside = List<Day>(), outside = List<Day>()
   for day in days {

@@ -3,8 +3,8 @@ import ./axis { Axis, minutes_in }
 import ./filter { Filter, allows, within }
 import ./hotel { Day, Floor, floor_count }
 import ./profile { count_by_slot }
-import ./spans { Slot, Span, slot_minutes }
-import ./timetable { Alignment }
+import ./spans { Slot, Span, slot_for, slot_minutes }
+import ./timetable { Alignment, Minute, Timetable, clock_time }
 
 // A guest who stays for three of the days counts as three guest nights.
 pub data Rate { records: Int = 0, guest_nights: Int = 0 }
@@ -87,6 +87,22 @@ pub data Column { slot: Slot, guest_minutes: Int, is_thin: Bool }
 
 // Returns the axis's columns, for the days that are shown.
 pub fn columns(shown: [Day], filter: Filter, time_axis: Axis) -> List<Column> {
+  claim result.map(column => column.slot) == time_axis.slots()
+
+  // A column has the guests of just the days and minutes whose records it counts.
+  claim every column in result {
+    column.guest_minutes == shown.sum(
+      day => guests_staying(day, filter)
+        * minutes_in(column.slot, day.timetable, time_axis.alignment)
+    )
+  }
+
+  // It's thin exactly when that comes to under a quarter of the shown guests, or to nobody.
+  spec shown_guests = shown.sum(day => guests_staying(day, filter))
+  claim every column in result {
+    column.is_thin == (column.guest_minutes == 0 or 4 * column.guest_minutes < 5 * shown_guests)
+  }
+
   stays = shown.map(day => (day.timetable, guests_staying(day, filter)))
   all_minutes = slot_minutes * stays.sum(((_, guests)) => guests)
   time_axis.slots().map(slot => {
@@ -100,6 +116,18 @@ pub fn columns(shown: [Day], filter: Filter, time_axis: Axis) -> List<Column> {
 
 // Returns the records an hour for each hundred guests, or none if the column is too thin for that.
 pub fn Column.hourly(self, counts: [Int]) -> F64? {
+  claim (result is none) == @is_thin
+
   if @is_thin { return none }
   100.0 * F64(60 * counts[@slot]) / F64(@guest_minutes)
+}
+
+// No record is counted in a column without its own day's guests.
+pub proof fn a_record_brings_its_minute(times: Timetable, minute: Minute, alignment: Alignment) {
+  claim 1 <= minutes_in(slot_for(times, minute, alignment), times, alignment) <= 5
+}
+
+// In clock time, every column counts all of every day's guests.
+pub proof fn every_day_has_the_whole_clock(times: Timetable, minute: Minute) {
+  claim minutes_in(slot_for(times, minute, clock_time), times, clock_time) == 5
 }

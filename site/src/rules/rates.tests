@@ -1,7 +1,7 @@
 import ./examples { at, record, summer_day, winter_day }
 import ./filter { within }
 import ./spans { Span, slot_at }
-import ./timetable { Timetable, minutes_per_day }
+import ./timetable { minutes_per_day }
 
 fn two_days() -> List<Day> {
   [

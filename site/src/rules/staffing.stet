@@ -145,6 +145,11 @@ pub fn plan(history: [Day], day: Day, guests: u16) -> Plan {
     }
   }
 
+  // Nobody queues at a crest: in a quarter of an hour, the staff can see to all that it brings.
+  claim every shift in result.shifts {
+    shift.staff * shift.service.hourly_capacity >= 4 * shift.busiest
+  }
+
   // Nobody is called in for nothing.
   claim every shift in result.shifts { is_needed(shift, guests) }
   claim result.days_learned_from == learned_from.models.size

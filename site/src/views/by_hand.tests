@@ -78,7 +78,9 @@ pub fn column_rates(
   var rates = Map<(Int, Int), F64>()
   for column, total in guest_minutes(days, place, floors) {
     counted = F64(total) / 5.0
-    if counted >= shown / 4.0 { rates[column] = 1200.0 * F64(counts.get(column) else 0) / counted }
+    if counted >= shown / 4.0 {
+      rates[column] = 1200.0 * F64(counts.get(column) else 0) / counted
+    }
   }
 
   rates

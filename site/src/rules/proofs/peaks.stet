@@ -2,8 +2,7 @@
 part of peaks
 
 proof fn one_more_peak(peaks: [Peak], peak: Peak, days: [Day]) {
-  require are_counted(peaks, days)
-    and peak.records == count_in(peak.span, left_by(spans_of(peaks), days))
+  require are_counted(peaks, days) and is_counted(peak, left_by(spans_of(peaks), days))
   claim are_counted(peaks + [peak], days)
   claim left_by(spans_of(peaks + [peak]), days)
     == without(peak.span, left_by(spans_of(peaks), days))
