@@ -46,14 +46,16 @@ It's written in Stet, whose pages are experimental. It has only been tried in Ch
 
 | Rule | Proved | Only tested |
 |-|-|-|
-| Changing the alignment never loses or duplicates a record | By any alignment, the five-minute counts add up to the number of records. The axis has just one column for each minute of each day that it was made for. | Stacking the curve, and placing the specks and the brush's band |
+| Changing the alignment never loses or duplicates a record | By any alignment, the five-minute counts add up to the number of records, hatched or not. The axis has just one column for each minute of each day that it was made for. | Stacking the curve, and placing the specks, the hatching and the brush's band |
 | Each record is aligned by its own day's timetable | Each count has just the records that their own day's timetable puts in those five minutes. No prayer is nearer than the "nearest". A brush keeps just the records that are in it on their own day. Neither it nor a filter changes a day's timetable, dates or guests. A brush's hours on a day are just the minutes that it holds there. | Which span a click or a drag picks |
 | Seasons are compared by the supplied Islamic dates | Each Islamic year is listed once, every date of it has its place, and two dates share a place only if they have the same month and day. The season filter goes by the supplied month. | Which season a month is in, and which weekday a date is |
-| Rates allow for the guests staying that night | A filter keeps just the chosen days, and their records of the chosen services and floors. The guests are that night's, on the chosen floors. Under one filter, a rate's records and guests come from the same days, and so do those of the curve as a whole. A brush never changes the guests. There's no rate exactly when there are no guests. | The division, and that each part of the page passes the right filter and brush |
-| A demand's clock is the one that gathers it more closely | Given the two scores, a clock is named exactly when there are 200 records and its lead is clear, as defined below. Neither clock is favored. | The scores |
+| Rates allow for the guests staying that night | A filter keeps just the chosen days, and their records of the chosen services and floors. The guests are that night's, on the chosen floors. Under one filter, a rate's records and guests come from the same days. A brush never changes the guests. Outside the curve, there's no rate exactly when there are no guests. | The division, and that each part of the page passes the right filter and brush |
+| Each rate on the curve takes its records and its guests from the same days and minutes | A column counts each day's guests once for each of that day's minutes whose records it would hold. In clock time that's all five. It has no rate exactly when that comes to under a quarter of the shown guests, or to nobody. | The division, that the curve passes the same days and alignment for both, and that a thin column has no curve and sets no scale or peak |
+| A demand's clock is the one that gathers it more closely | Given the two scores, a clock is named exactly when there are 200 records and its lead is clear, as defined below. Neither clock is favored. The hour's scores are given exactly when three hours are too close and the hour names a clock. | The scores, over three hours and over one |
 | No rush is missed | What the peaks leave has no quarter of an hour, by either clock, that's busy enough to be another. Each peak has some records, and none is counted in two. The search ends. | Which clock a peak is given to, where its edges are, and that there are no stray peaks |
-| Shifts fit the chosen date's own timetable | Each shift starts 10 to 14 minutes before its peak, and ends under 5 minutes after it. It has the fewest staff who could see to what's expected if it came evenly through the peak, and at least one. | The totals, the timeline and the CSV |
-| Each peak is staffed for the date's guests | If there are guests, and days of that kind had guests and used the service, each of its peaks gets one shift. There are no other shifts. A shift expects its peak's share of what that many guests bring on such days, rounded up. A date isn't planned from its own records. Its peaks are found and sized on all the other days of its kind, as listed below, and on no others, except that a Friday at Mina may find its peaks on ordinary Fridays too. | Which clock a peak keeps, which the other seasons help to settle |
+| Shifts fit the chosen date's own timetable | Each shift starts 10 to 14 minutes before its peak, and ends under 5 minutes after it. | The totals, the timeline and the CSV |
+| Every shift's staff can keep up with the busiest quarter of an hour that it expects | A peak's crest is the fullest three slots in a row of its own records, on its own clock. A shift has the fewest staff who can see to its crest in 15 minutes and to all that it expects within the peak, and at least one. | The table's column |
+| Each peak is staffed for the date's guests | If there are guests, and days of that kind had guests and used the service, each of its peaks gets one shift. There are no other shifts. A shift expects its peak's share of what that many guests bring on such days, rounded up, and its crest's share in its busiest 15 minutes. A date isn't planned from its own records. Its peaks are found and sized on all the other days of its kind, as listed below, and on no others, except that a Friday at Mina may find its peaks on ordinary Fridays too. | Which clock a peak keeps, which the other seasons help to settle |
 
 The proofs stop at `rules/`, and are about calls that return. That a timetable's prayers are in order
 and that a span isn't empty are checked at run time, as are the indexes and sums that the compiler
@@ -61,7 +63,7 @@ couldn't show to be safe.
 
 Nothing that the page draws is proved. Page tests read back its figures, tables and drawings, and
 compare most of them with plain sums in `views/by_hand.tests`. `views/filtered.tests` does so with
-all four filters and a brush on at once.
+all four filters and a brush on at once, and `views/curve.tests` for every column by every alignment.
 
 Other tests check that each habit which was planted in the invented records gets one shift, on its
 own clock, and that there's no other shift. They try a Friday and another day of each kind, and every
@@ -78,8 +80,9 @@ chosen together, about one peak in 4,000 is on the wrong clock.
 - A brush keeps its own clock, so it holds the same records when the alignment changes. It stops at
   each day's midnights.
 - A rate over several days is all their records over all their guests.
-- Each clock is scored by the records in its busiest 36 five-minute slots. A verdict needs 200
-  records, and a lead of over 2% that's also more than the score's square root.
+- The minutes from one prayer are hatched near both midnights, which also move from day to day.
+- Each clock is scored by the records in its busiest 36 five-minute slots, or 12 for the hour. A
+  verdict needs 200 records, and a lead of over 2% that's also more than the score's square root.
 - A peak needs a quarter of an hour with 12 records, and twice the day's average. Where it's about as
   sharp by both clocks, the history of every floor and season decides, with Fridays kept apart. If
   that shows no clear lead for the prayer, it keeps the wall clock. Five quiet minutes don't split it
@@ -87,6 +90,8 @@ chosen together, about one peak in 4,000 is on the wrong clock.
 - A date is planned from the other recorded days of its kind: ordinary days, Ramadan's first twenty,
   its last ten, or the days at Mina. Fridays are kept apart. The plan ignores the brush and the
   filters. A past date shows how much of its demand came in shift hours, however few were on duty.
+- A crest is an average over the days it was found on, so one day's busiest quarter may bring more.
+- A phone leaves out the shifts' "Expect", and scrolls their timeline sideways.
 - "Today" is Mecca's date.
 - Nothing is saved, so a reload forgets the brush, the filters and the date.
 
