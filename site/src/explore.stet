@@ -4,7 +4,6 @@ import ./rules/axis { Axis }
 import ./rules/calendar { Season, Weekday }
 import ./rules/filter { Filter, toggle }
 import ./rules/hotel { Floor, Service }
-import ./rules/rates
 import ./rules/timetable { Alignment, clock_time }
 
 pub var days = logbook.recorded_days()
@@ -14,7 +13,6 @@ pub var chosen = Filter {}
 // The axis is made for all the days, so that it holds still while they're filtered.
 pub live time_axis = Axis(@days, @alignment)
 pub live shown_days = @chosen.narrow(@days)
-pub live shown_total = rates.measure(@days, @chosen)
 
 // This is kept apart so that choosing a service doesn't start the search for peaks again.
 live floors_and_days = Filter { ..@chosen, services: [] }

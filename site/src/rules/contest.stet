@@ -20,46 +20,33 @@ pub type Verdict = prayers | clock | too_close | too_few
 pub data Contest { total: Int, by_clock: Int, by_prayer: Int, window: Window = :three_hours }
 
 pub fn Contest.of(days: [Day]) -> Contest {
-  spec wide = over(
-    :three_hours,
-    profile.record_count(days),
-    ranked(days, clock_time),
-    ranked(days, :nearest_prayer),
-  )
-  spec close =
-    over(:hour, profile.record_count(days), ranked(days, clock_time), ranked(days, :nearest_prayer))
+  spec wide = over(:three_hours, days)
+  spec close = over(:hour, days)
 
   // The hour is given exactly when three hours are too close and it names a clock.
-  claim result
-    == if wide.verdict() == :too_close and close.verdict() is :prayers | :clock {
-      close
-    } else {
-      wide
-    }
+  spec is_settled_by_hour = wide.verdict() == :too_close and close.verdict() is :prayers | :clock
+  claim result == if is_settled_by_hour { close } else { wide }
 
   // Looking closer never overturns a verdict, or gives one on too few records.
   claim wide.verdict() == :too_close or result.verdict() == wide.verdict()
 
-  total = profile.record_count(days)
-  (by_clock, by_prayer) = (ranked(days, clock_time), ranked(days, :nearest_prayer))
-  three_hours = over(:three_hours, total, by_clock, by_prayer)
+  three_hours = over(:three_hours, days)
   if three_hours.verdict() != :too_close { return three_hours }
-  hour = over(:hour, total, by_clock, by_prayer)
+  hour = over(:hour, days)
   if hour.verdict() == :too_close { three_hours } else { hour }
 }
 
-// Returns how many records each slot holds, the fullest first.
-fn ranked(days: [Day], alignment: Alignment) -> List<Int> {
-  profile.count_by_slot(days, alignment).sorted_by(count => -count)
-}
-
-fn over(window: Window, total: Int, by_clock: [Int], by_prayer: [Int]) -> Contest {
+fn over(window: Window, days: [Day]) -> Contest {
   Contest {
-    total,
-    by_clock: by_clock[..window.slots].sum(),
-    by_prayer: by_prayer[..window.slots].sum(),
+    total: profile.record_count(days),
+    by_clock: score(days, clock_time, window),
+    by_prayer: score(days, :nearest_prayer, window),
     window,
   }
+}
+
+fn score(days: [Day], alignment: Alignment, window: Window) -> Int {
+  profile.count_by_slot(days, alignment).sorted_by(count => -count)[..window.slots].sum()
 }
 
 pub fn Contest.verdict(self) -> Verdict {
