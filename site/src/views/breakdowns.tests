@@ -94,6 +94,9 @@ test "no bar moves or outgrows its label's room when they're chosen" {
   set_time_limit(240s)
   tab = open_page()
   before = layouts(tab)
+
+  // These two leave few days, which makes most of the other clicks quick.
+  for bar in ["Shawwal", "Friday"] { tab.click(bar) }
   while tab.count(css(".bar[aria-pressed=false]")) > 0 {
     tab.click(css(".bar", text: tab.texts(css(".bar[aria-pressed=false]"))[0]))
   }
