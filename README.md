@@ -12,6 +12,8 @@ clock-time average blurs. The hotel is invented, with about 296,000 records over
 - **See which clock** each service follows, and each of its peaks. With a keyboard, pick a peak
   there, and move its edges with the slider.
 - **Choose a date** to get its shifts, which you can download as CSV.
+- **Read its week's roster,** person by person, to see whether there are enough staff. That
+  downloads too.
 
 It's written in Stet, whose pages are experimental. It has only been tried in Chromium.
 
@@ -41,6 +43,25 @@ It's written in Stet, whose pages are experimental. It has only been tried in Ch
   are scaled to the demand on the Fridays at Mina. The page says how few days set the size.
 - **The hourly capacities** are the made-up figures in `rules/hotel.stet`, and the page states them
   under the shifts.
+
+### The roster
+
+- **The week** is the chosen date's, Sunday to Saturday, less any dates outside the almanac. Each date
+  has just its own plan's shifts, with a place for each member of staff. Typed guests count for the
+  chosen date alone, and the roster never changes a plan.
+- **Each person** works for one service, and is numbered from 1. Number 1 is off on Sundays, 2 on
+  Mondays, and so on, with 8 on Sundays again. They take no shift of that date. Nobody is in two
+  shifts at once, but one may start as another ends.
+- **A duty** is a person's shifts with under 12 hours between them, even across midnight. It lasts
+  from its first start to its last end, and has its first shift's date. Nobody has two of one date.
+  It lasts at most the "Longest duty", or two hours less if its date is in Ramadan.
+- **Places are filled** in order of start, and then of end. Each goes to the lowest number to hand who
+  can take it, or else is unfilled. The people needed are the highest number used with no limit.
+- **A week is filled as if everyone began it rested.** So nobody takes a Saturday shift that ends
+  under 12 hours before their first shift in the next week's roster.
+- **"To hand"** is a service's highest number, from 0 to 99, and starts blank, for no limit. **"Longest
+  duty"** is 4 to 12 whole hours, and starts at 8. A bad entry gets advice in place of the roster.
+  The last good settings survive a reload.
 
 ## The rules, and how they're checked
 
