@@ -190,3 +190,16 @@ test "on the Day of Arafah, the one rush before Dhuhr is given by the prayer" {
       .map(row => row.words().list()[..3].join(" "))
     == ["11:20–12:15 Elevators 45–5"]
 }
+
+test "iftar's peak is whole in the table, at any width, and the table still sorts" {
+  set_time_limit(120s)
+  tab = open_page()
+  iftar = css("#staffing td", text: "5 min before Maghrib to 25 after")
+  for width in 320..=1600 by 64 {
+    tab.resize(width, 800)
+    expect not tab.overflows_horizontally(iftar)
+  }
+
+  tab.click("Staff")
+  expect shifts(tab).size == 17 and shifts(tab)[16].ends_with("15 servers")
+}

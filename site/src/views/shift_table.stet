@@ -9,6 +9,7 @@ import ../rules/hotel { Service }
 import ../rules/staffing { Shift, lead_minutes }
 import ../rules/timetable { minutes_per_day }
 import ../words
+import ./tables { one_page }
 
 pub data ShiftRow {
   start: Int,
@@ -48,6 +49,7 @@ fn ShiftRow.text_of(self, field: Str) -> Text {
 }
 
 pub view ShiftTable(shifts: [Shift], date: time.Date) {
+  var query = one_page
   live rows = shifts.map(shift => row_for(shift))
   live columns = [
     column("start", "On duty"),
@@ -61,8 +63,9 @@ pub view ShiftTable(shifts: [Shift], date: time.Date) {
     @rows,
     row => "{row.service.name} {row.peak}",
     @columns,
+    @query,
     default_sort: "start",
-    is_paged: false,
+    on.query: @query = value,
   )
 
   fn download() {
