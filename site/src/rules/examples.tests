@@ -1,6 +1,7 @@
 // Small days whose answers can be worked out by hand.
 import time
 import ./calendar { IslamicDate }
+import ./duties { DatedShift, midnight_of }
 import ./hotel { Day, Floor, Record, Service }
 import ./timetable { Minute, Timetable }
 
@@ -47,5 +48,38 @@ pub fn summer_day(records: List<Record> = []) -> Day {
     timetable: summer,
     guests: [20; 8],
     records,
+  }
+}
+
+// Counts from Sunday 7 March 2027. That and Monday are the last two days of Ramadan.
+pub fn march_day(days_on: Int) -> Day {
+  Day {
+    ..winter_day(),
+    date: civil("2027-03-07").plus_days(days_on) else panic("it's only a few weeks away"),
+    islamic: if days_on < 2 {
+      IslamicDate { year: 1448, month: :ramadan, day: 28 + days_on }
+    } else {
+      IslamicDate { year: 1448, month: :shawwal, day: days_on - 1 }
+    },
+  }
+}
+
+// `start` and `end` are minutes from that day's midnight.
+pub fn shift_on(
+  days_on: Int,
+  start: Int,
+  end: Int,
+  staff: Int = 1,
+  service: Service = :elevator,
+) -> DatedShift {
+  day = march_day(days_on)
+  midnight = midnight_of(day.date)
+  DatedShift {
+    date: day.date,
+    islamic: day.islamic,
+    service,
+    start: midnight + start,
+    end: midnight + end,
+    staff,
   }
 }
