@@ -60,7 +60,7 @@ pub fn duties_in(shifts: [DatedShift]) -> List<Duty> {
 
 pub fn day_off(number: Int) -> Weekday { Weekday.all[(number - 1).floor_mod(7)] }
 
-fn Duty.is_within(self, longest: LongestDuty) -> Bool {
+pub fn Duty.is_within(self, longest: LongestDuty) -> Bool {
   is_fasting = @shifts[0].islamic.month == :ramadan
   @minutes() <= 60 * (if is_fasting { longest - hours_less_in_ramadan } else { longest })
 }
