@@ -1,0 +1,66 @@
+// A slow roster, straight from the owner's words, to check the real one against. It fills a place
+// at a time, and works back from the last week with the whole of each next week's roster in hand.
+import ./duties { DatedShift }
+import ./hotel { Service }
+import ./roster { Settings }
+
+pub data Given { shift: DatedShift, number: Int? }
+
+// Each of `weeks` has that week's shifts, in any order.
+pub fn rosters(weeks: [List<DatedShift>], settings: Settings) -> List<List<Given>> {
+  var filled = List<List<Given>>(), next = List<Given>()
+  for shifts in reverse weeks {
+    next = Service.all.flat_map(
+      service => roster(shifts.filter(it => it.service == service), next, settings)
+    )
+    filled.insert(0, next)
+  }
+
+  filled
+}
+
+fn roster(shifts: [DatedShift], next: [Given], settings: Settings) -> List<Given> {
+  var given = List<Given>()
+  for shift in shifts.sorted_by(it => (it.start, it.end)) {
+    for _ in 0..shift.staff {
+      // Two more than twice those who have places must include someone with none, who isn't off.
+      enough = 2 * (given.size + next.size) + 2
+      var taker: Int? = none
+      for number in 1..=(settings.to_hand.get(shift.service) else enough) {
+        if can_take(shift, number, given, next, settings.longest_duty) {
+          taker = number
+          break
+        }
+      }
+
+      given.push(Given { shift, number: taker })
+    }
+  }
+
+  given
+}
+
+fn can_take(shift: DatedShift, number: Int, given: [Given], next: [Given], longest: Int) -> Bool {
+  if shift.date.weekday() % 7 == (number - 1) % 7 { return false }
+  own = given.filter(it => it.number == number).map(it => it.shift)
+  if own.any(it => it.start < shift.end and shift.start < it.end) { return false }
+
+  // Go back to the first shift of the duty that this would be in.
+  var first = shift, before = own.size
+  while before > 0 and first.start - own[before - 1].end < 720 {
+    before -= 1
+    first = own[before]
+  }
+
+  hours = if first.islamic.month == :ramadan { longest - 2 } else { longest }
+  if shift.end - first.start > 60 * hours { return false }
+  for i in 0..before {
+    begins_a_duty = i == 0 or own[i].start - own[i - 1].end >= 720
+    if begins_a_duty and own[i].date == first.date { return false }
+  }
+
+  if shift.date.weekday() != 6 { return true }
+  theirs = next.filter(it => it.number == number and it.shift.service == shift.service)
+  first_start = theirs.map(it => it.shift.start).min() else return true
+  first_start - shift.end >= 720
+}

@@ -1,0 +1,107 @@
+import ./by_the_book { Given }
+import ./examples { at, civil, march_day, shift_on }
+import ./spans { Span }
+
+// Most drawn shifts are around a weekend, and some reach across a midnight.
+const drawn_days = [0, 1, 2, 5, 6, 6, 7, 7, 8, 13, 13, 14]
+
+type DrawnDay = Int where 0 <= it < drawn_days.size
+type HalfHour = Int where -2 <= it < 48
+type Few = Int where 1 <= it <= 5
+
+data Drawn { day: DrawnDay, start: HalfHour, half_hours: Few, staff: Few, is_dining: Bool }
+
+fn Drawn.shift(self) -> Shift {
+  service: Service = if @is_dining { :dining } else { :elevator }
+  shift(30 * @start, 30 * (@start + @half_hours), @staff, service)
+}
+
+fn shift(start: Int, end: Int, staff: Int, service: Service = :elevator) -> Shift {
+  peak = Span { anchor: :midnight, from: start, to: end }
+  Shift { service, peak, start, end, expected: 1, busiest: 1, staff }
+}
+
+fn plans_of(drawn: [Drawn]) -> List<DayPlan> {
+  List.filled_by(15, days_on => DayPlan {
+    day: march_day(days_on),
+    shifts: drawn.filter(it => drawn_days[it.day] == days_on).map(it => it.shift()),
+  })
+}
+
+fn dated_by_hand(plans: [DayPlan], first: Int) -> List<DatedShift> {
+  var shifts = List<DatedShift>()
+  for days_on in first..min(first + 7, plans.size) {
+    for it in plans[days_on].shifts {
+      shifts.push(shift_on(days_on, it.start, it.end, it.staff, it.service))
+    }
+  }
+
+  shifts
+}
+
+fn given_in(week: Week) -> List<Given> {
+  var given = List<Given>()
+  for service in Service.all {
+    for crew in week.crews.filter(it => it.shift.service == service) {
+      for place in 0..crew.shift.staff {
+        given.push(Given { shift: crew.shift, number: crew.numbers.get(place) })
+      }
+    }
+  }
+
+  given
+}
+
+fn is_rested_between(week: Week, next: Week) -> Bool {
+  week.crews.all(
+    last => next.crews.all(
+      first => first.shift.start - last.shift.end >= 720
+        or first.shift.service != last.shift.service
+        or not first.numbers.any(number => last.numbers.has(number))
+    )
+  )
+}
+
+test "three weeks in a row are filled by the book, with rest between them" (
+  drawn: List<Drawn>,
+  longest_duty: duties.LongestDuty,
+  marshals: Few?,
+) {
+  plans = plans_of(drawn)
+  var settings = Settings { longest_duty }
+  if marshals is some(count) { settings.to_hand[:elevator] = count }
+  shifts = [0, 7, 14].map(first => dated_by_hand(plans, first))
+  weeks = [3, 13, 14].map(chosen => Week.of(plans, plans[chosen], settings))
+  expect weeks.map(given_in) == by_the_book.rosters(shifts, settings)
+  expect is_rested_between(weeks[0], weeks[1]) and is_rested_between(weeks[1], weeks[2])
+
+  unlimited = by_the_book.rosters(shifts, Settings { longest_duty })[0]
+  used = unlimited.filter(it => it.shift.service == :elevator).filter_map(it => it.number)
+  expect weeks[0].people_needed(:elevator) == (used.max() else 0)
+}
+
+test "a week is made from its own days and the next Sunday, as far as the almanac goes" {
+  almanac = List.filled_by(16, i => march_day(i - 4))
+  for (chosen, first, last) in [(-1, 3, 7), (0, 7, 14), (6, 7, 14), (7, 14, 18)] {
+    needed = days_needed(almanac, DayPlan { day: march_day(chosen), shifts: [] })
+    expect needed.map(day => day.date)
+      == time.Date { year: 2027, month: 3, day: first }.through(time.Date {
+        year: 2027,
+        month: 3,
+        day: last,
+      })
+  }
+}
+
+test "the chosen plan stands in for its date's, and hours run from a duty's start to its end" {
+  booked = List.filled_by(8, i => DayPlan { day: march_day(i), shifts: [shift(540, 600, 1)] })
+  shifts: List<Shift> = [shift(at(9, 0), at(10, 0), 3), shift(at(13, 0), at(13, 30), 1)]
+  var settings = Settings {}
+  settings.to_hand[:elevator] = 3
+  week = Week.of(booked, DayPlan { day: march_day(2), shifts }, settings)
+  expect week.days.size == 7 and week.days[0].date == civil("2027-03-07")
+  expect week.schedules(:elevator).map(it => (it.person.number, it.minutes()))
+    == [(1, 5 * 60 + 270), (2, 120)]
+  expect week.people_needed(:elevator) == 4 and week.unfilled(:elevator) == 1
+  expect week.minutes_on_duty(:elevator) == 690 and week.minutes_on_duty(:dining) == 0
+}
