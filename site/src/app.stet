@@ -3,6 +3,7 @@ import ./views/planner { Planner }
 import ./views/seasons { Seasons }
 import ./views/stage { Stage }
 import ./views/verdicts { Verdicts }
+import ./views/week_roster { WeekRoster }
 
 view Page() {
   <main class="flow" on.keydown.escape={if not event.in_text_field { brush.escape() }}>
@@ -15,12 +16,14 @@ view Page() {
         <a href="#clocks">"Which clock"</a>
         <a href="#years">"Season by season"</a>
         <a href="#staffing">"Staffing"</a>
+        <a href="#roster">"Roster"</a>
       </nav>
     </header>
     <Stage/>
     <Verdicts/>
     <Seasons/>
     <Planner/>
+    <WeekRoster/>
     <footer class="muted">
       "The hotel, its guests and its records are invented. The timetables and the Islamic dates are only plausible, so don't pray or travel by them."
     </footer>

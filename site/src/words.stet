@@ -3,6 +3,7 @@ import time
 import zone
 import ./rules/calendar { IslamicDate }
 import ./rules/filter { Filter }
+import ./rules/hotel { Service }
 import ./rules/rates { Rate }
 import ./rules/spans { Span }
 import ./rules/timetable { Alignment, minutes_per_day }
@@ -14,6 +15,13 @@ pub fn clock(minutes: Int) -> Text {
 }
 
 expect [0, 305, 1440, -10].map(clock) == ["00:00", "05:05", "00:00", "23:50"]
+
+pub fn hours(minutes: Int) -> Text { "{minutes / 60} h {minutes % 60} min" }
+
+expect [0, 59, 9960].map(hours) == ["0 h 0 min", "0 h 59 min", "166 h 0 min"]
+
+// Such as "Marshal".
+pub fn worker(service: Service) -> Text { service.worker[..1].upper_ascii() + service.worker[1..] }
 
 pub fn date(civil: time.Date) -> Text { zone.format("%a %-d %b %Y", civil.start_of_day()) }
 

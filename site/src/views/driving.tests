@@ -1,5 +1,5 @@
 // Steps that several page tests take.
-import test_tabs { BrowserTab, css, open_blank_tab }
+import test_tabs { BrowserTab, becomes_true, css, open_blank_tab }
 import ./by_hand
 
 // Opens the page without its animation, which is slow in a test.
@@ -8,6 +8,20 @@ pub fn open_page() -> BrowserTab {
   tab.set_reduced_motion(true)
   tab.visit("/")
   tab
+}
+
+pub fn wait_for_roster(tab: BrowserTab) {
+  expect becomes_true(10s, () => tab.is_visible(css("#roster h3")))
+}
+
+pub fn go_to_week_of(tab: BrowserTab, date: Str) {
+  tab.type("Date", date)
+  wait_for_roster(tab)
+}
+
+// Returns each service's people needed, hours on duty and unfilled places.
+pub fn roster_totals(tab: BrowserTab) -> List<Text> {
+  tab.texts(css("#roster dd")).chunks(3).map(it => it.join(", "))
 }
 
 pub fn chart() -> Text { css(".brush-layer") }

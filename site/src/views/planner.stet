@@ -19,7 +19,7 @@ table Occasion | label: Str         | month: Month | day: Int {
 
 const mecca_ahead_of_utc = 3h
 
-var bookings = logbook.booked_days()
+pub var bookings = logbook.booked_days()
 live first_date = @bookings[0].date
 live last_date = @bookings[@bookings.size - 1].date
 
@@ -29,6 +29,17 @@ var date: time.Date? = today()
 var typed_guests = ""
 
 live chosen_day = @bookings.first_where(day => day.date == @date)
+live chosen_guests = if @chosen_day is some(day) { guests_for(day) } else { none }
+
+// This is none while the date or the guests are mistaken.
+pub live chosen = plan_for(@chosen_day, @chosen_guests)
+
+pub data Chosen { day: Day, guests: u16, plan: Plan }
+
+fn plan_for(chosen_day: Day?, chosen_guests: u16?) -> Chosen? {
+  (day, guests) = (try chosen_day, try chosen_guests)
+  Chosen { day, guests, plan: staffing.plan(explore.days, day, guests) }
+}
 
 // Outside the almanac, this is the nearest date that's in it.
 fn today() -> time.Date {
@@ -69,14 +80,12 @@ pub view Planner() {
     </hgroup>
     <div class="card stack">
       <Controls/>
-      if @chosen_day is some(day) {
-        if guests_for(day) is some(guests) {
-          <Roster day={day} guests={guests}/>
-        } else {
-          <p class="alert warning" role="alert">
-            "Enter a number of guests from 0 to {logbook.beds}, or leave it blank to use the bookings."
-          </p>
-        }
+      if @chosen is some(chosen) {
+        <DatePlan day={chosen.day} guests={chosen.guests} plan={chosen.plan}/>
+      } else if @chosen_day is not none {
+        <p class="alert warning" role="alert">
+          "Enter a number of guests from 0 to {logbook.beds}, or leave it blank to use the bookings."
+        </p>
       } else {
         <p class="alert warning" role="alert">
           "Choose a date from {words.date(@first_date)} to {words.date(@last_date)}."
@@ -133,13 +142,11 @@ view Controls() {
   </div>
 }
 
-view Roster(day: Day, guests: u16) {
-  live plan = staffing.plan(explore.days, day, guests)
-
+view DatePlan(day: Day, guests: u16, plan: Plan) {
   <h3>"{words.islamic_date(day.islamic)} " <small class="muted">{words.date(day.date)}</small></h3>
-  <Totals plan={@plan} date={day.date} guests={guests}/>
-  <Timeline times={day.timetable} shifts={@plan.shifts}/>
-  <ShiftTable shifts={@plan.shifts} date={day.date}/>
+  <Totals plan={plan} date={day.date} guests={guests}/>
+  <Timeline times={day.timetable} shifts={plan.shifts}/>
+  <ShiftTable shifts={plan.shifts} date={day.date}/>
 }
 
 view Totals(plan: Plan, date: time.Date, guests: Int) {

@@ -1,0 +1,87 @@
+// Who takes each place in the chosen date's week.
+import ../rules/duties { hours_less_in_ramadan, rest_minutes }
+import ../rules/hotel { Service }
+import ../rules/roster { Settings }
+import ../rules/week { DayPlan, Week }
+import ../words
+import ./week_plans
+
+pub view WeekRoster() {
+  <section id="roster">
+    <hgroup>
+      <h2>"Roster for the week"</h2>
+      <p>"Every shift of that date's week, Sunday to Saturday, joined into people's duties."</p>
+    </hgroup>
+    <div class="card stack">
+      if week_plans.chosen is some(chosen) {
+        if week_plans.booked is some(booked) {
+          <Roster booked={booked} chosen={chosen} settings={Settings {}}/>
+        } else if week_plans.has_failed {
+          <p class="alert warning" role="alert">
+            "The week's other dates couldn't be planned. Reload the page to try again."
+          </p>
+        } else {
+          <p class="muted" role="status">"Planning the week's other dates…"</p>
+        }
+      } else {
+        <p class="muted">"There's no roster until there's a plan above."</p>
+      }
+      <Rules/>
+    </div>
+  </section>
+}
+
+view Roster(booked: [DayPlan], chosen: DayPlan, settings: Settings) {
+  live week = Week.of(booked, chosen, settings)
+  live first = @week.days[0]
+  live last = @week.days[@week.days.size - 1]
+
+  <h3>
+    {words.date(@first.date)}
+    if @last != @first { " to {words.date(@last.date)}" }
+  </h3>
+  <div class="columns">
+    for service in Service.all {
+      <Totals week={@week} service={service}/>
+    }
+  </div>
+}
+
+view Totals(week: Week, service: Service) {
+  live needed = week.people_needed(service)
+  live unfilled = week.unfilled(service)
+
+  <div class="totals {service.name}">
+    <h4>{service.label}</h4>
+    <dl>
+      <div>
+        <dt>"People needed"</dt>
+        <dd>{@needed.with_noun(service.worker, "{service.worker}s")}</dd>
+      </div>
+      <div><dt>"Hours on duty"</dt><dd>{words.hours(week.minutes_on_duty(service))}</dd></div>
+      <div><dt>"Unfilled places"</dt><dd class.danger={@unfilled > 0}>"{@unfilled}"</dd></div>
+    </dl>
+  </div>
+}
+
+view Rules() {
+  rest = "{rest_minutes / 60} hours"
+
+  <ul class="rules muted">
+    <li>
+      "Each person works for one service. Number 1 is off on Sundays, 2 on Mondays, and so on, with 8 on Sundays again."
+    </li>
+    <li>
+      "Shifts with under {rest} between them make one duty, which has its first shift's date. Nobody is in two shifts at once, or has two duties of one date."
+    </li>
+    <li>
+      "From its first start to its last end, a duty lasts at most the longest duty, or {hours_less_in_ramadan} hours less in Ramadan."
+    </li>
+    <li>
+      "In time order, each place goes to the lowest number to hand who can take it, or is unfilled. The people needed are the highest number used with no limit."
+    </li>
+    <li>
+      "Nobody takes a Saturday shift that ends under {rest} before their first in the next week."
+    </li>
+  </ul>
+}
