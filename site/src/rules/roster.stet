@@ -1,4 +1,5 @@
 // Giving each place in some shifts to a person.
+import json { Json }
 import ./duties { DatedShift, Duty, LongestDuty, may_work, rest_minutes }
 import ./hotel { Service }
 
@@ -6,6 +7,8 @@ pub type ToHand = Int where 0 <= it <= 99
 
 // `to_hand` has the highest number that may be rostered, for each service that has a limit.
 pub data Settings { to_hand: Map<Service, ToHand> = Map(), longest_duty: LongestDuty = 8 }
+
+pub Settings is Json
 
 pub data Person { service: Service, number: Int }
 

@@ -4,6 +4,7 @@ import ../rules/hotel { Service }
 import ../rules/roster { Settings }
 import ../rules/week { DayPlan, Week }
 import ../words
+import ./roster_settings { Advice, SettingsFields }
 import ./week_plans
 
 pub view WeekRoster() {
@@ -13,22 +14,31 @@ pub view WeekRoster() {
       <p>"Every shift of that date's week, Sunday to Saturday, joined into people's duties."</p>
     </hgroup>
     <div class="card stack">
-      if week_plans.chosen is some(chosen) {
-        if week_plans.booked is some(booked) {
-          <Roster booked={booked} chosen={chosen} settings={Settings {}}/>
-        } else if week_plans.has_failed {
-          <p class="alert warning" role="alert">
-            "The week's other dates couldn't be planned. Reload the page to try again."
-          </p>
-        } else {
-          <p class="muted" role="status">"Planning the week's other dates…"</p>
-        }
+      <SettingsFields/>
+      if roster_settings.settings is some(settings) {
+        <WhenPlanned settings={settings}/>
       } else {
-        <p class="muted">"There's no roster until there's a plan above."</p>
+        <Advice/>
       }
       <Rules/>
     </div>
   </section>
+}
+
+view WhenPlanned(settings: Settings) {
+  if week_plans.chosen is some(chosen) {
+    if week_plans.booked is some(booked) {
+      <Roster booked={booked} chosen={chosen} settings={settings}/>
+    } else if week_plans.has_failed {
+      <p class="alert warning" role="alert">
+        "The week's other dates couldn't be planned. Reload the page to try again."
+      </p>
+    } else {
+      <p class="muted" role="status">"Planning the week's other dates…"</p>
+    }
+  } else {
+    <p class="muted">"There's no roster until there's a plan above."</p>
+  }
 }
 
 view Roster(booked: [DayPlan], chosen: DayPlan, settings: Settings) {
