@@ -18,7 +18,16 @@ test "the keys that work a field belong to it, and elsewhere Escape clears the b
   set_time_limit(120s)
   tab = open_page()
   brush_nine_to_ten(tab)
-  fields: List<Text> = [css("#days input"), "Rows per page", "Date", "Guests that night", "To hand: marshals", "To hand: servers", "To hand: attendants", "Longest duty"]
+  fields: List<Text> = [
+    css("#days input"),
+    "Rows per page",
+    "Date",
+    "Guests that night",
+    "To hand: marshals",
+    "To hand: servers",
+    "To hand: attendants",
+    "Longest duty",
+  ]
 
   // The other two are the lists that sort the tables, which only show on a phone.
   expect tab.count(css("input:not([type=range]), select, textarea")) == fields.size + 2

@@ -2,9 +2,11 @@
 import time
 import zone
 import ./rules/calendar { IslamicDate }
+import ./rules/duties { midnight_of }
 import ./rules/filter { Filter }
 import ./rules/hotel { Service }
 import ./rules/rates { Rate }
+import ./rules/roster { Person }
 import ./rules/spans { Span }
 import ./rules/timetable { Alignment, minutes_per_day }
 
@@ -16,6 +18,18 @@ pub fn clock(minutes: Int) -> Text {
 
 expect [0, 305, 1440, -10].map(clock) == ["00:00", "05:05", "00:00", "23:50"]
 
+// `start` and `end` are minutes from a date's midnight.
+pub fn times(start: Int, end: Int) -> Text {
+  before = if start < 0 { " (from the day before)" } else { "" }
+  after = if end > minutes_per_day { " (into the next day)" } else { "" }
+  "{clock(start)}–{clock(end)}{before}{after}"
+}
+
+// The same for a shift or a duty of this date, on the roster's running clock.
+pub fn times_on(civil: time.Date, start: Int, end: Int) -> Text {
+  times(start - midnight_of(civil), end - midnight_of(civil))
+}
+
 pub fn hours(minutes: Int) -> Text { "{minutes / 60} h {minutes % 60} min" }
 
 expect [0, 59, 9960].map(hours) == ["0 h 0 min", "0 h 59 min", "166 h 0 min"]
@@ -23,7 +37,13 @@ expect [0, 59, 9960].map(hours) == ["0 h 0 min", "0 h 59 min", "166 h 0 min"]
 // Such as "Marshal".
 pub fn worker(service: Service) -> Text { service.worker[..1].upper_ascii() + service.worker[1..] }
 
+pub fn person(of: Person) -> Text { "{worker(of.service)} {of.number}" }
+
 pub fn date(civil: time.Date) -> Text { zone.format("%a %-d %b %Y", civil.start_of_day()) }
+
+pub fn date_without_year(civil: time.Date) -> Text {
+  zone.format("%a %-d %b", civil.start_of_day())
+}
 
 pub fn islamic_date(of: IslamicDate) -> Text { "{of.day} {of.month.label} {of.year}" }
 

@@ -7,7 +7,6 @@ import time
 import extra/data_table { column }
 import ../rules/hotel { Service }
 import ../rules/staffing { Shift, lead_minutes }
-import ../rules/timetable { minutes_per_day }
 import ../words
 import ./tables { one_page }
 
@@ -24,11 +23,9 @@ pub data ShiftRow {
 pub ShiftRow is fields.Fields
 
 fn row_for(shift: Shift) -> ShiftRow {
-  before = if shift.start < 0 { " (from the day before)" } else { "" }
-  after = if shift.end > minutes_per_day { " (into the next day)" } else { "" }
   ShiftRow {
     start: shift.start,
-    hours: "{words.clock(shift.start)}–{words.clock(shift.end)}{before}{after}",
+    hours: words.times(shift.start, shift.end),
     service: shift.service,
     staff: shift.staff,
     expected: shift.expected,

@@ -4,6 +4,7 @@ import ../rules/hotel { Service }
 import ../rules/roster { Settings }
 import ../rules/week { DayPlan, Week }
 import ../words
+import ./roster_grid { RosterGrid }
 import ./roster_settings { Advice, SettingsFields }
 import ./week_plans
 
@@ -55,6 +56,7 @@ view Roster(booked: [DayPlan], chosen: DayPlan, settings: Settings) {
       <Totals week={@week} service={service}/>
     }
   </div>
+  <RosterGrid week={@week}/>
 }
 
 view Totals(week: Week, service: Service) {

@@ -1,0 +1,128 @@
+// One service's week, with a row for each person and a column for each date.
+import fields
+import extra/data_table { column }
+import widgets/dialog
+import widgets/tabs
+import ../rules/duties { day_off }
+import ../rules/hotel { Day, Service }
+import ../rules/week { Schedule, Week }
+import ../words
+import ./tables { one_page }
+
+// This outlasts the grid, which goes while another week is planned.
+var shown_service = Service.elevator
+
+pub data PersonRow { number: Int, name: Text, hours: Text, cells: List<Text> }
+
+pub PersonRow is fields.Fields
+
+fn row_for(schedule: Schedule, days: [Day]) -> PersonRow {
+  PersonRow {
+    number: schedule.person.number,
+    name: words.person(schedule.person),
+    hours: words.hours(schedule.minutes()),
+    cells: days.map(day => cell_for(schedule, day)),
+  }
+}
+
+fn cell_for(schedule: Schedule, day: Day) -> Text {
+  if schedule.duties.first_where(it => it.date() == day.date) is some(duty) {
+    return words.times_on(day.date, duty.start(), duty.end())
+  }
+
+  if day.weekday() == day_off(schedule.person.number) { "Off" } else { "" }
+}
+
+// A date's column has its place in the week for a name.
+fn columns_for(days: [Day]) -> List<data_table.Column> {
+  var columns: List<data_table.Column> = [column("name", "Person", sortable: false)]
+  for i, day in days {
+    label = "{words.date_without_year(day.date)}\n{day.islamic.day} {day.islamic.month.label}"
+    columns.push(column("{i}", label, sortable: false, has_data: false))
+  }
+
+  columns + [column("hours", "Hours on duty", sortable: false, numeric: true)]
+}
+
+pub view RosterGrid(week: Week) {
+  var chosen_number: Int? = none
+  live schedules = week.schedules(@shown_service)
+  live rows = @schedules.map(schedule => row_for(schedule, week.days))
+  live columns = columns_for(week.days)
+  live table = data_table.table(@rows, row => row.name, @columns, one_page)
+
+  <tabs.Tabs
+    id="roster-service"
+    aria-label="Whose duties"
+    items={Service.all}
+    selected={@shown_service}
+    on.select={@shown_service = value}
+  >
+    view label(service) { "{words.worker(service)}s" }
+  </tabs.Tabs>
+  <tabs.Panel id="roster-service">
+    <p class="muted">
+      "Choose a person to list their shifts. If the week doesn't fit, scroll sideways."
+    </p>
+    <data_table.Table
+      table={@table}
+      label="Duties"
+      empty="No {@shown_service.worker} has a duty this week."
+      cards={false}
+      class="pin-first duties"
+    >
+      view cell(row, field) {
+        if field.to_int() is some(i) {
+          <Cell text={row.cells.get(i) else ""} service={@shown_service}/>
+        } else if field == "name" {
+          <button class="link" on.click={@chosen_number = row.number}>{row.name}</button>
+        } else {
+          <span class="hours">{row.hours}</span>
+        }
+      }
+    </data_table.Table>
+  </tabs.Panel>
+  if @schedules.first_where(it => it.person.number == @chosen_number) is some(schedule) {
+    <Shifts schedule={schedule} on.close={@chosen_number = none}/>
+  }
+}
+
+view Cell(text: Str, service: Service) {
+  (times, mark) = text.cut(' ')
+
+  if text == "Off" {
+    <span class="muted">{text}</span>
+  } else if text != "" {
+    <span class="duty {service.name}">
+      {times}
+      if mark is some(crossing) { <small>" {crossing}"</small> }
+    </span>
+  }
+}
+
+view Shifts(schedule: Schedule, on.close) {
+  name = words.person(schedule.person)
+
+  <dialog.Dialog aria-label="{name}'s shifts" on.close={on.close()}>
+    <h2>"{name}'s shifts"</h2>
+    <p class="muted">"Each duty, and the shifts that it's made of."</p>
+    <ul class="list">
+      for duty in schedule.duties key duty.start() {
+        <li>
+          <div>
+            "{words.date_without_year(duty.date())}, {words.times_on(duty.date(), duty.start(), duty.end())} "
+            <div class="shifts">
+              for shift in duty.shifts key shift.start {
+                <span class="duty {shift.service.name}">
+                  "{words.times_on(shift.date, shift.start, shift.end)} "
+                  if shift.date != duty.date() { "on {words.date_without_year(shift.date)}" }
+                </span>
+              }
+            </div>
+          </div>
+        </li>
+      }
+    </ul>
+    <footer><button on.click={on.close()}>"Close"</button></footer>
+  </dialog.Dialog>
+}

@@ -1,0 +1,133 @@
+import test_tabs { BrowserTab, css, role }
+import ./driving { go_to_week_of, open_page, wait_for_roster }
+
+with test_tabs
+
+fn headings(tab: BrowserTab) -> List<Text> { tab.texts(css(".duties th")) }
+
+// Each row has a name, a cell for each date, and the hours.
+fn rows(tab: BrowserTab) -> List<List<Text>> {
+  tab.texts(css(".duties td")).chunks(headings(tab).size).map(row => row.list())
+}
+
+fn row_of(tab: BrowserTab, name: Str) -> List<Text> {
+  rows(tab).first_where(row => row[0] == name) else panic("that person has a row")
+}
+
+// Returns each of the person's duties, followed by its shifts.
+fn duties_of(tab: BrowserTab, name: Str) -> List<Text> {
+  tab.click(name)
+  duties = tab.texts(css("dialog li"))
+  tab.click("Close")
+  expect not tab.is_visible(role(:dialog))
+  duties
+}
+
+fn numbers_on(tab: BrowserTab, date: Str, times: Str) -> List<Int> {
+  var numbers = List<Int>()
+  for row in rows(tab) {
+    duties = duties_of(tab, row[0]).filter(it => it.starts_with(date))
+    if duties.any(it => it.words().list()[4..].has(times)) {
+      numbers.push(row[0].cut(' ').1?.to_int() else panic("a name ends in a number"))
+    }
+  }
+
+  numbers
+}
+
+test "a row has a person's duties, their day off and their hours, and opens to their shifts" {
+  set_time_limit(240s)
+  tab = open_page()
+  wait_for_roster(tab)
+  expect headings(tab)[..2] == ["Person", "Sun 28 Feb 21 Ramadan"]
+  expect headings(tab)[7..] == ["Sat 6 Mar 27 Ramadan", "Hours on duty"]
+  expect rows(tab).map(row => row[0]) == List.filled_by(24, i => "Marshal {i + 1}")
+  first = row_of(tab, "Marshal 1")
+  expect first[1..3] == ["Off", "00:00–05:20"] and first[8] == "31 h 30 min"
+  expect duties_of(tab, "Marshal 1")[0]
+    == "Mon 1 Mar, 00:00–05:20 00:00–00:40 02:05–02:45 04:30–05:20"
+  expect numbers_on(tab, "Mon", "05:35–06:20") == [7, 8, 10, 11]
+}
+
+test "Saturday's iftar leaves out a server who starts early on Sunday" {
+  set_time_limit(240s)
+  tab = open_page()
+  wait_for_roster(tab)
+  tab.click("Servers")
+  unlimited = rows(tab)
+  expect unlimited[11][0] == "Server 12" and unlimited[11][7] == ""
+  expect unlimited.filter(row => row[7] == "18:10–18:55").map(row => row[0])
+    == [13, 15, 16, 17, 18, 19, 20, 22, 23, 24, 25, 26, 27, 29, 30].map(n => "Server {n}")
+
+  tab.type("To hand: servers", "25")
+  expect rows(tab) == unlimited[..25]
+  go_to_week_of(tab, "2027-03-07")
+  expect row_of(tab, "Server 12")[1].starts_with("03:25–")
+  tab.type("To hand: servers", "0")
+  expect tab.is_visible("No server has a duty this week.")
+}
+
+test "a date with no guests has no duties" {
+  set_time_limit(240s)
+  tab = open_page()
+  tab.type("Guests that night", "0")
+  wait_for_roster(tab)
+  for service in ["Marshals", "Servers", "Attendants"] {
+    tab.click(service)
+    expect rows(tab).all(row => row[2] is "" | "Off") and rows(tab).any(row => row[3].has(':'))
+  }
+}
+
+test "the week in which Ramadan ends has both limits" {
+  set_time_limit(240s)
+  tab = open_page()
+  go_to_week_of(tab, "2027-03-09")
+  expect headings(tab)[3] == "Tue 9 Mar 1 Shawwal"
+  expect row_of(tab, "Marshal 1")[2..4] == ["00:00–05:15", "04:25–12:25"]
+}
+
+test "shifts that overlap go to different people, and a longer duty takes in more" {
+  set_time_limit(240s)
+  tab = open_page()
+  go_to_week_of(tab, "2027-10-12")
+  expect numbers_on(tab, "Fri", "09:30–10:20") == [1, 2]
+  expect numbers_on(tab, "Fri", "10:10–11:20") == [3, 4, 5]
+  tab.click("Attendants")
+  expect row_of(tab, "Attendant 1")[2] == "08:15–09:35"
+  tab.type("Longest duty", "9")
+  expect row_of(tab, "Attendant 1")[2] == "08:15–17:10"
+}
+
+test "a duty that crosses midnight is marked, and stays in its first date's column" {
+  set_time_limit(240s)
+  tab = open_page()
+  go_to_week_of(tab, "2027-05-18")
+  fifth = row_of(tab, "Marshal 5")
+  expect fifth[3..5] == ["20:25–04:05 (into the next day)", "17:55–21:10"]
+  expect fifth[8] == "23 h 20 min"
+  expect duties_of(tab, "Marshal 5")[2].ends_with(" 20:25–21:15 03:20–04:05 on Wed 19 May")
+}
+
+test "a week that's cut short has only its own columns, and rows for those with a duty" {
+  set_time_limit(240s)
+  tab = open_page()
+  go_to_week_of(tab, "2029-05-13")
+  expect headings(tab).size == 3
+  expect rows(tab).map(row => row[0]) == [2, 3, 4, 5, 6, 7, 9].map(n => "Marshal {n}")
+  go_to_week_of(tab, "2023-07-19")
+  expect headings(tab).size == 6 and headings(tab)[1] == "Wed 19 Jul 1 Muharram"
+}
+
+test "the grid fits a desktop, and on a phone scrolls by itself with the names in sight" {
+  set_time_limit(240s)
+  tab = open_page()
+  wait_for_roster(tab)
+  tab.resize(1280, 800)
+  expect not tab.overflows_horizontally(css(".duties"))
+  tab.resize(320, 800)
+  expect not tab.overflows_horizontally(css("html"))
+  name = tab.bounding_box("Marshal 1").x
+  tab.scroll_by(css(".duties"), 2000.0, 0.0)
+  hours = tab.bounding_boxes(css(".duties .hours"))[0]
+  expect tab.bounding_box("Marshal 1").x.is_near(name, 1.0) and hours.x + hours.width < 320.0
+}
