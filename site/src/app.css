@@ -1,2 +1,2 @@
-nav { display: flex; gap: 1.25rem }
+nav { display: flex; flex-wrap: wrap; gap: 0.25rem 1.25rem }
 footer { font-size: 0.8rem }

@@ -22,6 +22,13 @@ pub data Crew { shift: DatedShift, numbers: List<Int> }
 
 pub fn Crew.unfilled(self) -> Int { @shift.staff - @numbers.size }
 
+// An unfilled place has no number.
+pub data Place { shift: DatedShift, number: Int? }
+
+pub fn Crew.places(self) -> List<Place> {
+  List.filled_by(@shift.staff, i => Place { shift: @shift, number: @numbers.get(i) })
+}
+
 pub fn shifts_of(crews: [Crew], person: Person) -> List<DatedShift> {
   crews
     .filter(it => it.shift.service == person.service and it.numbers.has(person.number))

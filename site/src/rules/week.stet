@@ -3,7 +3,7 @@ import time
 import ./calendar
 import ./duties { DatedShift, Duty, dated, duties_in }
 import ./hotel { Day, Service }
-import ./roster { Crew, Person, Settings, fill, highest_number, shifts_of }
+import ./roster { Crew, Person, Place, Settings, fill, highest_number, shifts_of }
 import ./staffing { Shift }
 
 const days_per_week = 7
@@ -80,4 +80,13 @@ pub fn Week.minutes_on_duty(self, service: Service) -> Int {
 
 pub fn Week.unfilled(self, service: Service) -> Int {
   @crews.filter(crew => crew.shift.service == service).sum(crew => crew.unfilled())
+}
+
+pub fn Week.short(self) -> List<Crew> { @crews.filter(crew => crew.unfilled() > 0) }
+
+// Returns every place, by start, then service, then number, with the unfilled ones last.
+pub fn Week.places(self) -> List<Place> {
+  @crews
+    .flat_map(crew => crew.places())
+    .sorted_by(it => (it.shift.start, Int(it.shift.service), it.number is none, it.number else 0))
 }

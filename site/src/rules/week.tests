@@ -105,3 +105,14 @@ test "the chosen plan stands in for its date's, and hours run from a duty's star
   expect week.people_needed(:elevator) == 4 and week.unfilled(:elevator) == 1
   expect week.minutes_on_duty(:elevator) == 690 and week.minutes_on_duty(:dining) == 0
 }
+
+test "shifts that start together have their places listed by service, and then by number" {
+  shifts: List<Shift> = [shift(540, 570, 1, :dining), shift(540, 660, 2), shift(540, 600, 2)]
+  tuesday = DayPlan { day: march_day(2), shifts }
+  var settings = Settings {}
+  settings.to_hand[:elevator] = 4
+  week = Week.of([tuesday], tuesday, settings)
+  expect week.places().map(it => (it.shift.end - it.shift.start, it.number else 0))
+    == [(60, 1), (60, 2), (120, 4), (120, 0), (30, 1)]
+  expect week.short().map(it => (it.shift.end - it.shift.start, it.unfilled())) == [(120, 1)]
+}

@@ -24,6 +24,17 @@ pub fn roster_totals(tab: BrowserTab) -> List<Text> {
   tab.texts(css("#roster dd")).chunks(3).map(it => it.join(", "))
 }
 
+// Returns the lines of the latest CSV, without its quotes or the mark at its start.
+pub fn downloaded(tab: BrowserTab) -> List<Text> {
+  tab.downloads()[tab.downloads().size - 1]
+    .text()
+    .replace("\u{feff}", "")
+    .replace("\"", "")
+    .trim()
+    .lines()
+    .map(line => line.trim())
+}
+
 pub fn chart() -> Text { css(".brush-layer") }
 
 // Returns how many pixels across the chart a minute is, in clock time.

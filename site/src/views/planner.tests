@@ -3,7 +3,7 @@ import ../invented/logbook
 import ../rules/examples { civil }
 import ../rules/staffing
 import ./by_hand
-import ./driving { open_page }
+import ./driving { downloaded, open_page }
 
 with test_tabs
 
@@ -12,17 +12,6 @@ fn heading(tab: BrowserTab) -> Text { tab.texts(css("#staffing h3")).join("") }
 fn shifts(tab: BrowserTab) -> List<Text> { tab.texts(css("#staffing tbody tr")) }
 
 fn totals(tab: BrowserTab) -> List<Text> { tab.texts(css("#staffing dd")) }
-
-// Returns the lines of the first CSV, without its quotes or the mark at its start.
-fn downloaded(tab: BrowserTab) -> List<Text> {
-  tab.downloads()[0]
-    .text()
-    .replace("\u{feff}", "")
-    .replace("\"", "")
-    .trim()
-    .lines()
-    .map(line => line.trim())
-}
 
 test "iftar is staffed at the date's own Maghrib, for its own guests" {
   set_time_limit(120s)

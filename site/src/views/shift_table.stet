@@ -1,6 +1,4 @@
 // A plan's shifts, to read or to download.
-import browser
-import csv
 import fields
 import icons { Icon }
 import time
@@ -8,7 +6,7 @@ import extra/data_table { column }
 import ../rules/hotel { Service }
 import ../rules/staffing { Shift, lead_minutes }
 import ../words
-import ./tables { one_page }
+import ./tables { download_csv, one_page }
 
 pub data ShiftRow {
   start: Int,
@@ -66,12 +64,8 @@ pub view ShiftTable(shifts: [Shift], date: time.Date) {
   )
 
   fn download() {
-    var sheet = csv.Writer.for_people(',')
-    sheet.write_row(@columns.map(it => it.label))
-    for row in @rows { sheet.write_row(@columns.map(it => row.text_of(it.field))) }
-
-    // Excel needs the mark at the start to read the dashes as UTF-8.
-    Files.download(File(["\u{feff}{sheet.take_text()}"], "staffing-{date}.csv"))
+    lines = @rows.map(row => @columns.map(it => row.text_of(it.field)))
+    download_csv("staffing-{date}.csv", [@columns.map(it => it.label)] + lines)
   }
 
   <data_table.Table table={@table} label="Shifts" empty="No guests, so no shifts.">

@@ -1,4 +1,4 @@
-.card h3 { margin: 0.5rem 0 0; font: 600 1.5rem/1.2 var(--font-heading) }
+.card h3 { margin: 0; font: 600 1.5rem/1.2 var(--font-heading) }
 .columns { --column-width: 15rem; --gap: 1rem 2.5rem }
 .totals { padding-top: 0.6rem; border-top: 4px solid var(--tint) }
 h4 { margin: 0 0 0.3rem; font-size: 0.8rem; letter-spacing: 0.08em; text-transform: uppercase; color: var(--tint) }

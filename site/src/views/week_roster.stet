@@ -1,11 +1,14 @@
 // Who takes each place in the chosen date's week.
+import icons { Icon }
 import ../rules/duties { hours_less_in_ramadan, rest_minutes }
 import ../rules/hotel { Service }
-import ../rules/roster { Settings }
+import ../rules/roster { Person, Place, Settings }
 import ../rules/week { DayPlan, Week }
 import ../words
 import ./roster_grid { RosterGrid }
 import ./roster_settings { Advice, SettingsFields }
+import ./short_shifts { ShortShifts }
+import ./tables { download_csv }
 import ./week_plans
 
 pub view WeekRoster() {
@@ -47,16 +50,39 @@ view Roster(booked: [DayPlan], chosen: DayPlan, settings: Settings) {
   live first = @week.days[0]
   live last = @week.days[@week.days.size - 1]
 
-  <h3>
-    {words.date(@first.date)}
-    if @last != @first { " to {words.date(@last.date)}" }
-  </h3>
+  fn download() {
+    headings: List<Text> = ["Date", "Islamic date", "Service", "On duty", "Person"]
+    download_csv("roster-{@first.date}.csv", [headings] + @week.places().map(line_for))
+  }
+
+  <div class="row">
+    <h3>
+      {words.date(@first.date)}
+      if @last != @first { " to {words.date(@last.date)}" }
+    </h3>
+    <button class="end" on.click={download()}>
+      <Icon name={icons.download}/>"Download the week as CSV"
+    </button>
+  </div>
   <div class="columns">
     for service in Service.all {
       <Totals week={@week} service={service}/>
     }
   </div>
   <RosterGrid week={@week}/>
+  <ShortShifts crews={@week.short()}/>
+}
+
+fn line_for(place: Place) -> List<Text> {
+  shift = place.shift
+  [
+    "{shift.date}",
+    words.islamic_date(shift.islamic),
+    shift.service.label,
+    words.times_on(shift.date, shift.start, shift.end),
+    place.number.map(number => words.person(Person { service: shift.service, number }))
+      else "Unfilled",
+  ]
 }
 
 view Totals(week: Week, service: Service) {

@@ -1,5 +1,5 @@
 import test_tabs { BrowserTab, css }
-import ./driving { go_to_week_of, open_page, roster_totals, wait_for_roster }
+import ./driving { downloaded, go_to_week_of, open_page, roster_totals, wait_for_roster }
 
 with test_tabs
 
@@ -12,6 +12,13 @@ const first_of_march: List<Text> = [
 fn heading(tab: BrowserTab) -> Text { tab.texts(css("#roster h3")).join("") }
 
 fn people_needed(tab: BrowserTab) -> List<Text> { roster_totals(tab).map(it => it.cut(',').0) }
+
+fn places(tab: BrowserTab) -> List<Text> {
+  tab.click("Download the week as CSV")
+  lines = downloaded(tab)
+  expect lines[0] == "Date,Islamic date,Service,On duty,Person"
+  lines[1..]
+}
 
 test "the plan doesn't wait for the roster, which is the same on every date of its week" {
   set_time_limit(240s)
@@ -39,6 +46,7 @@ test "typed guests count for the chosen date alone" {
   wait_for_roster(tab)
   expect roster_totals(tab).map(it => it.split(',').list()[1].trim())
     == ["478 h 35 min", "142 h 15 min", "60 h 25 min"]
+  expect places(tab).size == 508
   tab.type("Guests that night", "many")
   expect tab.is_visible("There's no roster until there's a plan above.")
   expect roster_totals(tab).is_empty()
@@ -55,4 +63,59 @@ test "the almanac's first and last weeks are cut short" {
   go_to_week_of(tab, "2023-07-19")
   expect heading(tab) == "Wed 19 Jul 2023 to Sat 22 Jul 2023"
   expect people_needed(tab) == ["8 marshals", "9 servers", "5 attendants"]
+}
+
+test "the CSV has just the places in each date's plan, however few are to hand" {
+  set_time_limit(240s)
+  tab = open_page()
+  wait_for_roster(tab)
+  full = places(tab)
+  expect tab.downloads()[0].name == "roster-2027-02-28.csv" and full.size == 592
+  expect full[0] == "2027-02-28,21 Ramadan 1448,Elevators,00:00–00:40,Marshal 2"
+  expect full[591] == "2027-03-06,27 Ramadan 1448,Laundry,22:30–23:35,Attendant 11"
+  tab.type("To hand: servers", "25")
+  few = places(tab)
+  expect few.size == 592 and few.count(line => line.ends_with(",Unfilled")) == 28
+  expect few
+      .filter(line => line.contains("03-06,27 Ramadan 1448,Dining,18:10"))
+      .map(line => "{line.cut_last(',').1 else ""}")
+    == [13, 15, 16, 17, 18, 19, 20, 22, 23, 24, 25].map(n => "Server {n}")
+      + List.filled(4, "Unfilled")
+
+  // Each row of a plan begins with its times and its service, and ends in its staff.
+  var planned = List<Text>()
+  tab.type("Date", "2027-02-28")
+  for _ in 0..7 {
+    for row in tab.texts(css("#staffing tbody tr")) {
+      cells = row.words().list()
+      staff = cells[cells.size - 2].to_int() else panic("the staff are a number")
+      planned.append(List.filled(staff, "{tab.value("Date")} {cells[1]} {cells[0]}"))
+    }
+
+    tab.click("The day after")
+  }
+
+  for lines in [full, few] {
+    expect lines.map(line => line.split(',').list()).map(it => "{it[0]} {it[2]} {it[3]}") == planned
+  }
+}
+
+test "the shifts that are short are listed in time order, and by how many" {
+  set_time_limit(240s)
+  tab = open_page()
+  wait_for_roster(tab)
+  expect tab.is_visible("No shift is short.")
+  tab.type("To hand: servers", "25")
+  short = tab.texts(css(".short-shifts tbody tr"))
+  expect short.map(row => row.words().list()[4..].join(" "))
+    == [3, 4, 3, 4, 3, 1, 6, 4].map(count => count.with_noun("server", "servers"))
+  expect short[5] == "Fri 5 Mar 03:30–04:45 1 server"
+  expect short[7] == "Sat 6 Mar 18:10–18:55 4 servers"
+
+  for worker in ["marshals", "servers", "attendants"] { tab.type("To hand: {worker}", "0") }
+  expect tab.count(css(".short-shifts tbody tr")) == 7 * 17
+  tab.resize(320, 800)
+  expect not tab.overflows_horizontally(css("html"))
+  tab.resize(360, 800)
+  expect not tab.overflows_horizontally(css(".short-shifts"))
 }
