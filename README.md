@@ -21,6 +21,14 @@ It's written in Stet, whose pages are experimental. It has only been tried in Ch
     stet prove --thorough
     stet test --thorough --scripts     # needs Chromium
 
+## An open question
+
+**Who starts a Sunday whose guests are typed?** The week before rests just those who start that
+Sunday by its bookings. With 240 guests on 10 October 2027, filling "as if everyone began rested"
+would call in Marshal 4 and Servers 5 and 6 under 12 hours after their Saturday. The rest has to hold,
+so for now such a Sunday passes over anyone who is still resting by the week before's roster, and the
+page says so. Where nobody's rest would be cut, that changes nothing.
+
 ## Rules that the owner has settled
 
 - **A shift is staffed for its peak's crest.** That's the three five-minute slots in a row, on the

@@ -8,7 +8,12 @@ import ./staffing { Shift }
 
 const days_per_week = 7
 
-pub data DayPlan { day: Day, shifts: List<Shift> }
+// `has_other_guests` says that the shifts aren't for the guests who are booked.
+pub data DayPlan { day: Day, shifts: List<Shift>, has_other_guests: Bool = false }
+
+// The week before rests just those who start this Sunday by its bookings. Other guests may call for
+// other people, so this week then has to see who worked on Saturday.
+pub fn DayPlan.looks_back(self) -> Bool { @has_other_guests and @day.weekday() == :sunday }
 
 // Returns the day number of the Sunday that begins the date's week.
 fn sunday_of(date: time.Date) -> Int { date.day_number() - Int(calendar.weekday_of(date)) }
@@ -20,7 +25,8 @@ fn is_among(day: Day, first: Int, count: Int) -> Bool {
 // The days whose plans the chosen date's roster is made from.
 pub fn days_needed(almanac: [Day], chosen: DayPlan) -> List<Day> {
   sunday = sunday_of(chosen.day.date)
-  almanac.filter(day => is_among(day, sunday, days_per_week + 1))
+  before = if chosen.looks_back() { days_per_week } else { 0 }
+  almanac.filter(day => is_among(day, sunday - before, before + days_per_week + 1))
 }
 
 // Returns the shifts of `count` days, in the order that they're filled.
@@ -33,9 +39,21 @@ fn shifts_from(plans: [DayPlan], first: Int, count: Int) -> List<DatedShift> {
 
 // Only the next Sunday's shifts come within 12 hours of this week's. They're filled before the rest
 // of their own week, so who takes them doesn't depend on it.
-fn crews_for(plans: [DayPlan], sunday: Int, settings: Settings) -> List<Crew> {
+fn crews_for(plans: [DayPlan], sunday: Int, worked: [Crew], settings: Settings) -> List<Crew> {
   next_sunday = fill(shifts_from(plans, sunday + days_per_week, 1), [], settings)
-  fill(shifts_from(plans, sunday, days_per_week), next_sunday, settings)
+  fill(shifts_from(plans, sunday, days_per_week), worked + next_sunday, settings)
+}
+
+fn crews_around(chosen: DayPlan, booked: [DayPlan], settings: Settings) -> List<Crew> {
+  sunday = sunday_of(chosen.day.date)
+  worked = if chosen.looks_back() {
+    crews_for(booked, sunday - days_per_week, [], settings)
+  } else {
+    []
+  }
+
+  plans = booked.map(plan => if plan.day.date == chosen.day.date { chosen } else { plan })
+  crews_for(plans, sunday, worked, settings)
 }
 
 // `unlimited` has the crews that there would be with everyone to hand.
@@ -44,12 +62,11 @@ pub data Week { days: List<Day>, crews: List<Crew>, unlimited: List<Crew> }
 // `booked` has the plans of `days_needed` for their bookings, and `chosen` stands in for one.
 pub fn Week.of(booked: [DayPlan], chosen: DayPlan, settings: Settings) -> Week {
   sunday = sunday_of(chosen.day.date)
-  plans = booked.map(plan => if plan.day.date == chosen.day.date { chosen } else { plan })
-  crews = crews_for(plans, sunday, settings)
+  crews = crews_around(chosen, booked, settings)
   no_limit = Settings { longest_duty: settings.longest_duty }
   Week {
-    days: plans.map(plan => plan.day).filter(day => is_among(day, sunday, days_per_week)),
-    unlimited: if settings == no_limit { crews } else { crews_for(plans, sunday, no_limit) },
+    days: booked.map(plan => plan.day).filter(day => is_among(day, sunday, days_per_week)),
+    unlimited: if settings == no_limit { crews } else { crews_around(chosen, booked, no_limit) },
     crews,
   }
 }

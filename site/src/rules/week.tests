@@ -80,6 +80,26 @@ test "three weeks in a row are filled by the book, with rest between them" (
   expect weeks[0].people_needed(:elevator) == (used.max() else 0)
 }
 
+test "other guests on a Sunday cut nobody's rest, and change the rule only where they would" (
+  drawn: List<Drawn>,
+  instead: List<Drawn>,
+  longest_duty: duties.LongestDuty,
+) {
+  (booked, settings) = (plans_of(drawn), Settings { longest_duty })
+  chosen = DayPlan {
+    day: march_day(7),
+    shifts: instead.map(it => it.shift()),
+    has_other_guests: true,
+  }
+
+  (before, after) = (Week.of(booked, booked[0], settings), Week.of(booked, booked[14], settings))
+  week = Week.of(booked, chosen, settings)
+  expect is_rested_between(before, week) and is_rested_between(week, after)
+
+  as_if_rested = Week.of(booked, DayPlan { ..chosen, has_other_guests: false }, settings)
+  expect (week == as_if_rested) == is_rested_between(before, as_if_rested)
+}
+
 test "a week is made from its own days and the next Sunday, as far as the almanac goes" {
   almanac = List.filled_by(16, i => march_day(i - 4))
   for (chosen, first, last) in [(-1, 3, 7), (0, 7, 14), (6, 7, 14), (7, 14, 18)] {

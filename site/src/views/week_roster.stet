@@ -64,6 +64,11 @@ view Roster(booked: [DayPlan], chosen: DayPlan, settings: Settings) {
       <Icon name={icons.download}/>"Download the week as CSV"
     </button>
   </div>
+  if chosen.looks_back() {
+    <p class="alert" role="status">
+      "The week before was rostered for this Sunday's bookings. With other guests, anyone who is still resting from its Saturday is passed over."
+    </p>
+  }
   <div class="columns">
     for service in Service.all {
       <Totals week={@week} service={service}/>

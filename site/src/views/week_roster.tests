@@ -119,3 +119,28 @@ test "the shifts that are short are listed in time order, and by how many" {
   tab.resize(360, 800)
   expect not tab.overflows_horizontally(css(".short-shifts"))
 }
+
+// Returns who has a place, in these lines of a CSV, that begins on the date within these hours.
+fn starting(lines: [Text], date: Str, from: Str, to: Str) -> List<Text> {
+  lines
+    .map(line => line.split(',').list())
+    .filter(it => it[0] == date and from <= it[3] < to)
+    .map(it => "{it[4]}")
+}
+
+test "more guests on a Sunday don't call in someone who worked on Saturday night" {
+  set_time_limit(240s)
+  tab = open_page()
+  go_to_week_of(tab, "2027-10-09")
+  late = starting(places(tab), "2027-10-09", "18:00", "24:00")
+  tab.click("The day after")
+  tab.type("Guests that night", "240")
+  wait_for_roster(tab)
+  early = starting(places(tab), "2027-10-10", "00:00", "06:00")
+  expect late.size > 5 and early.size > 5 and not early.has("Unfilled")
+  expect early.filter(person => late.has(person)) == []
+  expect tab.has_text(css("#roster"), "still resting")
+  tab.type("Guests that night", "")
+  expect heading(tab).starts_with("Sun 10 Oct")
+    and not tab.has_text(css("#roster"), "still resting")
+}
