@@ -19,11 +19,16 @@ pub data DatedShift {
   start: Int,
   end: Int,
   staff: Int,
-} where start < end
+} where start < end and staff >= 0
 
 pub fn midnight_of(date: time.Date) -> Int { Int(date.day_number()) * minutes_per_day }
 
 pub fn dated(day: Day, shift: Shift) -> DatedShift {
+  claim result.date == day.date and result.islamic == day.islamic
+  claim result.service == shift.service and result.staff == shift.staff
+  claim result.start == 1440 * day.date.day_number() + shift.start
+  claim result.end == 1440 * day.date.day_number() + shift.end
+
   midnight = midnight_of(day.date)
   DatedShift {
     date: day.date,
@@ -45,11 +50,23 @@ pub fn Duty.end(self) -> Int { @shifts[@shifts.size - 1].end }
 
 pub fn Duty.minutes(self) -> Int { @end() - @start() }
 
+fn begins_a_duty(shifts: [DatedShift], i: Int) -> Bool {
+  i == 0 or shifts[i].start - shifts[i - 1].end >= rest_minutes
+}
+
 // The shifts are one person's, in order.
 pub fn duties_in(shifts: [DatedShift]) -> List<Duty> {
+  // Each shift is in one duty. A duty has no gap of 12 hours, and there are 12 before the next.
+  claim result.flat_map(duty => duty.shifts) == shifts
+  claim every duty in result { is_unbroken(duty.shifts) }
+  claim every i in 1..result.size { result[i].start() - result[i - 1].end() >= 720 }
+
   var duties = List<Duty>(), first = 0
   for next in 1..=shifts.size {
-    if next == shifts.size or shifts[next].start - shifts[next - 1].end >= rest_minutes {
+    invariant 0 <= first < next and duties.flat_map(duty => duty.shifts) == shifts[..first]
+    invariant next <= shifts.size or first == shifts.size
+
+    if next == shifts.size or begins_a_duty(shifts, next) {
       duties.push(Duty { shifts: shifts[first..next] })
       first = next
     }
@@ -58,25 +75,72 @@ pub fn duties_in(shifts: [DatedShift]) -> List<Duty> {
   duties
 }
 
+spec fn is_unbroken(shifts: [DatedShift]) -> Bool {
+  every i in 1..shifts.size { shifts[i].start - shifts[i - 1].end < 720 }
+}
+
 pub fn day_off(number: Int) -> Weekday { Weekday.all[(number - 1).floor_mod(7)] }
 
-pub fn Duty.is_within(self, longest: LongestDuty) -> Bool {
-  is_fasting = @shifts[0].islamic.month == :ramadan
-  @minutes() <= 60 * (if is_fasting { longest - hours_less_in_ramadan } else { longest })
+// Whether a duty that begins with `first` may go on to the end of `last`.
+pub fn fit_one_duty(first: DatedShift, last: DatedShift, longest: LongestDuty) -> Bool {
+  hours = if first.islamic.month == :ramadan { longest - hours_less_in_ramadan } else { longest }
+  last.end - first.start <= 60 * hours
 }
 
 // Whether the person with this number may work all of these shifts, which are in order.
 pub fn may_work(number: Int, shifts: [DatedShift], longest: LongestDuty) -> Bool {
+  claim result == keeps_the_rules(number, shifts, longest)
+
+  var first = 0
   for i, shift in shifts {
+    invariant 0 <= first <= i and (i == 0 or first < i) and is_first(shifts, first)
+    invariant every later in first + 1..i { not is_first(shifts, later) }
+    invariant every done in 0..i { is_allowed(shifts, done, number, longest) }
+
     if calendar.weekday_of(shift.date) == day_off(number) { return false }
     if i > 0 and shift.start < shifts[i - 1].end { return false }
-  }
+    if begins_a_duty(shifts, i) {
+      for earlier in 0..i {
+        if begins_a_duty(shifts, earlier) and shifts[earlier].date == shift.date { return false }
+      }
 
-  duties = duties_in(shifts)
-  for i, duty in duties {
-    if not duty.is_within(longest) { return false }
-    if duties[..i].any(earlier => earlier.date() == duty.date()) { return false }
+      first = i
+    }
+
+    if not fit_one_duty(shifts[first], shift, longest) { return false }
   }
 
   true
+}
+
+pub spec fn keeps_the_rules(number: Int, shifts: [DatedShift], longest: Int) -> Bool {
+  opaque
+  every i in 0..shifts.size { is_allowed(shifts, i, number, longest) }
+}
+
+// This shift isn't on the day off or during an earlier one. It neither makes its duty too long, nor
+// begins a date's second.
+spec fn is_allowed(shifts: [DatedShift], i: Int, number: Int, longest: Int) -> Bool {
+  if not (0 <= i < shifts.size) { return false }
+  shift = shifts[i]
+  shift.date.weekday() % 7 != (number - 1).floor_mod(7)
+    and every earlier in 0..i { shifts[earlier].end <= shift.start }
+    and every first in 0..=i {
+      if is_first(shifts, first) and every later in first + 1..=i { not is_first(shifts, later) } {
+        is_short_enough(shifts[first], shift.end, longest)
+      }
+    }
+    and every first in 0..i {
+      if is_first(shifts, first) and is_first(shifts, i) { shifts[first].date != shift.date }
+    }
+}
+
+// This shift is the first of a duty.
+spec fn is_first(shifts: [DatedShift], i: Int) -> Bool {
+  i == 0 or (0 < i < shifts.size and shifts[i - 1].end + 720 <= shifts[i].start)
+}
+
+spec fn is_short_enough(first: DatedShift, end: Int, longest: Int) -> Bool {
+  minutes = end - first.start
+  minutes <= 60 * longest and (first.islamic.month != :ramadan or minutes <= 60 * longest - 120)
 }

@@ -1,7 +1,9 @@
 // Giving each place in some shifts to a person.
 import json { Json }
-import ./duties { DatedShift, Duty, LongestDuty, may_work, rest_minutes }
+import ./duties { DatedShift, LongestDuty, fit_one_duty, keeps_the_rules, may_work, rest_minutes }
 import ./hotel { Service }
+
+part proofs/roster
 
 pub type ToHand = Int where 0 <= it <= 99
 
@@ -30,12 +32,22 @@ pub fn Crew.places(self) -> List<Place> {
 }
 
 pub fn shifts_of(crews: [Crew], person: Person) -> List<DatedShift> {
+  claim result == worked_by(crews, person)
+
+  crews
+    .filter(it => it.shift.service == person.service and it.numbers.has(person.number))
+    .map(it => it.shift)
+}
+
+pub spec fn worked_by(crews: [Crew], person: Person) -> [DatedShift] {
   crews
     .filter(it => it.shift.service == person.service and it.numbers.has(person.number))
     .map(it => it.shift)
 }
 
 pub fn highest_number(crews: [Crew], service: Service) -> Int {
+  claim is_highest(result, crews, service)
+
   var highest = 0
   for crew in crews {
     if crew.shift.service != service { continue }
@@ -45,19 +57,108 @@ pub fn highest_number(crews: [Crew], service: Service) -> Int {
   highest
 }
 
+// Nobody of the service has a higher number, and somebody has this one, unless it's 0.
+pub spec fn is_highest(highest: Int, crews: [Crew], service: Service) -> Bool {
+  every crew in crews {
+    crew.shift.service != service or every number in crew.numbers { number <= highest }
+  }
+    and highest >= 0
+    and (highest == 0
+      or any crew in crews { crew.shift.service == service and crew.numbers.has(highest) })
+}
+
 // Fills the shifts in the order given. `beside` has crews of other weeks, whose people need their
 // rest on either side of them.
 pub fn fill(shifts: [DatedShift], beside: [Crew], settings: Settings) -> List<Crew> {
+  claim result.map(crew => crew.shift) == shifts
+  claim is_filled(result, beside, settings)
+
+  // However few are to hand, nobody's week breaks a rule, or cuts into their rest from another.
+  claim is_lawful(result, settings.longest_duty)
+  claim are_rested_between(result, beside)
+
   var crews = List<Crew>()
-  for shift in shifts {
-    numbers = numbers_for(shift, crews, resting_at(shift, beside), settings)
-    crews.push(Crew { shift, numbers })
+  for done, shift in shifts {
+    invariant crews.map(crew => crew.shift) == shifts[..done]
+    invariant is_filled(crews, beside, settings)
+    invariant is_lawful(crews, settings.longest_duty)
+    invariant are_rested_between(crews, beside)
+
+    crew = Crew { shift, numbers: numbers_for(shift, crews, resting_at(shift, beside), settings) }
+    proof one_more_crew(crews, crew, settings.longest_duty)
+    crews.push(crew)
   }
 
   crews
 }
 
+pub spec fn is_lawful(crews: [Crew], longest: Int) -> Bool {
+  every person: Person {
+    keeps_the_rules(person.number, worked_by(crews, person), longest)
+  }
+}
+
+pub spec fn are_rested_between(these: [Crew], those: [Crew]) -> Bool {
+  every crew in these {
+    every number in crew.numbers { not is_resting(number, crew.shift, those) }
+  }
+}
+
+spec fn is_resting(number: Int, shift: DatedShift, beside: [Crew]) -> Bool {
+  any crew in beside {
+    crew.shift.service == shift.service
+      and crew.numbers.has(number)
+      and not are_far_apart(crew.shift, shift)
+  }
+}
+
+spec fn are_far_apart(a: DatedShift, b: DatedShift) -> Bool {
+  a.end + 720 <= b.start or b.end + 720 <= a.start
+}
+
+pub spec fn is_filled(crews: [Crew], beside: [Crew], settings: Settings) -> Bool {
+  every i, crew in crews {
+    has_the_lowest(crew.numbers, crew.shift, crews[..i], resting_at(crew.shift, beside), settings)
+  }
+}
+
+// Each has one place and can take it. Anyone else who could is only left out of a full shift, for
+// lower numbers.
+spec fn has_the_lowest(
+  numbers: [Int],
+  shift: DatedShift,
+  earlier: [Crew],
+  resting: [Int],
+  settings: Settings,
+) -> Bool {
+  numbers.size <= shift.staff
+    and every j in 0..numbers.size {
+      every i in 0..j { numbers[i] < numbers[j] }
+    }
+    and every number in numbers { can_take(number, shift, earlier, resting, settings) }
+    and every other: Int {
+      if can_take(other, shift, earlier, resting, settings) and not numbers.has(other) {
+        numbers.size == shift.staff and every number in numbers { number < other }
+      }
+    }
+}
+
+spec fn can_take(
+  number: Int,
+  shift: DatedShift,
+  earlier: [Crew],
+  resting: [Int],
+  settings: Settings,
+) -> Bool {
+  own = worked_by(earlier, Person { service: shift.service, number })
+  1 <= number <= (settings.to_hand.get(shift.service) else number)
+    and not resting.has(number)
+    and keeps_the_rules(number, own + [shift], settings.longest_duty)
+}
+
 fn resting_at(shift: DatedShift, beside: [Crew]) -> List<Int> {
+  claim every number: Int { result.has(number) == is_resting(number, shift, beside) }
+
   var resting = List<Int>()
   for crew in beside {
     is_near =
@@ -74,9 +175,11 @@ fn numbers_for(
   resting: [Int],
   settings: Settings,
 ) -> List<Int> {
+  claim has_the_lowest(result, shift, earlier, resting, settings)
+
   // If the shift is too long to be a duty by itself, it's no use going on to people who have none.
   // It may still end a duty that began the day before Ramadan.
-  suits_a_newcomer = Duty { shifts: [shift] }.is_within(settings.longest_duty)
+  suits_a_newcomer = fit_one_duty(shift, shift, settings.longest_duty)
   highest = highest_number(earlier, shift.service)
   var numbers = List<Int>(), number = 1
   while numbers.size < shift.staff and (suits_a_newcomer or number <= highest) {

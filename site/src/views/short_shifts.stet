@@ -30,6 +30,11 @@ pub view ShortShifts(crews: [Crew]) {
   if crews.is_empty() {
     <p class="muted">"No shift is short."</p>
   } else {
-    <data_table.Table table={@table} label="Shifts that are short" cards={false} class="short-shifts"/>
+    <data_table.Table
+      table={@table}
+      label="Shifts that are short"
+      cards={false}
+      class="short-shifts"
+    />
   }
 }

@@ -10,7 +10,12 @@ import ./planner
 var made = Map<time.Date, DayPlan>()
 pub var has_failed = false
 
-pub live chosen = planner.chosen.map(it => DayPlan { day: it.day, shifts: it.plan.shifts, has_other_guests: it.guests != it.day.guest_count() })
+pub live chosen = planner.chosen.map(it => DayPlan {
+  day: it.day,
+  shifts: it.plan.shifts,
+  has_other_guests: it.guests != it.day.guest_count(),
+})
+
 live needed = @chosen.map(it => week.days_needed(planner.bookings, it)) else []
 live missing = @needed.first_where(day => not @made.has(day.date))
 
