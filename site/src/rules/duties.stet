@@ -24,10 +24,7 @@ pub data DatedShift {
 pub fn midnight_of(date: time.Date) -> Int { Int(date.day_number()) * minutes_per_day }
 
 pub fn dated(day: Day, shift: Shift) -> DatedShift {
-  claim result.date == day.date and result.islamic == day.islamic
-  claim result.service == shift.service and result.staff == shift.staff
-  claim result.start == 1440 * day.date.day_number() + shift.start
-  claim result.end == 1440 * day.date.day_number() + shift.end
+  claim is_dated(result, day, shift)
 
   midnight = midnight_of(day.date)
   DatedShift {
@@ -38,6 +35,13 @@ pub fn dated(day: Day, shift: Shift) -> DatedShift {
     end: midnight + shift.end,
     staff: shift.staff,
   }
+}
+
+pub spec fn is_dated(copied: DatedShift, day: Day, shift: Shift) -> Bool {
+  midnight = 1440 * day.date.day_number()
+  (copied.date, copied.islamic) == (day.date, day.islamic)
+    and (copied.service, copied.staff) == (shift.service, shift.staff)
+    and (copied.start, copied.end) == (midnight + shift.start, midnight + shift.end)
 }
 
 pub data Duty { shifts: List<DatedShift> } where shifts.size > 0
@@ -143,4 +147,11 @@ spec fn is_first(shifts: [DatedShift], i: Int) -> Bool {
 spec fn is_short_enough(first: DatedShift, end: Int, longest: Int) -> Bool {
   minutes = end - first.start
   minutes <= 60 * longest and (first.islamic.month != :ramadan or minutes <= 60 * longest - 120)
+}
+
+pub proof fn the_last_comes_after(number: Int, own: [DatedShift], last: DatedShift, longest: Int) {
+  require keeps_the_rules(number, own + [last], longest)
+  claim every shift in own { shift.end <= last.start }
+
+  prove is_allowed(own + [last], own.size, number, longest)
 }

@@ -28,6 +28,12 @@ pub fn Crew.unfilled(self) -> Int { @shift.staff - @numbers.size }
 pub data Place { shift: DatedShift, number: Int? }
 
 pub fn Crew.places(self) -> List<Place> {
+  claim result.size == @shift.staff
+  claim every i, place in result {
+    place.shift == @shift
+      and place.number == if i < @numbers.size { some(@numbers[i]) } else { none }
+  }
+
   List.filled_by(@shift.staff, i => Place { shift: @shift, number: @numbers.get(i) })
 }
 
@@ -76,13 +82,14 @@ pub fn fill(shifts: [DatedShift], beside: [Crew], settings: Settings) -> List<Cr
   // However few are to hand, nobody's week breaks a rule, or cuts into their rest from another.
   claim is_lawful(result, settings.longest_duty)
   claim are_rested_between(result, beside)
+  claim is_never_in_two_places(result)
 
   var crews = List<Crew>()
   for done, shift in shifts {
     invariant crews.map(crew => crew.shift) == shifts[..done]
     invariant is_filled(crews, beside, settings)
     invariant is_lawful(crews, settings.longest_duty)
-    invariant are_rested_between(crews, beside)
+    invariant are_rested_between(crews, beside) and is_never_in_two_places(crews)
 
     crew = Crew { shift, numbers: numbers_for(shift, crews, resting_at(shift, beside), settings) }
     proof one_more_crew(crews, crew, settings.longest_duty)
@@ -96,6 +103,18 @@ pub spec fn is_lawful(crews: [Crew], longest: Int) -> Bool {
   every person: Person {
     keeps_the_rules(person.number, worked_by(crews, person), longest)
   }
+}
+
+spec fn is_never_in_two_places(crews: [Crew]) -> Bool {
+  every j, later in crews {
+    every earlier in crews[..j] { are_clear(earlier, later) }
+  }
+}
+
+spec fn are_clear(earlier: Crew, later: Crew) -> Bool {
+  earlier.shift.service != later.shift.service
+    or earlier.shift.end <= later.shift.start
+    or every number in later.numbers { not earlier.numbers.has(number) }
 }
 
 pub spec fn are_rested_between(these: [Crew], those: [Crew]) -> Bool {
@@ -112,13 +131,19 @@ spec fn is_resting(number: Int, shift: DatedShift, beside: [Crew]) -> Bool {
   }
 }
 
+spec fn resting_in(shift: DatedShift, beside: [Crew]) -> [Int] {
+  beside
+    .filter(it => it.shift.service == shift.service and not are_far_apart(it.shift, shift))
+    .flat_map(it => it.numbers)
+}
+
 spec fn are_far_apart(a: DatedShift, b: DatedShift) -> Bool {
   a.end + 720 <= b.start or b.end + 720 <= a.start
 }
 
 pub spec fn is_filled(crews: [Crew], beside: [Crew], settings: Settings) -> Bool {
   every i, crew in crews {
-    has_the_lowest(crew.numbers, crew.shift, crews[..i], resting_at(crew.shift, beside), settings)
+    has_the_lowest(crew.numbers, crew.shift, crews[..i], resting_in(crew.shift, beside), settings)
   }
 }
 
@@ -157,6 +182,7 @@ spec fn can_take(
 }
 
 fn resting_at(shift: DatedShift, beside: [Crew]) -> List<Int> {
+  claim result == resting_in(shift, beside)
   claim every number: Int { result.has(number) == is_resting(number, shift, beside) }
 
   var resting = List<Int>()

@@ -1,9 +1,11 @@
 // The roster of one date's week.
 import time
 import ./calendar
-import ./duties { DatedShift, Duty, dated, duties_in }
+import ./duties { DatedShift, Duty, dated, duties_in, is_dated }
 import ./hotel { Day, Service }
-import ./roster { Crew, Person, Place, Settings, fill, highest_number, shifts_of }
+import ./roster {
+  Crew, Person, Place, Settings, fill, highest_number, is_lawful, shifts_of, worked_by,
+}
 import ./staffing { Shift }
 
 const days_per_week = 7
@@ -15,8 +17,20 @@ pub data DayPlan { day: Day, shifts: List<Shift>, has_other_guests: Bool = false
 // other people, so this week then has to see who worked on Saturday.
 pub fn DayPlan.looks_back(self) -> Bool { @has_other_guests and @day.weekday() == :sunday }
 
+fn DayPlan.dated_shifts(self) -> List<DatedShift> {
+  claim result.size == @shifts.size
+  claim every i, shift in @shifts { is_dated(result[i], @day, shift) }
+
+  @shifts.map(shift => dated(@day, shift))
+}
+
 // Returns the day number of the Sunday that begins the date's week.
-fn sunday_of(date: time.Date) -> Int { date.day_number() - Int(calendar.weekday_of(date)) }
+fn sunday_of(date: time.Date) -> Int {
+  // Day 3 is Sunday 4 January 1970.
+  claim result <= date.day_number() < result + 7 and result.floor_mod(7) == 3
+
+  date.day_number() - Int(calendar.weekday_of(date))
+}
 
 fn is_among(day: Day, first: Int, count: Int) -> Bool {
   first <= day.date.day_number() < first + count
@@ -31,10 +45,26 @@ pub fn days_needed(almanac: [Day], chosen: DayPlan) -> List<Day> {
 
 // Returns the shifts of `count` days, in the order that they're filled.
 fn shifts_from(plans: [DayPlan], first: Int, count: Int) -> List<DatedShift> {
+  claim is_permutation(result, planned(plans, first, count)) and is_in_order(result)
+
   plans
     .filter(plan => is_among(plan.day, first, count))
-    .flat_map(plan => plan.shifts.map(shift => dated(plan.day, shift)))
+    .flat_map(plan => plan.dated_shifts())
     .sorted_by(shift => (shift.start, shift.end))
+}
+
+spec fn planned(plans: [DayPlan], first: Int, count: Int) -> [DatedShift] {
+  plans
+    .filter(plan => first <= plan.day.date.day_number() < first + count)
+    .flat_map(plan => plan.dated_shifts())
+}
+
+spec fn is_in_order(shifts: [DatedShift]) -> Bool {
+  every j in 0..shifts.size {
+    every i in 0..j {
+      (shifts[i].start, shifts[i].end) <= (shifts[j].start, shifts[j].end)
+    }
+  }
 }
 
 // Only the next Sunday's shifts come within 12 hours of this week's. They're filled before the rest
@@ -61,6 +91,21 @@ pub data Week { days: List<Day>, crews: List<Crew>, unlimited: List<Crew> }
 
 // `booked` has the plans of `days_needed` for their bookings, and `chosen` stands in for one.
 pub fn Week.of(booked: [DayPlan], chosen: DayPlan, settings: Settings) -> Week {
+  // The week has each shift of its own dates' plans once, in order, and no other.
+  spec plans = booked.map(plan => if plan.day.date == chosen.day.date { chosen } else { plan })
+  spec shifts = result.crews.map(crew => crew.shift)
+  claim is_permutation(shifts, planned(plans, sunday_of(chosen.day.date), 7))
+    and is_in_order(shifts)
+  claim is_lawful(result.crews, settings.longest_duty)
+
+  // No shift has more people than places, or the same one twice, or one who isn't to hand.
+  claim every crew in result.crews {
+    crew.numbers.size <= crew.shift.staff and every j, number in crew.numbers {
+      1 <= number <= (settings.to_hand.get(crew.shift.service) else number)
+        and every i in 0..j { crew.numbers[i] < number }
+    }
+  }
+
   sunday = sunday_of(chosen.day.date)
   crews = crews_around(chosen, booked, settings)
   no_limit = Settings { longest_duty: settings.longest_duty }
@@ -77,12 +122,38 @@ pub fn Schedule.minutes(self) -> Int { @duties.sum(duty => duty.minutes()) }
 
 // Returns the schedule of each of the service's people who has a duty, from the lowest number up.
 pub fn Week.schedules(self, service: Service) -> List<Schedule> {
+  claim every schedule in result {
+    schedule.person.service == service
+      and schedule.duties.size > 0
+      and schedule.duties.flat_map(duty => duty.shifts) == worked_by(@crews, schedule.person)
+  }
+
+  claim every i in 1..result.size { result[i - 1].person.number < result[i].person.number }
+  claim every crew in @crews {
+    every number in crew.numbers {
+      if crew.shift.service == service and number > 0 {
+        result.any(it => it.person.number == number)
+      }
+    }
+  }
+
   var schedules = List<Schedule>()
   for number in 1..=highest_number(@crews, service) {
+    invariant every done in 1..number {
+      worked_by(@crews, Person { service, number: done }).is_empty()
+        or schedules.any(it => it.person.number == done)
+    }
+
     person = Person { service, number }
     shifts = shifts_of(@crews, person)
     if not shifts.is_empty() {
       schedules.push(Schedule { person, duties: duties_in(shifts) })
+    }
+  }
+
+  prove every crew in @crews {
+    every number in crew.numbers {
+      crew.shift.service != service or not worked_by(@crews, Person { service, number }).is_empty()
     }
   }
 
@@ -103,6 +174,9 @@ pub fn Week.short(self) -> List<Crew> { @crews.filter(crew => crew.unfilled() > 
 
 // Returns every place, by start, then service, then number, with the unfilled ones last.
 pub fn Week.places(self) -> List<Place> {
+  claim is_permutation(result, @crews.flat_map(crew => crew.places()))
+  claim result.size == @crews.sum(crew => crew.shift.staff)
+
   @crews
     .flat_map(crew => crew.places())
     .sorted_by(it => (it.shift.start, Int(it.shift.service), it.number is none, it.number else 0))

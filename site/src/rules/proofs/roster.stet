@@ -9,10 +9,101 @@ proof fn one_more_crew(crews: [Crew], crew: Crew, longest: Int) {
   }
 
   claim is_lawful(crews + [crew], longest)
+  claim every earlier in crews { are_clear(earlier, crew) } by {
+    prove every number in crew.numbers {
+      earlier.shift.service != crew.shift.service
+        or not earlier.numbers.has(number)
+        or earlier.shift.end <= crew.shift.start
+    } by {
+      own = worked_by(crews, Person { service: crew.shift.service, number })
+      duties.the_last_comes_after(number, own, crew.shift, longest)
+      prove earlier.shift.service != crew.shift.service
+        or not earlier.numbers.has(number)
+        or own.has(earlier.shift)
+    }
+  }
 
   prove every person: Person {
     is_in = crew.shift.service == person.service and crew.numbers.has(person.number)
     own = worked_by(crews, person)
     identical(worked_by(crews + [crew], person), if is_in { own + [crew.shift] } else { own })
+  }
+}
+
+// A week is filled around its own idea of the next `sunday`, and that's enough to rest everyone for
+// the whole of the real `next` week. The two have to begin with the same `early` shifts, which are
+// all that are near this week, and aren't near any other.
+pub proof fn the_next_week_begins_rested(
+  week: [Crew],
+  sunday: [Crew],
+  next: [Crew],
+  beyond: [Crew],
+  early: Int,
+  settings: Settings,
+) {
+  require are_rested_between(week, sunday)
+  require is_filled(sunday, [], settings) and is_filled(next, beyond, settings)
+  require begin_alike(sunday, next, beyond, early)
+  require every i in early..next.size {
+    every crew in week { are_far_apart(next[i].shift, crew.shift) }
+  }
+
+  claim are_rested_between(week, next)
+
+  the_same_start_has_the_same_crews(sunday, next, beyond, early, settings)
+}
+
+spec fn begin_alike(sunday: [Crew], next: [Crew], beyond: [Crew], early: Int) -> Bool {
+  0 <= early <= min(sunday.size, next.size) and every i in 0..early {
+    sunday[i].shift == next[i].shift
+      and every crew in beyond { are_far_apart(crew.shift, next[i].shift) }
+  }
+}
+
+proof fn the_same_start_has_the_same_crews(
+  sunday: [Crew],
+  next: [Crew],
+  beyond: [Crew],
+  early: Int,
+  settings: Settings,
+) {
+  require is_filled(sunday, [], settings) and is_filled(next, beyond, settings)
+  require begin_alike(sunday, next, beyond, early)
+  claim identical(sunday[..early], next[..early])
+
+  if early > 0 {
+    last = early - 1
+    the_same_start_has_the_same_crews(sunday, next, beyond, last, settings)
+    (a, b) = (sunday[last], next[last])
+    prove identical(resting_in(b.shift, beyond), [])
+    prove identical(resting_in(a.shift, []), [])
+    prove has_the_lowest(a.numbers, a.shift, sunday[..last], [], settings)
+    prove has_the_lowest(b.numbers, a.shift, sunday[..last], [], settings)
+    only_one_crew_is_lowest(
+      a.numbers,
+      b.numbers,
+      a.shift,
+      sunday[..last],
+      settings,
+      max(a.numbers.size, b.numbers.size),
+    )
+    prove identical(a, b)
+  }
+}
+
+proof fn only_one_crew_is_lowest(
+  a: [Int],
+  b: [Int],
+  shift: DatedShift,
+  earlier: [Crew],
+  settings: Settings,
+  count: Int,
+) {
+  require has_the_lowest(a, shift, earlier, [], settings)
+  require has_the_lowest(b, shift, earlier, [], settings)
+  claim every i in 0..count { a.get(i) == b.get(i) }
+
+  if count > 0 {
+    only_one_crew_is_lowest(a, b, shift, earlier, settings, count - 1)
   }
 }
