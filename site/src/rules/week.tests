@@ -1,6 +1,8 @@
+import ../invented/logbook
 import ./by_the_book { Given }
 import ./examples { at, civil, march_day, shift_on }
 import ./spans { Span }
+import ./staffing
 
 // Most drawn shifts are around a weekend, and some reach across a midnight.
 const drawn_days = [0, 1, 2, 5, 6, 6, 7, 7, 8, 13, 13, 14]
@@ -78,6 +80,22 @@ test "three weeks in a row are filled by the book, with rest between them" (
   unlimited = by_the_book.rosters(shifts, Settings { longest_duty })[0]
   used = unlimited.filter(it => it.shift.service == :elevator).filter_map(it => it.number)
   expect weeks[0].people_needed(:elevator) == (used.max() else 0)
+}
+
+test "the hotel's own weeks, out of Ramadan into Shawwal, are filled by the book" {
+  set_time_limit(120s)
+  history = logbook.recorded_days()
+  plans = logbook.booked_days()
+    .filter(day => civil("2027-02-28") <= day.date <= civil("2027-03-14"))
+    .map(day => DayPlan { day, shifts: staffing.plan(history, day, u16(day.guest_count())).shifts })
+  shifts = plans.chunks(7).map(week => week.flat_map(plan => plan.dated_shifts()))
+  for longest_duty in [4, 8, 12] {
+    var settings = Settings { longest_duty }
+    settings.to_hand[:dining] = 25
+    weeks = [0, 7, 14].map(sunday => Week.of(plans, plans[sunday], settings))
+    expect weeks.map(given_in) == by_the_book.rosters(shifts, settings)
+    expect is_rested_between(weeks[0], weeks[1]) and is_rested_between(weeks[1], weeks[2])
+  }
 }
 
 test "other guests on a Sunday cut nobody's rest, and change the rule only where they would" (
