@@ -10,12 +10,11 @@ const fields = Service.all.map(service => Field.to_hand(service)) + [Field.longe
 
 // Returns false, and changes nothing, if the entry is bad.
 fn Field.enter(self, text: Str, edit into: Settings) -> Bool {
-  number = text.trim().to_int()
-  match self {
-    :to_hand(service) if text.is_blank() => _ = into.to_hand.swap_remove(service)
-    :to_hand(service) =>
-      into.to_hand[service] = ToHand.of(number else return false) else return false
-    :longest_duty => into.longest_duty = LongestDuty.of(number else return false) else return false
+  match (self, text.trim().to_int()) {
+    (:to_hand(service), _) if text.is_blank() => _ = into.to_hand.swap_remove(service)
+    (:to_hand(service), some(count)) => into.to_hand[service] = ToHand.of(count) else return false
+    (:longest_duty, some(hours)) => into.longest_duty = LongestDuty.of(hours) else return false
+    else => return false
   }
 
   true
