@@ -68,7 +68,6 @@ pub fn duties_in(shifts: [DatedShift]) -> List<Duty> {
   var duties = List<Duty>(), first = 0
   for next in 1..=shifts.size {
     invariant 0 <= first < next and duties.flat_map(duty => duty.shifts) == shifts[..first]
-    invariant next <= shifts.size or first == shifts.size
 
     if next == shifts.size or begins_a_duty(shifts, next) {
       duties.push(Duty { shifts: shifts[first..next] })
@@ -147,11 +146,4 @@ spec fn is_first(shifts: [DatedShift], i: Int) -> Bool {
 spec fn is_short_enough(first: DatedShift, end: Int, longest: Int) -> Bool {
   minutes = end - first.start
   minutes <= 60 * longest and (first.islamic.month != :ramadan or minutes <= 60 * longest - 120)
-}
-
-pub proof fn the_last_comes_after(number: Int, own: [DatedShift], last: DatedShift, longest: Int) {
-  require keeps_the_rules(number, own + [last], longest)
-  claim every shift in own { shift.end <= last.start }
-
-  prove is_allowed(own + [last], own.size, number, longest)
 }

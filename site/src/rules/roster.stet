@@ -86,6 +86,7 @@ pub fn fill(shifts: [DatedShift], beside: [Crew], settings: Settings) -> List<Cr
 
   var crews = List<Crew>()
   for done, shift in shifts {
+    // A crew never changes once it's chosen, so the claims hold for the shifts so far.
     invariant crews.map(crew => crew.shift) == shifts[..done]
     invariant is_filled(crews, beside, settings)
     invariant is_lawful(crews, settings.longest_duty)
@@ -209,6 +210,19 @@ fn numbers_for(
   highest = highest_number(earlier, shift.service)
   var numbers = List<Int>(), number = 1
   while numbers.size < shift.staff and (suits_a_newcomer or number <= highest) {
+    invariant number >= 1 and numbers.size <= shift.staff
+    invariant every j in 0..numbers.size {
+      every i in 0..j { numbers[i] < numbers[j] }
+    }
+
+    invariant every taken in numbers {
+      taken < number and can_take(taken, shift, earlier, resting, settings)
+    }
+
+    invariant every passed in 1..number {
+      numbers.has(passed) or not can_take(passed, shift, earlier, resting, settings)
+    }
+
     person = Person { service: shift.service, number }
     if not settings.has_to_hand(person) { break }
     if not resting.has(number)
@@ -217,6 +231,11 @@ fn numbers_for(
     }
 
     number += 1
+  }
+
+  prove every other: Int {
+    other <= highest
+      or worked_by(earlier, Person { service: shift.service, number: other }).is_empty()
   }
 
   numbers

@@ -14,12 +14,6 @@ proof fn one_more_crew(crews: [Crew], crew: Crew, longest: Int) {
       earlier.shift.service != crew.shift.service
         or not earlier.numbers.has(number)
         or earlier.shift.end <= crew.shift.start
-    } by {
-      own = worked_by(crews, Person { service: crew.shift.service, number })
-      duties.the_last_comes_after(number, own, crew.shift, longest)
-      prove earlier.shift.service != crew.shift.service
-        or not earlier.numbers.has(number)
-        or own.has(earlier.shift)
     }
   }
 
@@ -75,10 +69,6 @@ proof fn the_same_start_has_the_same_crews(
     last = early - 1
     the_same_start_has_the_same_crews(sunday, next, beyond, last, settings)
     (a, b) = (sunday[last], next[last])
-    prove identical(resting_in(b.shift, beyond), [])
-    prove identical(resting_in(a.shift, []), [])
-    prove has_the_lowest(a.numbers, a.shift, sunday[..last], [], settings)
-    prove has_the_lowest(b.numbers, a.shift, sunday[..last], [], settings)
     only_one_crew_is_lowest(
       a.numbers,
       b.numbers,
@@ -87,7 +77,6 @@ proof fn the_same_start_has_the_same_crews(
       settings,
       max(a.numbers.size, b.numbers.size),
     )
-    prove identical(a, b)
   }
 }
 
