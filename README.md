@@ -85,6 +85,10 @@ page says so. Where nobody's rest would be cut, that changes nothing.
 | Shifts fit the chosen date's own timetable | Each shift starts 10 to 14 minutes before its peak, and ends under 5 minutes after it. | The totals, the timeline and the CSV |
 | Every shift's staff can keep up with the busiest quarter of an hour that it expects | A peak's crest is the fullest three slots in a row of its own records, on its own clock. A shift has the fewest staff who can see to its crest in 15 minutes and to all that it expects within the peak, and at least one. | The table's column |
 | Each peak is staffed for the date's guests | If there are guests, and days of that kind had guests and used the service, each of its peaks gets one shift. There are no other shifts. A shift expects its peak's share of what that many guests bring on such days, rounded up, and its crest's share in its busiest 15 minutes. A date isn't planned from its own records. Its peaks are found and sized on all the other days of its kind, as listed below, and on no others, except that a Friday at Mina may find its peaks on ordinary Fridays too. | Which clock a peak keeps, which the other seasons help to settle |
+| Every place in the week goes to one person, or is unfilled | The roster has each shift once, in order, of the plans that it's given for that Sunday to Saturday, with the chosen date's own plan in place of its booked one. No shift has the same person twice, or more people than places. The list of places has one for each member of staff. | That the page gives it each date's plan, the totals, the short shifts, and the CSV's order and words |
+| Nobody is in two shifts at once, works on their day off, or exceeds the longest duty | That holds for every person in a week, however few are to hand, with two hours less in Ramadan and one duty of a date. Nobody is rostered who isn't to hand. Each person with a shift has a schedule of just their shifts. | The grid's cells and hours |
+| Each place goes to the lowest number who can take it | Given the shifts in order and the crews of the weeks beside them, anyone to hand who could take a shift is left out only when it's full of lower numbers. | That the people needed come from the same week with no limit |
+| Everyone has 12 hours between duties, even from week to week | Shifts are joined into duties at just the gaps of under 12 hours. Nobody takes a shift within 12 hours of theirs in the crews given for the weeks beside it. The next Sunday's crews are enough for the whole next week, so long as that week begins with the same shifts, and only those are near this one. | That a week is given the right crews, for a typed Sunday too, and that real weeks begin so |
 
 The proofs stop at `rules/`, and are about calls that return. That a timetable's prayers are in order
 and that a span isn't empty are checked at run time, as are the indexes and sums that the compiler
@@ -93,6 +97,10 @@ couldn't show to be safe.
 Nothing that the page draws is proved. Page tests read back its figures, tables and drawings, and
 compare most of them with plain sums in `views/by_hand.tests`. `views/filtered.tests` does so with
 all four filters and a brush on at once, and `views/curve.tests` for every column by every alignment.
+
+The roster is compared with a slow one in `rules/by_the_book.tests`, which fills a place at a time
+and looks at the whole of the next week. That's done on generated weeks, and on the end of Ramadan
+1448.
 
 Other tests check that each habit which was planted in the invented records gets one shift, on its
 own clock, and that there's no other shift. They try a Friday and another day of each kind, and every
@@ -122,17 +130,26 @@ chosen together, about one peak in 4,000 is on the wrong clock.
 - A crest is an average over the days it was found on, so one day's busiest quarter may bring more.
 - A phone leaves out the shifts' "Expect", and scrolls their timeline sideways.
 - "Today" is Mecca's date.
-- Nothing is saved, so a reload forgets the brush, the filters and the date.
+- A new week's roster comes a second or so after its plan, since its other dates are planned in the
+  background. Stepping within the week doesn't wait.
+- A day off goes by a shift's date. Hours on duty include the gaps between a duty's shifts.
+- The rest from week to week holds between rosters with the same settings. Guests that were typed for
+  another date are forgotten, so the week after a typed Saturday knows only its bookings.
+- A phone scrolls the roster's grid sideways, with the names and the dates kept in sight.
+- Only the roster's settings are saved, each as it's typed, and every tab shares them. Typing "100"
+  doesn't save the "10" on the way. A reload forgets the brush, the filters and the date.
 
 ## The code
 
 In site/src, `rules/` has the calculations and their claims, with no vars or views, and
 `rules/proofs/` has lemmas. `invented/` makes the hotel, and the rules don't import it.
 `explore.stet` and `brush.stet` hold the shared state, and `views/` draws it.
+`views/week_plans.stet` makes the week's plans in a worker. saved/ records the settings' type.
 
-It uses Stet's look, icons, data table and range slider. These parts were left out:
+It uses Stet's look, icons, data table, range slider, tabs and dialog. These parts were left out:
 
-- **Tabs,** since the alignment switch rearranges one chart, and has no panels to swap.
+- **Tabs for the alignment switch,** since it rearranges one chart, and has no panels to swap.
 - **MultiSelect,** since each filter is a bar that has to show its rate all the time.
 - **Tooltips,** since the figures are printed beside their charts, where they work on a phone too.
+- **The data table's own grid,** since the roster's cells are only read, and never edited.
 - **Shortcuts,** since Escape is the only key that the page hears.
