@@ -1,5 +1,5 @@
 p { margin: 0 0 0.5rem; font-size: 0.8rem }
-.duties { max-height: 80vh; margin-inline: 0; padding-inline: 0 }
+.duties { max-height: 80vh; margin-inline-start: 0; padding-inline-start: 0 }
 .link, .duty, .hours { white-space: nowrap }
 .duty { display: inline-block; padding: 0.1rem 0.4rem; border-radius: 0.3rem; background: color-mix(in srgb, var(--tint) 16%, transparent) }
 .duty small { display: block }
