@@ -21,13 +21,21 @@ It's written in Stet, whose pages are experimental. It has only been tried in Ch
     stet prove --thorough
     stet test --thorough --scripts     # needs Chromium
 
-## An open question
+## Open questions
 
-**Who starts a Sunday whose guests are typed?** The week before rests just those who start that
-Sunday by its bookings. With 240 guests on 10 October 2027, filling "as if everyone began rested"
-would call in Marshal 4 and Servers 5 and 6 under 12 hours after their Saturday. The rest has to hold,
-so for now such a Sunday passes over anyone who is still resting by the week before's roster, and the
-page says so. Where nobody's rest would be cut, that changes nothing.
+Standby can clash with two rules that must always hold: nobody exceeds the longest duty, and everyone
+has 12 hours between duties. For now those win, on just the inputs where they clash.
+
+**May a duty stay shorter than the shortest duty?** Its standby stops at the longest duty, so with both
+set to 4, a duty in Ramadan lasts 2 hours. It also stops 12 hours before the person's next duty, even
+one in the next week. With a shortest duty of 4, Server 5's 18 May 2027 is 13:30–16:50, since he starts
+again at 04:50. The other way would be to give such places to other people.
+
+**May Saturday's standby change who works a Sunday whose guests are typed?** The week before stops its
+standby just for those who start that Sunday by its bookings. With a shortest duty of 4, Server 6 stays
+until 17:25 on 29 May 2027, and 240 guests on the 30th would call him in at 04:45. He's still resting,
+so he's passed over. That can change the week's people needed, short shifts and CSV, and it's the only
+way that the shortest duty does.
 
 ## Rules that the owner has settled
 
@@ -63,13 +71,20 @@ page says so. Where nobody's rest would be cut, that changes nothing.
 - **A duty** is a person's shifts with under 12 hours between them, even across midnight. It lasts
   from its first start to its last end, and has its first shift's date. Nobody has two of one date.
   It lasts at most the "Longest duty", or two hours less if its date is in Ramadan.
+- **Standby** follows the last shift of a duty that's shorter than the "Shortest duty", until it has
+  lasted that long, or must stop as above. It counts in the duty's times, and in the person's and the
+  service's hours. It isn't a shift, has no places, and never changes a plan.
+- **The hours agree.** A person's are the sum of the duties in their row, and a service's are the sum
+  of its rows.
 - **Places are filled** in order of start, and then of end. Each goes to the lowest number to hand who
   can take it, or else is unfilled. The people needed are the highest number used with no limit.
 - **A week is filled as if everyone began it rested.** So nobody takes a Saturday shift that ends
   under 12 hours before their first shift in the next week's roster.
+- **A Sunday whose guests are typed** passes over anyone who is still resting by the week before's
+  roster, which knows only that Sunday's bookings. The page says so.
 - **"To hand"** is a service's highest number, from 0 to 99, and starts blank, for no limit. **"Longest
-  duty"** is 4 to 12 whole hours, and starts at 8. A bad entry gets advice in place of the roster.
-  The last good settings survive a reload.
+  duty"** is 4 to 12 whole hours, and starts at 8. **"Shortest duty"** is 0 to 4 whole hours, and
+  starts at 0. A bad entry gets advice in place of the roster. The last good settings survive a reload.
 
 ## The rules, and how they're checked
 
@@ -132,7 +147,8 @@ chosen together, about one peak in 4,000 is on the wrong clock.
 - "Today" is Mecca's date.
 - A new week's roster comes a second or so after its plan, since its other dates are planned in the
   background. Stepping within the week doesn't wait.
-- A day off goes by a shift's date. Hours on duty include the gaps between a duty's shifts.
+- A day off goes by a shift's date, so standby may run past midnight into it, as a shift may.
+- Hours on duty include the gaps between a duty's shifts.
 - The rest from week to week holds between rosters with the same settings. Guests that were typed for
   another date are forgotten, so the week after a typed Saturday knows only its bookings.
 - A phone scrolls the roster's grid sideways, with the names and the dates kept in sight.
