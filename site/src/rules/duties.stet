@@ -9,6 +9,7 @@ pub const rest_minutes = 12 * 60
 pub const hours_less_in_ramadan = 2
 
 pub type LongestDuty = Int where 4 <= it <= 12
+pub type ShortestDuty = Int where 0 <= it <= 4
 
 // A shift of one date's plan. `start` and `end` are minutes on a clock that runs on from day to
 // day, so that they can be compared across midnight.
@@ -44,13 +45,16 @@ pub spec fn is_dated(copied: DatedShift, day: Day, shift: Shift) -> Bool {
     and (copied.start, copied.end) == (midnight + shift.start, midnight + shift.end)
 }
 
-pub data Duty { shifts: List<DatedShift> } where shifts.size > 0
+// `standby` is how many minutes its person stays after the last shift.
+pub data Duty { shifts: List<DatedShift>, standby: Int = 0 } where shifts.size > 0 and standby >= 0
 
 pub fn Duty.date(self) -> time.Date { @shifts[0].date }
 
 pub fn Duty.start(self) -> Int { @shifts[0].start }
 
-pub fn Duty.end(self) -> Int { @shifts[@shifts.size - 1].end }
+pub fn Duty.last_shift(self) -> DatedShift { @shifts[@shifts.size - 1] }
+
+pub fn Duty.end(self) -> Int { @last_shift().end + @standby }
 
 pub fn Duty.minutes(self) -> Int { @end() - @start() }
 
@@ -62,7 +66,7 @@ fn begins_a_duty(shifts: [DatedShift], i: Int) -> Bool {
 pub fn duties_in(shifts: [DatedShift]) -> List<Duty> {
   // Each shift is in one duty. A duty has no gap of 12 hours, and there are 12 before the next.
   claim result.flat_map(duty => duty.shifts) == shifts
-  claim every duty in result { is_unbroken(duty.shifts) }
+  claim every duty in result { is_unbroken(duty.shifts) and duty.standby == 0 }
   claim every i in 1..result.size { result[i].start() - result[i - 1].end() >= 720 }
 
   var duties = List<Duty>(), first = 0
@@ -84,10 +88,15 @@ spec fn is_unbroken(shifts: [DatedShift]) -> Bool {
 
 pub fn day_off(number: Int) -> Weekday { Weekday.all[(number - 1).floor_mod(7)] }
 
+// Returns how many minutes a duty that begins with `first` may last.
+pub fn minutes_allowed(first: DatedShift, longest: LongestDuty) -> Int {
+  hours = if first.islamic.month == :ramadan { longest - hours_less_in_ramadan } else { longest }
+  60 * hours
+}
+
 // Whether a duty that begins with `first` may go on to the end of `last`.
 pub fn fit_one_duty(first: DatedShift, last: DatedShift, longest: LongestDuty) -> Bool {
-  hours = if first.islamic.month == :ramadan { longest - hours_less_in_ramadan } else { longest }
-  last.end - first.start <= 60 * hours
+  last.end - first.start <= minutes_allowed(first, longest)
 }
 
 // Whether the person with this number may work all of these shifts, which are in order.
@@ -143,7 +152,7 @@ spec fn is_first(shifts: [DatedShift], i: Int) -> Bool {
   i == 0 or (0 < i < shifts.size and shifts[i - 1].end + 720 <= shifts[i].start)
 }
 
-spec fn is_short_enough(first: DatedShift, end: Int, longest: Int) -> Bool {
+pub spec fn is_short_enough(first: DatedShift, end: Int, longest: Int) -> Bool {
   minutes = end - first.start
   minutes <= 60 * longest and (first.islamic.month != :ramadan or minutes <= 60 * longest - 120)
 }
