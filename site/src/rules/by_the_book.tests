@@ -64,3 +64,39 @@ fn can_take(shift: DatedShift, number: Int, given: [Given], next: [Given], longe
   first_start = theirs.map(it => it.shift.start).min() else return true
   first_start - shift.end >= 720
 }
+
+pub data Stay { service: Service, number: Int, start: Int, end: Int }
+
+// Returns when each duty of a week starts and ends, by service and then by number. A person stays
+// on a minute at a time, while the duty is too short and no other rule is broken.
+pub fn stays(week: [Given], next: [Given], settings: Settings) -> List<Stay> {
+  var all = List<Stay>()
+  for service in Service.all {
+    for number in 1..=(week.filter_map(it => it.number).max() else 0) {
+      own = shifts_given(week, service, number)
+      starts = (own + shifts_given(next, service, number)).map(it => it.start)
+      for first in own {
+        if own.any(it => 0 <= first.start - it.end < 720) { continue }
+        var end = first.end
+        for shift in own {
+          if 0 <= shift.start - end < 720 { end = shift.end }
+        }
+
+        hours = settings.longest_duty - if first.islamic.month == :ramadan { 2 } else { 0 }
+        while end - first.start < 60 * settings.shortest_duty
+            and end - first.start < 60 * hours
+            and not starts.has(end + 720) {
+          end += 1
+        }
+
+        all.push(Stay { service, number, start: first.start, end })
+      }
+    }
+  }
+
+  all
+}
+
+fn shifts_given(given: [Given], service: Service, number: Int) -> List<DatedShift> {
+  given.filter(it => it.shift.service == service and it.number == number).map(it => it.shift)
+}

@@ -1,6 +1,8 @@
 // Giving each place in some shifts to a person.
 import json { Json }
-import ./duties { DatedShift, LongestDuty, fit_one_duty, keeps_the_rules, may_work, rest_minutes }
+import ./duties {
+  DatedShift, LongestDuty, ShortestDuty, fit_one_duty, keeps_the_rules, may_work, rest_minutes,
+}
 import ./hotel { Service }
 
 part proofs/roster
@@ -8,7 +10,11 @@ part proofs/roster
 pub type ToHand = Int where 0 <= it <= 99
 
 // `to_hand` has the highest number that may be rostered, for each service that has a limit.
-pub data Settings { to_hand: Map<Service, ToHand> = Map(), longest_duty: LongestDuty = 8 }
+pub data Settings {
+  to_hand: Map<Service, ToHand> = Map(),
+  longest_duty: LongestDuty = 8,
+  shortest_duty: ShortestDuty = 0,
+}
 
 pub Settings is Json
 

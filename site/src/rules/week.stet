@@ -7,6 +7,7 @@ import ./roster {
   Crew, Person, Place, Settings, fill, highest_number, is_lawful, shifts_of, worked_by,
 }
 import ./staffing { Shift }
+import ./standby { with_standby }
 
 const days_per_week = 7
 
@@ -67,17 +68,20 @@ spec fn is_in_order(shifts: [DatedShift]) -> Bool {
   }
 }
 
-// Only the next Sunday's shifts come within 12 hours of this week's. They're filled before the rest
-// of their own week, so who takes them doesn't depend on it.
-fn crews_for(plans: [DayPlan], sunday: Int, worked: [Crew], settings: Settings) -> List<Crew> {
+data Filled { crews: List<Crew>, next_sunday: List<Crew> }
+
+// Only the next Sunday's shifts come within 12 hours of this week's duties. They're filled before
+// the rest of their own week, so who takes them doesn't depend on it.
+fn crews_for(plans: [DayPlan], sunday: Int, worked: [Crew], settings: Settings) -> Filled {
   next_sunday = fill(shifts_from(plans, sunday + days_per_week, 1), [], settings)
-  fill(shifts_from(plans, sunday, days_per_week), worked + next_sunday, settings)
+  crews = fill(shifts_from(plans, sunday, days_per_week), worked + next_sunday, settings)
+  Filled { crews, next_sunday }
 }
 
-fn crews_around(chosen: DayPlan, booked: [DayPlan], settings: Settings) -> List<Crew> {
+fn crews_around(chosen: DayPlan, booked: [DayPlan], settings: Settings) -> Filled {
   sunday = sunday_of(chosen.day.date)
   worked = if chosen.looks_back() {
-    crews_for(booked, sunday - days_per_week, [], settings)
+    crews_for(booked, sunday - days_per_week, [], settings).crews
   } else {
     []
   }
@@ -87,7 +91,13 @@ fn crews_around(chosen: DayPlan, booked: [DayPlan], settings: Settings) -> List<
 }
 
 // `unlimited` has the crews that there would be with everyone to hand.
-pub data Week { days: List<Day>, crews: List<Crew>, unlimited: List<Crew> }
+pub data Week {
+  days: List<Day>,
+  crews: List<Crew>,
+  unlimited: List<Crew>,
+  next_sunday: List<Crew>,
+  settings: Settings,
+}
 
 // `booked` has the plans of `days_needed` for their bookings, and `chosen` stands in for one.
 pub fn Week.of(booked: [DayPlan], chosen: DayPlan, settings: Settings) -> Week {
@@ -107,12 +117,18 @@ pub fn Week.of(booked: [DayPlan], chosen: DayPlan, settings: Settings) -> Week {
   }
 
   sunday = sunday_of(chosen.day.date)
-  crews = crews_around(chosen, booked, settings)
-  no_limit = Settings { longest_duty: settings.longest_duty }
+  Filled { crews, next_sunday } = crews_around(chosen, booked, settings)
+  no_limit = Settings { ..settings, to_hand: Map() }
   Week {
     days: booked.map(plan => plan.day).filter(day => is_among(day, sunday, days_per_week)),
-    unlimited: if settings == no_limit { crews } else { crews_around(chosen, booked, no_limit) },
+    unlimited: if settings == no_limit {
+      crews
+    } else {
+      crews_around(chosen, booked, no_limit).crews
+    },
     crews,
+    next_sunday,
+    settings,
   }
 }
 
@@ -147,7 +163,14 @@ pub fn Week.schedules(self, service: Service) -> List<Schedule> {
     person = Person { service, number }
     shifts = shifts_of(@crews, person)
     if not shifts.is_empty() {
-      schedules.push(Schedule { person, duties: duties_in(shifts) })
+      next_week = shifts_of(@next_sunday, person)
+      own = with_standby(
+        duties_in(shifts),
+        next_week,
+        @settings.shortest_duty,
+        @settings.longest_duty,
+      )
+      schedules.push(Schedule { person, duties: own })
     }
   }
 

@@ -1,5 +1,5 @@
 import ../invented/logbook
-import ./by_the_book { Given }
+import ./by_the_book { Given, Stay }
 import ./examples { at, civil, march_day, shift_on }
 import ./spans { Span }
 import ./staffing
@@ -54,28 +54,57 @@ fn given_in(week: Week) -> List<Given> {
   given
 }
 
+fn stays_in(week: Week) -> List<Stay> {
+  var stays = List<Stay>()
+  for service in Service.all {
+    for schedule in week.schedules(service) {
+      for duty in schedule.duties {
+        stays.push(Stay {
+          service,
+          number: schedule.person.number,
+          start: duty.start(),
+          end: duty.end(),
+        })
+      }
+    }
+  }
+
+  stays
+}
+
 fn is_rested_between(week: Week, next: Week) -> Bool {
-  week.crews.all(
+  stays_in(week).all(
     last => next.crews.all(
-      first => first.shift.start - last.shift.end >= 720
-        or first.shift.service != last.shift.service
-        or not first.numbers.any(number => last.numbers.has(number))
+      first => first.shift.start - last.end >= 720
+        or first.shift.service != last.service
+        or not first.numbers.has(last.number)
     )
   )
+}
+
+// `shifts` has those of each of the three weeks.
+fn expect_by_the_book(weeks: [Week], shifts: [List<DatedShift>], settings: Settings) {
+  book = by_the_book.rosters(shifts, settings)
+  expect weeks.map(given_in) == book
+  for i, week in weeks {
+    expect stays_in(week) == by_the_book.stays(book[i], book.get(i + 1) else [], settings)
+  }
+
+  expect is_rested_between(weeks[0], weeks[1]) and is_rested_between(weeks[1], weeks[2])
 }
 
 test "three weeks in a row are filled by the book, with rest between them" (
   drawn: List<Drawn>,
   longest_duty: duties.LongestDuty,
+  shortest_duty: duties.ShortestDuty,
   marshals: Few?,
 ) {
   plans = plans_of(drawn)
-  var settings = Settings { longest_duty }
+  var settings = Settings { longest_duty, shortest_duty }
   if marshals is some(count) { settings.to_hand[:elevator] = count }
   shifts = [0, 7, 14].map(first => dated_by_hand(plans, first))
   weeks = [3, 13, 14].map(chosen => Week.of(plans, plans[chosen], settings))
-  expect weeks.map(given_in) == by_the_book.rosters(shifts, settings)
-  expect is_rested_between(weeks[0], weeks[1]) and is_rested_between(weeks[1], weeks[2])
+  expect_by_the_book(weeks, shifts, settings)
 
   unlimited = by_the_book.rosters(shifts, Settings { longest_duty })[0]
   used = unlimited.filter(it => it.shift.service == :elevator).filter_map(it => it.number)
@@ -89,12 +118,11 @@ test "the hotel's own weeks, out of Ramadan into Shawwal, are filled by the book
     .filter(day => civil("2027-02-28") <= day.date <= civil("2027-03-14"))
     .map(day => DayPlan { day, shifts: staffing.plan(history, day, u16(day.guest_count())).shifts })
   shifts = plans.chunks(7).map(week => week.flat_map(plan => plan.dated_shifts()))
-  for longest_duty in [4, 8, 12] {
-    var settings = Settings { longest_duty }
+  for (longest_duty, shortest_duty) in [(4, 4), (8, 0), (8, 4), (12, 3)] {
+    var settings = Settings { longest_duty, shortest_duty }
     settings.to_hand[:dining] = 25
     weeks = [0, 7, 14].map(sunday => Week.of(plans, plans[sunday], settings))
-    expect weeks.map(given_in) == by_the_book.rosters(shifts, settings)
-    expect is_rested_between(weeks[0], weeks[1]) and is_rested_between(weeks[1], weeks[2])
+    expect_by_the_book(weeks, shifts, settings)
   }
 }
 
