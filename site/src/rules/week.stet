@@ -78,10 +78,30 @@ fn crews_for(plans: [DayPlan], sunday: Int, worked: [Crew], settings: Settings) 
   Filled { crews, next_sunday }
 }
 
+fn duties_of(person: Person, crews: [Crew], next_sunday: [Crew], settings: Settings) -> List<Duty> {
+  bare = duties_in(shifts_of(crews, person))
+  with_standby(bare, shifts_of(next_sunday, person), settings.shortest_duty, settings.longest_duty)
+}
+
+// Returns what people rest from: each duty's last shift, drawn out to the end of any standby.
+fn Filled.duty_endings(self, settings: Settings) -> List<Crew> {
+  var endings = List<Crew>()
+  for service in Service.all {
+    for number in 1..=highest_number(@crews, service) {
+      for duty in duties_of(Person { service, number }, @crews, @next_sunday, settings) {
+        shift = DatedShift { ..duty.last_shift(), end: duty.end() }
+        endings.push(Crew { shift, numbers: [number] })
+      }
+    }
+  }
+
+  endings
+}
+
 fn crews_around(chosen: DayPlan, booked: [DayPlan], settings: Settings) -> Filled {
   sunday = sunday_of(chosen.day.date)
   worked = if chosen.looks_back() {
-    crews_for(booked, sunday - days_per_week, [], settings).crews
+    crews_for(booked, sunday - days_per_week, [], settings).duty_endings(settings)
   } else {
     []
   }
@@ -161,17 +181,8 @@ pub fn Week.schedules(self, service: Service) -> List<Schedule> {
     }
 
     person = Person { service, number }
-    shifts = shifts_of(@crews, person)
-    if not shifts.is_empty() {
-      next_week = shifts_of(@next_sunday, person)
-      own = with_standby(
-        duties_in(shifts),
-        next_week,
-        @settings.shortest_duty,
-        @settings.longest_duty,
-      )
-      schedules.push(Schedule { person, duties: own })
-    }
+    own = duties_of(person, @crews, @next_sunday, @settings)
+    if not own.is_empty() { schedules.push(Schedule { person, duties: own }) }
   }
 
   prove every crew in @crews {

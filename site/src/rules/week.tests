@@ -130,8 +130,9 @@ test "other guests on a Sunday cut nobody's rest, and change the rule only where
   drawn: List<Drawn>,
   instead: List<Drawn>,
   longest_duty: duties.LongestDuty,
+  shortest_duty: duties.ShortestDuty,
 ) {
-  (booked, settings) = (plans_of(drawn), Settings { longest_duty })
+  (booked, settings) = (plans_of(drawn), Settings { longest_duty, shortest_duty })
   chosen = DayPlan {
     day: march_day(7),
     shifts: instead.map(it => it.shift()),
@@ -144,6 +145,26 @@ test "other guests on a Sunday cut nobody's rest, and change the rule only where
 
   as_if_rested = Week.of(booked, DayPlan { ..chosen, has_other_guests: false }, settings)
   expect (week == as_if_rested) == is_rested_between(before, as_if_rested)
+
+  // Standby changes who takes a place only if they'd still be resting from it.
+  no_standby = Week.of(booked, chosen, Settings { longest_duty })
+  expect (week.crews == no_standby.crews) == is_rested_between(before, no_standby)
+}
+
+test "other guests on a Sunday pass over someone who is still resting from Saturday's standby" {
+  booked = [
+    DayPlan { day: march_day(6), shifts: [shift(at(13, 0), at(14, 0), 2)] },
+    DayPlan { day: march_day(7), shifts: [shift(at(4, 0), at(5, 0), 0)] },
+  ]
+  busier = DayPlan { ..booked[1], shifts: [shift(at(4, 0), at(5, 0), 1)], has_other_guests: true }
+
+  // Number 2 stays until 16:00, or until 17:00.
+  for (shortest_duty, number) in [(3, 2), (4, 3)] {
+    var settings = Settings { shortest_duty }
+    settings.to_hand[:elevator] = 9
+    week = Week.of(booked, busier, settings)
+    expect week.crews[0].numbers == [number] and week.people_needed(:elevator) == number
+  }
 }
 
 test "a week is made from its own days and the next Sunday, as far as the almanac goes" {
