@@ -1,12 +1,13 @@
 // The roster's settings, as they're typed. Each good entry is saved at once.
 import storage
-import ../rules/duties { LongestDuty }
+import ../rules/duties { LongestDuty, ShortestDuty }
 import ../rules/hotel { Service }
 import ../rules/roster { Settings, ToHand }
 
-type Field = to_hand(Service) | longest_duty
+type Field = to_hand(Service) | longest_duty | shortest_duty
 
-const fields = Service.all.map(service => Field.to_hand(service)) + [Field.longest_duty]
+const fields =
+  Service.all.map(service => Field.to_hand(service)) + [Field.longest_duty, Field.shortest_duty]
 
 // Returns false, and changes nothing, if the entry is bad.
 fn Field.enter(self, text: Str, edit into: Settings) -> Bool {
@@ -14,6 +15,7 @@ fn Field.enter(self, text: Str, edit into: Settings) -> Bool {
     (:to_hand(service), _) if text.is_blank() => _ = into.to_hand.swap_remove(service)
     (:to_hand(service), some(count)) => into.to_hand[service] = ToHand.of(count) else return false
     (:longest_duty, some(hours)) => into.longest_duty = LongestDuty.of(hours) else return false
+    (:shortest_duty, some(hours)) => into.shortest_duty = ShortestDuty.of(hours) else return false
     else => return false
   }
 
@@ -29,6 +31,7 @@ fn Field.text_in(self, from: Settings) -> Text {
   match self {
     :to_hand(service) => from.to_hand.get(service).map(count => "{count}") else ""
     :longest_duty => "{from.longest_duty}"
+    :shortest_duty => "{from.shortest_duty}"
   }
 }
 
@@ -36,6 +39,7 @@ fn Field.label(self) -> Text {
   match self {
     :to_hand(service) => "To hand: {service.worker}s"
     :longest_duty => "Longest duty"
+    :shortest_duty => "Shortest duty"
   }
 }
 
@@ -43,6 +47,7 @@ fn Field.advice(self) -> Text {
   match self {
     :to_hand(service) => "Enter a whole number of {service.worker}s to hand from 0 to 99, or leave it blank for no limit."
     :longest_duty => "Enter the longest duty in whole hours, from 4 to 12."
+    :shortest_duty => "Enter the shortest duty in whole hours, from 0 to 4."
   }
 }
 
@@ -98,7 +103,7 @@ view Entry(field: Field, edit text: Text) {
         on.input={save(value)}
         on.change={@typed_so_far = ""}
       />
-      if field == :longest_duty { <span>"hours"</span> }
+      if field is :longest_duty | :shortest_duty { <span>"hours"</span> }
     </span>
   </label>
 }

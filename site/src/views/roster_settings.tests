@@ -9,6 +9,7 @@ fn entries(tab: BrowserTab) -> List<Text> {
     "To hand: servers",
     "To hand: attendants",
     "Longest duty",
+    "Shortest duty",
   ]
   labels.map(label => tab.value(label))
 }
@@ -16,7 +17,7 @@ fn entries(tab: BrowserTab) -> List<Text> {
 test "too few to hand leaves places unfilled, and changes neither the need nor the plan" {
   set_time_limit(240s)
   tab = open_page()
-  expect entries(tab) == ["", "", "", "8"]
+  expect entries(tab) == ["", "", "", "8", "0"]
   wait_for_roster(tab)
   tab.type("To hand: servers", "25")
   expect roster_totals(tab)[..2] == ["24 marshals, 557 h 35 min, 0", "33 servers, 145 h 5 min, 28"]
@@ -56,7 +57,7 @@ test "a bad entry gets advice in place of the roster, and the last good ones sur
   tab.type("To hand: marshals", "")
   tab.type("To hand: servers", "25")
   tab.reload()
-  expect entries(tab) == ["", "25", "", "9"]
+  expect entries(tab) == ["", "25", "", "9", "0"]
   wait_for_roster(tab)
   for mistake in ["100", "-1", "x"] {
     tab.type("To hand: servers", mistake)
@@ -65,7 +66,7 @@ test "a bad entry gets advice in place of the roster, and the last good ones sur
   }
 
   tab.reload()
-  expect entries(tab) == ["", "25", "", "9"]
+  expect entries(tab) == ["", "25", "", "9", "0"]
 }
 
 test "two tabs keep each other's settings, and saved text that's out of range is ignored" {
@@ -73,11 +74,34 @@ test "two tabs keep each other's settings, and saved text that's out of range is
   (first, second) = (open_page(), open_page())
   first.type("To hand: marshals", "20")
   second.type("Longest duty", "12")
-  expect entries(first) == ["20", "", "", "12"] and entries(second) == entries(first)
+  expect entries(first) == ["20", "", "", "12", "0"] and entries(second) == entries(first)
   second.close()
 
   text = first.stored(:local, "roster-settings") else ""
   first.store(:local, "roster-settings", text.replace("12", "13"))
   first.reload()
-  expect entries(first) == ["", "", "", "8"]
+  expect entries(first) == ["", "", "", "8", "0"]
+}
+
+test "a bad shortest duty gets advice, and a good one survives a reload" {
+  set_time_limit(240s)
+  tab = open_page()
+  wait_for_roster(tab)
+  tab.type("Shortest duty", "2")
+  for mistake in ["5", "-1", "1.5", "x", ""] {
+    tab.type("Shortest duty", mistake)
+    expect tab.texts(role(:alert)) == ["Enter the shortest duty in whole hours, from 0 to 4."]
+    expect roster_totals(tab).is_empty() and tab.is_visible("36 tables")
+  }
+
+  tab.reload()
+  expect entries(tab) == ["", "", "", "8", "2"]
+}
+
+test "settings that were saved before there was a shortest duty still load" {
+  set_time_limit(240s)
+  tab = open_page()
+  tab.store(:local, "roster-settings", `{"to_hand":[["dining",25]],"longest_duty":9}`)
+  tab.reload()
+  expect entries(tab) == ["", "25", "", "9", "0"]
 }
