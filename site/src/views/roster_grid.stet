@@ -1,9 +1,10 @@
 // One service's week, with a row for each person and a column for each date.
 import fields
+import time
 import extra/data_table { column }
 import widgets/dialog
 import widgets/tabs
-import ../rules/duties { day_off }
+import ../rules/duties { Duty, day_off }
 import ../rules/hotel { Day, Service }
 import ../rules/week { Schedule, Week }
 import ../words
@@ -100,6 +101,12 @@ view Cell(text: Str, service: Service) {
   }
 }
 
+// Names the date too, if it isn't the duty's own.
+fn times_within(duty: Duty, date: time.Date, start: Int, end: Int) -> Text {
+  times = words.times_on(date, start, end)
+  if date == duty.date() { times } else { "{times} on {words.date_without_year(date)}" }
+}
+
 view Shifts(schedule: Schedule, on.close) {
   name = words.person(schedule.person)
 
@@ -114,8 +121,13 @@ view Shifts(schedule: Schedule, on.close) {
             <div class="shifts">
               for shift in duty.shifts key shift.start {
                 <span class="duty {shift.service.name}">
-                  "{words.times_on(shift.date, shift.start, shift.end)} "
-                  if shift.date != duty.date() { "on {words.date_without_year(shift.date)}" }
+                  "{times_within(duty, shift.date, shift.start, shift.end)} "
+                </span>
+              }
+              if duty.standby > 0 {
+                last = duty.last_shift()
+                <span class="duty standby {last.service.name}">
+                  "Standby {times_within(duty, last.date, last.end, duty.end())}"
                 </span>
               }
             </div>

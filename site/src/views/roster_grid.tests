@@ -1,5 +1,5 @@
 import test_tabs { BrowserTab, css, role }
-import ./driving { go_to_week_of, open_page, wait_for_roster }
+import ./driving { go_to_week_of, open_page, roster_totals, wait_for_roster }
 
 with test_tabs
 
@@ -116,6 +116,117 @@ test "a week that's cut short has only its own columns, and rows for those with 
   expect rows(tab).map(row => row[0]) == [2, 3, 4, 5, 6, 7, 9].map(n => "Marshal {n}")
   go_to_week_of(tab, "2023-07-19")
   expect headings(tab).size == 6 and headings(tab)[1] == "Wed 19 Jul 1 Muharram"
+}
+
+// Returns the minutes in "05:20", or in "31 h 30 min".
+fn minutes_in(text: Str) -> Int {
+  numbers = text.replace(":", " ").words().list().filter_map(word => word.to_int())
+  60 * numbers[0] + numbers[1]
+}
+
+// Returns each service's hours, having added them up again from the cells of its grid.
+fn hours_that_agree(tab: BrowserTab) -> List<Text> {
+  hours = tab.texts(css("#roster dd")).chunks(3).map(it => it[1])
+  for i, service in ["Marshals", "Servers", "Attendants"] {
+    tab.click(service)
+    var total = 0
+    for row in rows(tab) {
+      duties = row.filter(cell => cell.has(':')).map(cell => cell.split_text("–").list())
+      minutes = duties.sum(it => (minutes_in(it[1]) - minutes_in(it[0])).floor_mod(1440))
+      expect minutes_in(row[row.size - 1]) == minutes
+      total += minutes
+    }
+
+    expect minutes_in(hours[i]) == total
+  }
+
+  hours
+}
+
+test "standby makes up a short duty, in its cell, its list and the hours" {
+  set_time_limit(240s)
+  tab = open_page()
+  go_to_week_of(tab, "2027-10-12")
+  expect hours_that_agree(tab) == ["265 h 30 min", "233 h 25 min", "48 h 20 min"]
+  expect duties_of(tab, "Attendant 1")[0] == "Mon 11 Oct, 08:15–09:35 08:15–09:35"
+
+  tab.type("Shortest duty", "2")
+  expect hours_that_agree(tab) == ["285 h 40 min", "259 h 35 min", "80 h 0 min"]
+  first = row_of(tab, "Attendant 1")
+  expect first[2] == "08:15–10:15" and first[8] == "12 h 0 min"
+  expect duties_of(tab, "Attendant 1")[0]
+    == "Mon 11 Oct, 08:15–10:15 08:15–09:35 Standby 09:35–10:15"
+  expect tab.has_text(css(".rules"), "stays on standby")
+
+  tab.type("Shortest duty", "3")
+  expect hours_that_agree(tab) == ["301 h 20 min", "286 h 35 min", "120 h 0 min"]
+  tab.click("Marshals")
+  expect row_of(tab, "Marshal 6")[7] == "05:10–08:10"
+  tab.click("Servers")
+  expect row_of(tab, "Server 1")[6] == "05:35–08:35"
+  friday = duties_of(tab, "Server 1")[4]
+  expect friday.starts_with("Fri 15 Oct, 05:35–08:35 ") and not friday.contains("Standby")
+}
+
+test "an hour's shortest duty makes up iftar, however few are to hand" {
+  set_time_limit(240s)
+  tab = open_page()
+  wait_for_roster(tab)
+  tab.type("Shortest duty", "1")
+  expect hours_that_agree(tab) == ["561 h 45 min", "194 h 25 min", "72 h 30 min"]
+  tab.click("Servers")
+  thirteenth = row_of(tab, "Server 13")
+  expect thirteenth[2] == "18:05–19:05" and thirteenth[8] == "6 h 0 min"
+  expect row_of(tab, "Server 1")[8] == "7 h 25 min"
+  tab.type("To hand: servers", "25")
+  expect roster_totals(tab)[1] == "33 servers, 166 h 10 min, 28"
+}
+
+test "standby is marked if it runs past midnight, but not if it ends there" {
+  set_time_limit(240s)
+  tab = open_page()
+  tab.type("Shortest duty", "3")
+  go_to_week_of(tab, "2027-05-18")
+  fifth = row_of(tab, "Marshal 5")
+  expect fifth[2..4] == ["20:25–23:25", "20:25–04:05 (into the next day)"]
+  expect fifth[8] == "27 h 40 min"
+  go_to_week_of(tab, "2027-05-23")
+  tab.click("Servers")
+  expect row_of(tab, "Server 9")[6] == "21:00–00:00"
+
+  go_to_week_of(tab, "2029-05-13")
+  tab.type("To hand: marshals", "8")
+  tab.type("To hand: servers", "8")
+  for shortest in ["0", "4"] {
+    tab.type("Shortest duty", shortest)
+    expect tab.texts(css("#roster dd")).chunks(3).map(it => it[2]) == ["1", "4", "0"]
+  }
+
+  expect hours_that_agree(tab) == ["34 h 55 min", "24 h 0 min", "20 h 0 min"]
+  tab.click("Servers")
+  expect row_of(tab, "Server 7")[1] == "20:55–00:55 (into the next day)"
+  expect duties_of(tab, "Server 7")[0]
+    .ends_with(" 20:55–21:55 Standby 21:55–00:55 (into the next day)")
+  tab.click("Marshals")
+  expect duties_of(tab, "Marshal 3")
+    == ["Sun 13 May, 03:25–07:25 03:25–04:05 04:30–05:10 Standby 05:10–07:25"]
+}
+
+test "standby stops for the rest before the next duty, and at Ramadan's longest duty" {
+  set_time_limit(240s)
+  tab = open_page()
+  tab.type("Shortest duty", "4")
+  go_to_week_of(tab, "2027-05-18")
+  tab.click("Servers")
+  fifth = row_of(tab, "Server 5")
+  expect fifth[3] == "13:30–16:50" and fifth[4].starts_with("04:50–")
+  expect row_of(tab, "Server 6")[7] == "13:25–16:45"
+  go_to_week_of(tab, "2027-05-23")
+  expect row_of(tab, "Server 6")[1].starts_with("04:45–")
+
+  go_to_week_of(tab, "2027-03-01")
+  tab.type("Longest duty", "4")
+  expect row_of(tab, "Server 13")[2] == "18:05–20:05"
 }
 
 test "the grid fits a desktop, and on a phone scrolls by itself with the names in sight" {

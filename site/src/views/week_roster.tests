@@ -144,3 +144,51 @@ test "more guests on a Sunday don't call in someone who worked on Saturday night
   expect heading(tab).starts_with("Sun 10 Oct")
     and not tab.has_text(css("#roster"), "still resting")
 }
+
+// Returns what the shortest duty must leave alone.
+fn all_but_the_hours(tab: BrowserTab) -> List<Text> {
+  plan = tab.texts(css("#staffing"))
+  plan + people_needed(tab) + tab.texts(css(".short-shifts tr")) + places(tab)
+}
+
+test "the shortest duty changes neither the plan, nor who takes each place" {
+  set_time_limit(240s)
+  tab = open_page()
+  go_to_week_of(tab, "2027-10-12")
+  for to_hand in ["", "6"] {
+    tab.type("To hand: servers", to_hand)
+    tab.type("Shortest duty", "0")
+    before = all_but_the_hours(tab)
+    for shortest in ["2", "4"] {
+      tab.type("Shortest duty", shortest)
+      expect people_needed(tab) == ["11 marshals", "11 servers", "7 attendants"]
+      expect all_but_the_hours(tab) == before
+    }
+  }
+}
+
+test "who starts a Sunday whose guests are typed goes by the longest duty" {
+  set_time_limit(240s)
+  tab = open_page()
+  tab.type("Date", "2027-10-10")
+  tab.type("Guests that night", "240")
+  wait_for_roster(tab)
+  for (longest, numbers) in [("8", [2, 3, 5, 7]), ("6", [2, 3, 4, 7]), ("12", [2, 3, 7, 10])] {
+    tab.type("Longest duty", longest)
+    expect starting(places(tab), "2027-10-10", "04:00–04:45", "04:01")
+      == numbers.map(n => "Marshal {n}")
+  }
+}
+
+test "more guests on a Sunday don't call in someone who is resting from Saturday's standby" {
+  set_time_limit(240s)
+  tab = open_page()
+  tab.type("Date", "2027-05-30")
+  tab.type("Guests that night", "240")
+  wait_for_roster(tab)
+  before = starting(places(tab), "2027-05-30", "04:45", "04:46")
+  tab.type("Shortest duty", "4")
+  after = starting(places(tab), "2027-05-30", "04:45", "04:46")
+  expect before.has("Server 6") and not after.has("Server 6")
+  expect after.size == before.size and not after.has("Unfilled")
+}
