@@ -23,13 +23,15 @@ It's written in Stet, whose pages are experimental. It has only been tried in Ch
 
 ## Open questions
 
-Standby can clash with two rules that must always hold: nobody exceeds the longest duty, and everyone
-has 12 hours between duties. For now those win, on just the inputs where they clash.
+Standby can clash with three rules that must always hold: nobody exceeds the longest duty or works on
+their day off, and everyone has 12 hours between duties. For now those win, on just the inputs where
+they clash.
 
 **May a duty stay shorter than the shortest duty?** Its standby stops at the longest duty, so with both
 set to 4, a duty in Ramadan lasts 2 hours. It also stops 12 hours before the person's next duty, even
 one in the next week. With a shortest duty of 4, Server 5's 18 May 2027 is 13:30–16:50, since he starts
-again at 04:50. The other way would be to give such places to other people.
+again at 04:50. And it stops at the midnight that begins their day off, so Server 9's Sunday that week is
+20:55–00:00. The other way would be to give such places to other people.
 
 **May Saturday's standby change who works a Sunday whose guests are typed?** The week before stops its
 standby just for those who start that Sunday by its bookings. With a shortest duty of 4, Server 6 stays
@@ -147,8 +149,7 @@ chosen together, about one peak in 4,000 is on the wrong clock.
 - "Today" is Mecca's date.
 - A new week's roster comes a second or so after its plan, since its other dates are planned in the
   background. Stepping within the week doesn't wait.
-- A day off goes by a shift's date, so standby may run past midnight into it, as a shift may.
-- Hours on duty include the gaps between a duty's shifts.
+- A day off goes by a shift's date, but by the clock for standby. Hours on duty include the gaps between a duty's shifts.
 - The rest from week to week holds between rosters with the same settings. Guests that were typed for
   another date are forgotten, so the week after a typed Saturday knows only its bookings.
 - A phone scrolls the roster's grid sideways, with the names and the dates kept in sight.

@@ -1,5 +1,6 @@
 // A slow roster, straight from the owner's words, to check the real one against. It fills a place
 // at a time, and works back from the last week with the whole of each next week's roster in hand.
+import time
 import ./duties { DatedShift }
 import ./hotel { Service }
 import ./roster { Settings }
@@ -85,7 +86,8 @@ pub fn stays(week: [Given], next: [Given], settings: Settings) -> List<Stay> {
         hours = settings.longest_duty - if first.islamic.month == :ramadan { 2 } else { 0 }
         while end - first.start < 60 * settings.shortest_duty
             and end - first.start < 60 * hours
-            and not starts.has(end + 720) {
+            and not starts.has(end + 720)
+            and not is_off(number, end) {
           end += 1
         }
 
@@ -95,6 +97,11 @@ pub fn stays(week: [Given], next: [Given], settings: Settings) -> List<Stay> {
   }
 
   all
+}
+
+fn is_off(number: Int, minute: Int) -> Bool {
+  moment = Moment.checked_from_ms(60_000 * minute) else panic("it's in the almanac")
+  time.date(moment).weekday() % 7 == (number - 1) % 7
 }
 
 fn shifts_given(given: [Given], service: Service, number: Int) -> List<DatedShift> {

@@ -88,6 +88,14 @@ spec fn is_unbroken(shifts: [DatedShift]) -> Bool {
 
 pub fn day_off(number: Int) -> Weekday { Weekday.all[(number - 1).floor_mod(7)] }
 
+// Returns the midnight that begins the first day off which isn't over by this minute.
+pub fn day_off_begins(number: Int, minute: Int) -> Int {
+  // Day 3 is Sunday 4 January 1970.
+  today = minute.floor_div(minutes_per_day)
+  days_to_go = (Int(day_off(number)) - (today - 3)).floor_mod(7)
+  (today + days_to_go) * minutes_per_day
+}
+
 // Returns how many minutes a duty that begins with `first` may last.
 pub fn minutes_allowed(first: DatedShift, longest: LongestDuty) -> Int {
   hours = if first.islamic.month == :ramadan { longest - hours_less_in_ramadan } else { longest }

@@ -80,7 +80,8 @@ fn crews_for(plans: [DayPlan], sunday: Int, worked: [Crew], settings: Settings) 
 
 fn duties_of(person: Person, crews: [Crew], next_sunday: [Crew], settings: Settings) -> List<Duty> {
   bare = duties_in(shifts_of(crews, person))
-  with_standby(bare, shifts_of(next_sunday, person), settings.shortest_duty, settings.longest_duty)
+  next_week = shifts_of(next_sunday, person)
+  with_standby(person.number, bare, next_week, settings.shortest_duty, settings.longest_duty)
 }
 
 // Returns what people rest from: each duty's last shift, drawn out to the end of any standby.

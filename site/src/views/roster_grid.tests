@@ -212,7 +212,7 @@ test "standby is marked if it runs past midnight, but not if it ends there" {
     == ["Sun 13 May, 03:25–07:25 03:25–04:05 04:30–05:10 Standby 05:10–07:25"]
 }
 
-test "standby stops for the rest before the next duty, and at Ramadan's longest duty" {
+test "standby stops for the rest before the next duty, a day off, and Ramadan's longest duty" {
   set_time_limit(240s)
   tab = open_page()
   tab.type("Shortest duty", "4")
@@ -221,6 +221,7 @@ test "standby stops for the rest before the next duty, and at Ramadan's longest 
   fifth = row_of(tab, "Server 5")
   expect fifth[3] == "13:30–16:50" and fifth[4].starts_with("04:50–")
   expect row_of(tab, "Server 6")[7] == "13:25–16:45"
+  expect row_of(tab, "Server 9")[1..3] == ["20:55–00:00", "Off"]
   go_to_week_of(tab, "2027-05-23")
   expect row_of(tab, "Server 6")[1].starts_with("04:45–")
 
