@@ -90,10 +90,18 @@ pub fn day_off(number: Int) -> Weekday { Weekday.all[(number - 1).floor_mod(7)] 
 
 // Returns the midnight that begins the first day off which isn't over by this minute.
 pub fn day_off_begins(number: Int, minute: Int) -> Int {
+  claim is_off_at(number, max(minute, result))
+  claim every before in minute..result { not is_off_at(number, before) }
+
   // Day 3 is Sunday 4 January 1970.
   today = minute.floor_div(minutes_per_day)
   days_to_go = (Int(day_off(number)) - (today - 3)).floor_mod(7)
   (today + days_to_go) * minutes_per_day
+}
+
+pub spec fn is_off_at(number: Int, minute: Int) -> Bool {
+  opaque
+  (minute.floor_div(1440) - 3).floor_mod(7) == (number - 1).floor_mod(7)
 }
 
 // Returns how many minutes a duty that begins with `first` may last.

@@ -1,7 +1,7 @@
 // Standby, which makes a short duty up to the shortest duty.
 import ./duties {
-  DatedShift, Duty, LongestDuty, ShortestDuty, day_off_begins, is_short_enough, minutes_allowed,
-  rest_minutes,
+  DatedShift, Duty, LongestDuty, ShortestDuty, day_off_begins, is_off_at, is_short_enough,
+  minutes_allowed, rest_minutes,
 }
 
 // `bare` has a week's duties of the person with this number, in order, and `next_week` has their
@@ -14,6 +14,7 @@ pub fn with_standby(
   longest: LongestDuty,
 ) -> List<Duty> {
   claim result.map(duty => duty.shifts) == bare.map(duty => duty.shifts)
+  claim result.flat_map(duty => duty.shifts) == bare.flat_map(duty => duty.shifts)
   claim have_their_standby(number, result, next_week, shortest, longest)
 
   first_start = next_week.map(shift => shift.start).min()
@@ -59,9 +60,6 @@ spec fn may_stay_until(
     and misses_the_day_off(number, own[i].shifts[own[i].shifts.size - 1].end, end)
 }
 
-// Number 1 is off on Sundays, such as day 3.
 pub spec fn misses_the_day_off(number: Int, from: Int, to: Int) -> Bool {
-  every minute in from..to {
-    (minute.floor_div(1440) - 3).floor_mod(7) != (number - 1).floor_mod(7)
-  }
+  every minute in from..to { not is_off_at(number, minute) }
 }

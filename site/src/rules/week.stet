@@ -1,13 +1,13 @@
 // The roster of one date's week.
 import time
 import ./calendar
-import ./duties { DatedShift, Duty, dated, duties_in, is_dated }
+import ./duties { DatedShift, Duty, dated, duties_in, is_dated, is_short_enough }
 import ./hotel { Day, Service }
 import ./roster {
   Crew, Person, Place, Settings, fill, highest_number, is_lawful, shifts_of, worked_by,
 }
 import ./staffing { Shift }
-import ./standby { with_standby }
+import ./standby { have_their_standby, misses_the_day_off, with_standby }
 
 const days_per_week = 7
 
@@ -79,9 +79,31 @@ fn crews_for(plans: [DayPlan], sunday: Int, worked: [Crew], settings: Settings) 
 }
 
 fn duties_of(person: Person, crews: [Crew], next_sunday: [Crew], settings: Settings) -> List<Duty> {
+  claim result.flat_map(duty => duty.shifts) == worked_by(crews, person)
+  claim has_lawful_standby(person, result, next_sunday, settings)
+
   bare = duties_in(shifts_of(crews, person))
   next_week = shifts_of(next_sunday, person)
   with_standby(person.number, bare, next_week, settings.shortest_duty, settings.longest_duty)
+}
+
+// Beside the rule, this has the harms. There are 12 hours between the duties, and no standby makes
+// one too long, is on the day off, or ends under 12 hours before a shift of the next Sunday.
+spec fn has_lawful_standby(
+  person: Person,
+  own: [Duty],
+  next_sunday: [Crew],
+  settings: Settings,
+) -> Bool {
+  next_week = worked_by(next_sunday, person)
+  have_their_standby(person.number, own, next_week, settings.shortest_duty, settings.longest_duty)
+    and every i in 1..own.size { own[i].start() - own[i - 1].end() >= 720 }
+    and every duty in own {
+      duty.standby == 0
+        or (is_short_enough(duty.shifts[0], duty.end(), settings.longest_duty)
+          and misses_the_day_off(person.number, duty.end() - duty.standby, duty.end())
+          and every shift in next_week { shift.start - duty.end() >= 720 })
+    }
 }
 
 // Returns what people rest from: each duty's last shift, drawn out to the end of any standby.
@@ -129,6 +151,11 @@ pub fn Week.of(booked: [DayPlan], chosen: DayPlan, settings: Settings) -> Week {
     and is_in_order(shifts)
   claim is_lawful(result.crews, settings.longest_duty)
 
+  // Standby is worked out by these settings, and against the next Sunday's own shifts.
+  spec next_shifts = result.next_sunday.map(crew => crew.shift)
+  claim result.settings == settings
+  claim is_permutation(next_shifts, planned(plans, sunday_of(chosen.day.date) + 7, 1))
+
   // No shift has more people than places, or the same one twice, or one who isn't to hand.
   claim every crew in result.crews {
     crew.numbers.size <= crew.shift.staff and every j, number in crew.numbers {
@@ -163,6 +190,10 @@ pub fn Week.schedules(self, service: Service) -> List<Schedule> {
     schedule.person.service == service
       and schedule.duties.size > 0
       and schedule.duties.flat_map(duty => duty.shifts) == worked_by(@crews, schedule.person)
+  }
+
+  claim every schedule in result {
+    has_lawful_standby(schedule.person, schedule.duties, @next_sunday, @settings)
   }
 
   claim every i in 1..result.size { result[i - 1].person.number < result[i].person.number }
