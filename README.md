@@ -106,6 +106,8 @@ way that the shortest duty does.
 | Nobody is in two shifts at once, works on their day off, or exceeds the longest duty | That holds for every person in a week, however few are to hand, with two hours less in Ramadan and one duty of a date. Nobody is rostered who isn't to hand. Each person with a shift has a schedule of just their shifts. | The grid's cells and hours |
 | Each place goes to the lowest number who can take it | Given the shifts in order and the crews of the weeks beside them, anyone to hand who could take a shift is left out only when it's full of lower numbers. | That the people needed come from the same week with no limit |
 | Everyone has 12 hours between duties, even from week to week | Shifts are joined into duties at just the gaps of under 12 hours. Nobody takes a shift within 12 hours of theirs in the crews given for the weeks beside it. The next Sunday's crews are enough for the whole next week, so long as that week begins with the same shifts, and only those are near this one. | That a week is given the right crews, for a typed Sunday too, and that real weeks begin so |
+| A short duty is made up by standby, which breaks no other rule | Each duty in a schedule has just the standby that takes it to the shortest duty, or as near as it may go. No standby passes the longest duty or has a minute of the day off. There are still 12 hours before the person's next duty, and before their shifts in the crews found for the next Sunday. | That those are the next week's real crews, that a typed Sunday rests people from standby, and the cells and lists |
+| The hours agree, and the shortest duty never changes a plan | A week has just its plans' shifts, whatever the settings. | That rows and services add up, and that the plan, the people needed, the short shifts and the week's CSV stay the same |
 
 The proofs stop at `rules/`, and are about calls that return. That a timetable's prayers are in order
 and that a span isn't empty are checked at run time, as are the indexes and sums that the compiler
@@ -116,8 +118,8 @@ compare most of them with plain sums in `views/by_hand.tests`. `views/filtered.t
 all four filters and a brush on at once, and `views/curve.tests` for every column by every alignment.
 
 The roster is compared with a slow one in `rules/by_the_book.tests`, which fills a place at a time
-and looks at the whole of the next week. That's done on generated weeks, and on the end of Ramadan
-1448.
+and looks at the whole of the next week. It adds standby a minute at a time. That's done on generated
+weeks, and on the end of Ramadan 1448.
 
 Other tests check that each habit which was planted in the invented records gets one shift, on its
 own clock, and that there's no other shift. They try a Friday and another day of each kind, and every
