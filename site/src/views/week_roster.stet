@@ -121,7 +121,7 @@ view Rules() {
       "From its first start to its last end, a duty lasts at most the longest duty, or {hours_less_in_ramadan} hours less in Ramadan."
     </li>
     <li>
-      "When a duty is shorter than the shortest duty, its person stays on standby after its last shift until it has lasted that long, but never past the longest duty, into their day off, or into the {rest} before their next."
+      "When a duty is shorter than the shortest duty, its person stays on standby after its last shift until it has lasted that long, but never past the longest duty, into their day off, or into the {rest} before their next duty."
     </li>
     <li>
       "In time order, each place goes to the lowest number to hand who can take it, or is unfilled. The people needed are the highest number used with no limit."
