@@ -27,6 +27,7 @@ test "the keys that work a field belong to it, and elsewhere Escape clears the b
     "To hand: servers",
     "To hand: attendants",
     "Longest duty",
+    "Shortest duty",
   ]
 
   // The other two are the lists that sort the tables, which only show on a phone.
