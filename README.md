@@ -97,17 +97,23 @@ way that the shortest duty does.
 | Seasons are compared by the supplied Islamic dates | Each Islamic year is listed once, every date of it has its place, and two dates share a place only if they have the same month and day. The season filter goes by the supplied month. | Which season a month is in, and which weekday a date is |
 | Rates allow for the guests staying that night | A filter keeps just the chosen days, and their records of the chosen services and floors. The guests are that night's, on the chosen floors. Under one filter, a rate's records and guests come from the same days. A brush never changes the guests. Outside the curve, there's no rate exactly when there are no guests. | The division, and that each part of the page passes the right filter and brush |
 | Each rate on the curve takes its records and its guests from the same days and minutes | A column counts each day's guests once for each of that day's minutes whose records it would hold. In clock time that's all five. It has no rate exactly when that comes to under a quarter of the shown guests, or to nobody. | The division, that the curve passes the same days and alignment for both, and that a thin column has no curve and sets no scale or peak |
-| A demand's clock is the one that gathers it more closely | Given the two scores, a clock is named exactly when there are 200 records and its lead is clear, as defined below. Neither clock is favored. The hour's scores are given exactly when three hours are too close and the hour names a clock. | The scores, over three hours and over one |
+| A demand's clock is the one that gathers it more closely | Given the two scores, a clock is named exactly when there are at least 200 records and its lead is clear, as defined below. Neither clock is favored. The hour's scores are given exactly when three hours are too close and the hour names a clock. | The scores, over three hours and over one |
 | No rush is missed | What the peaks leave has no quarter of an hour, by either clock, that's busy enough to be another. Each peak has some records, and none is counted in two. The search ends. | Which clock a peak is given to, where its edges are, and that there are no stray peaks |
 | Shifts fit the chosen date's own timetable | Each shift starts 10 to 14 minutes before its peak, and ends under 5 minutes after it. | The totals, the timeline and the CSV |
-| Every shift's staff can keep up with the busiest quarter of an hour that it expects | A peak's crest is the fullest three slots in a row of its own records, on its own clock. A shift has the fewest staff who can see to its crest in 15 minutes and to all that it expects within the peak, and at least one. | The table's column |
-| Each peak is staffed for the date's guests | If there are guests, and days of that kind had guests and used the service, each of its peaks gets one shift. There are no other shifts. A shift expects its peak's share of what that many guests bring on such days, rounded up, and its crest's share in its busiest 15 minutes. A date isn't planned from its own records. Its peaks are found and sized on all the other days of its kind, as listed below, and on no others, except that a Friday at Mina may find its peaks on ordinary Fridays too. | Which clock a peak keeps, which the other seasons help to settle |
-| Every place in the week goes to one person, or is unfilled | The roster has each shift once, in order, of the plans that it's given for that Sunday to Saturday, with the chosen date's own plan in place of its booked one. No shift has the same person twice, or more people than places. The list of places has one for each member of staff. | That the page gives it each date's plan, the totals, the short shifts, and the CSV's order and words |
-| Nobody is in two shifts at once, works on their day off, or exceeds the longest duty | That holds for every person in a week, however few are to hand, with two hours less in Ramadan and one duty of a date. Nobody is rostered who isn't to hand. Each person with a shift has a schedule of just their shifts. | The grid's cells and hours |
-| Each place goes to the lowest number who can take it | Given the shifts in order and the crews of the weeks beside them, anyone to hand who could take a shift is left out only when it's full of lower numbers. | That the people needed come from the same week with no limit |
-| Everyone has 12 hours between duties, even from week to week | Shifts are joined into duties at just the gaps of under 12 hours. Nobody takes a shift within 12 hours of theirs in the crews given for the weeks beside it. The next Sunday's crews are enough for the whole next week, so long as that week begins with the same shifts, and only those are near this one. | That a week is given the right crews, for a typed Sunday too, and that real weeks begin so |
-| A short duty is made up by standby, which breaks no other rule | Each duty in a schedule has just the standby that takes it to the shortest duty, or as near as it may go. No standby passes the longest duty or has a minute of the day off. There are still 12 hours before the person's next duty, and before their shifts in the crews found for the next Sunday. | That those are the next week's real crews, that a typed Sunday rests people from standby, and the cells and lists |
-| The hours agree, and the shortest duty never changes a plan | A week has just its plans' shifts, whatever the settings. | That rows and services add up, and that the plan, the people needed, the short shifts and the week's CSV stay the same |
+| Every shift's staff can keep up with the busiest quarter of an hour that it expects | A peak's crest is the fullest three slots in a row of its own records, on its own clock. A shift has the fewest staff who can see to its crest in 15 minutes and to all that it expects within the peak, and at least one. A crest is an average, so a real day often brings more. | The table's column |
+| Each peak is staffed for the date's guests | If there are guests, and days of that kind had guests and used the service, each of its peaks gets one shift. There are no other shifts. A shift's "Expect" and "Busiest 15 min" are its peak's and its crest's shares of what that many guests bring on such days, rounded up. A date isn't planned from its own records. Its peaks are found and sized on all the other days of its kind, as listed below, and on no others, except that a Friday at Mina may find its peaks on ordinary Fridays too. | Which clock a peak keeps, which the other seasons help to settle |
+| Every place in the week goes to one person, or is unfilled | A week has each shift of its dates' plans once, in order, with the chosen date's own plan in place of its booked one. No shift has the same person twice, or more people than places. The list of places has one for each member of staff. | That the page gives it each date's plan, the totals, the short shifts, and the CSV's order and words |
+| Nobody is in two shifts at once, works on their day off, or exceeds the longest duty | That holds for everyone's shifts in a week, however few are to hand, with two hours less in Ramadan. Nobody has two duties of one date, or is rostered without being to hand. Each person's duties have just their own shifts. | The grid's cells and hours |
+| Each place goes to the lowest number who can take it | When a list of shifts is filled, anyone to hand who could take a shift is left out only if it's full of lower numbers. | That a week is filled this way, with everyone who is to hand, and so has no place unfilled needlessly. That the people needed come from the same week with no limit |
+| Everyone has 12 hours between duties, even from week to week | Within a week, there are 12 hours between a person's duties, standby included. Given who works in the weeks on either side, filling a list of shifts gives nobody one within 12 hours of theirs. | The rest from week to week, as explained below |
+| A short duty is made up by standby, which breaks no other rule | Each duty has just the standby that takes it to the shortest duty, or as near as it may go. Standby never passes the longest duty or runs into the day off. It ends at least 12 hours before the person's next duty, and before any shift that the week expects them to work next Sunday. | The cells, and each person's list |
+| The hours agree, and the shortest duty never changes a plan | A week has just its plans' shifts, whatever the settings. | That the hours add up, and that the plan stays the same. So do the people needed, the short shifts and the week's CSV, unless a Sunday's guests are typed |
+
+**The rest from week to week is only tested.** Each week is rostered by itself, so it works out who
+will start the next Sunday. A Sunday whose guests are typed also works out who ended the week before,
+standby included. It isn't proved that these match those weeks' own rosters. They may not if the two
+weeks have different settings, or if guests were typed in both. Then someone can get under 12 hours,
+and the page doesn't flag it.
 
 The proofs stop at `rules/`, and are about calls that return. That a timetable's prayers are in order
 and that a span isn't empty are checked at run time, as are the indexes and sums that the compiler
