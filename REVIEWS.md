@@ -36,3 +36,35 @@
 5. **A mix of filters can list a prayer's rush on the wall clock.** With floors 3 and 8, Ramadan,
    Thursday and Friday, the elevators' card lists "10:45–12:20". Without Thursday it rightly has
    "100–55 min before Dhuhr". The plans aren't affected.
+
+## 8 January 2027, a second review, at 65e15df
+
+**No bug found.** This one looked where the first didn't. Its five questions still stand, and there are
+two smaller ones below.
+
+### What was tried
+
+- **The dashboard's figures in Chromium,** against a separate model, at 390 points of a random walk through
+  filters, alignments, clicks, drags, picked peaks and the slider. The totals, all 23 bars, "peaks at",
+  the caption's count, the day table and the years' readings all agree.
+- **Every filter's verdict,** by a separate model of the rule: 1,003,935 filters for each service. See 6.
+- **All 35,902 planned shifts, against the habits that made the records.** Each habit has one shift on
+  its own clock, whose hours hold at least 82% of it. The worst-sized is Friday 14 June 2024, at Mina,
+  where the morning laundry's true crest is 26% more than its one attendant can see to.
+- **The roster's grid and totals in Chromium, with guests typed for Monday to Saturday.** That was 210
+  weeks with random settings, against a model that fills the whole next week (35,004 duties). All agree.
+- **Other ways to use it:** touch, a drag that leaves the chart or meets a second button, sorting and
+  paging while filtering, Back, printing, widths from 320 to 1,200, Arabic and German browsers at UTC+14
+  and UTC−11, and a worker that won't load, which the page reports.
+
+### For the owner to decide
+
+6. **The busiest hour can name the wrong clock by chance.** With floor 8, Ramadan, Shawwal, Tuesday and
+   Saturday, Laundry "Follows the prayers", 41% to 37%, while the same card lists four peaks, all on the
+   wall clock. No laundry habit follows a prayer. That happens under 42 filters. Under 62 others, all of
+   Shawwal alone, Dining "Follows the clock", though it follows the prayers over the whole year. Each obeys
+   the settled rule, and the plans aren't affected. Should the hour need a bigger lead?
+7. **Searching the days for an Islamic date often buries it.** "1 Ramadan 1446" lists all 29 days of that
+   month, since each word may match any part of a row. The day itself is 25th, on the third page. Of the
+   1,063 recorded dates, 737 don't come first in their own search, and 201 aren't on its first page. A civil
+   date such as "2025-03-01" finds just its day. Should a whole Islamic date do so too?
