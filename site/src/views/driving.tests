@@ -35,6 +35,22 @@ pub fn downloaded(tab: BrowserTab) -> List<Text> {
     .map(line => line.trim())
 }
 
+// Returns the lines under the heading of the week's CSV.
+pub fn places(tab: BrowserTab) -> List<Text> {
+  tab.click("Download the week as CSV")
+  lines = downloaded(tab)
+  expect lines[0] == "Date,Islamic date,Service,On duty,Person"
+  lines[1..]
+}
+
+// Returns who has a place, in these lines of a CSV, that begins on the date within these hours.
+pub fn starting(lines: [Text], date: Str, from: Str, to: Str) -> List<Text> {
+  lines
+    .map(line => line.split(',').list())
+    .filter(it => it[0] == date and from <= it[3] < to)
+    .map(it => "{it[4]}")
+}
+
 pub fn chart() -> Text { css(".brush-layer") }
 
 // Returns how many pixels across the chart a minute is, in clock time.

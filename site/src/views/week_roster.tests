@@ -1,5 +1,5 @@
 import test_tabs { BrowserTab, css }
-import ./driving { downloaded, go_to_week_of, open_page, roster_totals, wait_for_roster }
+import ./driving { go_to_week_of, open_page, places, roster_totals, starting, wait_for_roster }
 
 with test_tabs
 
@@ -12,13 +12,6 @@ const first_of_march: List<Text> = [
 fn heading(tab: BrowserTab) -> Text { tab.texts(css("#roster h3")).join("") }
 
 fn people_needed(tab: BrowserTab) -> List<Text> { roster_totals(tab).map(it => it.cut(',').0) }
-
-fn places(tab: BrowserTab) -> List<Text> {
-  tab.click("Download the week as CSV")
-  lines = downloaded(tab)
-  expect lines[0] == "Date,Islamic date,Service,On duty,Person"
-  lines[1..]
-}
 
 test "the plan doesn't wait for the roster, which is the same on every date of its week" {
   set_time_limit(240s)
@@ -118,14 +111,6 @@ test "the shifts that are short are listed in time order, and by how many" {
   expect not tab.overflows_horizontally(css("html"))
   tab.resize(360, 800)
   expect not tab.overflows_horizontally(css(".short-shifts"))
-}
-
-// Returns who has a place, in these lines of a CSV, that begins on the date within these hours.
-fn starting(lines: [Text], date: Str, from: Str, to: Str) -> List<Text> {
-  lines
-    .map(line => line.split(',').list())
-    .filter(it => it[0] == date and from <= it[3] < to)
-    .map(it => "{it[4]}")
 }
 
 test "more guests on a Sunday don't call in someone who worked on Saturday night" {
