@@ -12,7 +12,7 @@ pub fn rosters(weeks: [List<DatedShift>], settings: Settings) -> List<List<Given
   var filled = List<List<Given>>(), next = List<Given>()
   for shifts in reverse weeks {
     next = Service.all.flat_map(
-      service => roster(shifts.filter(it => it.service == service), next, settings)
+      service => roster(shifts.filter(it => it.service == service), [], next, settings)
     )
     filled.insert(0, next)
   }
@@ -20,14 +20,38 @@ pub fn rosters(weeks: [List<DatedShift>], settings: Settings) -> List<List<Given
   filled
 }
 
-fn roster(shifts: [DatedShift], next: [Given], settings: Settings) -> List<Given> {
+// A week's shifts by its bookings, and with any guests that are typed for its dates.
+pub data Wanted { booked: List<DatedShift>, typed: List<DatedShift>, has_typed_sunday: Bool }
+
+pub data Shown { given: List<Given>, stays: List<Stay> }
+
+// A week knows only the bookings of the next. A Sunday with typed guests knows the week before, as
+// it's shown.
+pub fn with_typed_guests(weeks: [Wanted], settings: Settings) -> List<Shown> {
+  by_bookings = rosters(weeks.map(it => it.booked), settings)
+  var shown = List<Shown>()
+  for i, week in weeks {
+    before = if week.has_typed_sunday and i > 0 { shown[i - 1].stays } else { [] }
+    next = by_bookings.get(i + 1) else []
+    given = Service.all.flat_map(
+      service => roster(week.typed.filter(it => it.service == service), before, next, settings)
+    )
+    shown.push(Shown { given, stays: stays(given, next, settings) })
+  }
+
+  shown
+}
+
+fn roster(shifts: [DatedShift], before: [Stay], next: [Given], settings: Settings) -> List<Given> {
   var given = List<Given>()
   for shift in shifts.sorted_by(it => (it.start, it.end)) {
+    resting = before.filter(it => it.service == shift.service and shift.start - it.end < 720)
     for _ in 0..shift.staff {
       // Two more than twice those who have places must include someone with none, who isn't off.
-      enough = 2 * (given.size + next.size) + 2
+      enough = 2 * (given.size + resting.size + next.size) + 2
       var taker: Int? = none
       for number in 1..=(settings.to_hand.get(shift.service) else enough) {
+        if resting.any(it => it.number == number) { continue }
         if can_take(shift, number, given, next, settings.longest_duty) {
           taker = number
           break
@@ -97,6 +121,12 @@ pub fn stays(week: [Given], next: [Given], settings: Settings) -> List<Stay> {
   }
 
   all
+}
+
+pub fn are_rested(week: [Stay], next: [Stay]) -> Bool {
+  week.all(last => next.all(
+    first => (first.service, first.number) != (last.service, last.number) or first.start - last.end >= 720
+  ))
 }
 
 fn is_off(number: Int, minute: Int) -> Bool {
