@@ -65,8 +65,10 @@ way that the shortest duty does.
 ### The roster
 
 - **The week** is the chosen date's, Sunday to Saturday, less any dates outside the almanac. Each date
-  has just its own plan's shifts, with a place for each member of staff. Typed guests count for the
-  chosen date alone, and the roster never changes a plan.
+  has just its own plan's shifts, with a place for each member of staff. The roster never changes a plan.
+- **Typed guests** stay with their date, in its field, its plan and its week's roster and CSV, until
+  they're cleared or the page is reloaded. A bad entry isn't kept, so leaving its date puts the
+  bookings back.
 - **Each person** works for one service, and is numbered from 1. Number 1 is off on Sundays, 2 on
   Mondays, and so on, with 8 on Sundays again. They take no shift of that date. Nobody is in two
   shifts at once, but one may start as another ends.
@@ -83,7 +85,8 @@ way that the shortest duty does.
 - **A week is filled as if everyone began it rested.** So nobody takes a Saturday shift that ends
   under 12 hours before their first shift in the next week's roster.
 - **A Sunday whose guests are typed** passes over anyone who is still resting by the week before's
-  roster, which knows only that Sunday's bookings. The page says so.
+  roster, just as the page would now show it. That week knows only the Sunday's bookings. The page
+  says so.
 - **"To hand"** is a service's highest number, from 0 to 99, and starts blank, for no limit. **"Longest
   duty"** is 4 to 12 whole hours, and starts at 8. **"Shortest duty"** is 0 to 4 whole hours, and
   starts at 0. A bad entry gets advice in place of the roster. The last good settings survive a reload.
@@ -102,7 +105,7 @@ way that the shortest duty does.
 | Shifts fit the chosen date's own timetable | Each shift starts 10 to 14 minutes before its peak, and ends under 5 minutes after it. | The totals, the timeline and the CSV |
 | Every shift's staff can keep up with the busiest quarter of an hour that it expects | A peak's crest is the fullest three slots in a row of its own records, on its own clock. A shift has the fewest staff who can see to its crest in 15 minutes and to all that it expects within the peak, and at least one. A crest is an average, so a real day often brings more. | The table's column |
 | Each peak is staffed for the date's guests | If there are guests, and days of that kind had guests and used the service, each of its peaks gets one shift. There are no other shifts. A shift's "Expect" and "Busiest 15 min" are its peak's and its crest's shares of what that many guests bring on such days, rounded up. A date isn't planned from its own records. Its peaks are found and sized on all the other days of its kind, as listed below, and on no others, except that a Friday at Mina may find its peaks on ordinary Fridays too. | Which clock a peak keeps, which the other seasons help to settle |
-| Every place in the week goes to one person, or is unfilled | A week has each shift of its dates' plans once, in order, with the chosen date's own plan in place of its booked one. No shift has the same person twice, or more people than places. The list of places has one for each member of staff. | That the page gives it each date's plan, the totals, the short shifts, and the CSV's order and words |
+| Every place in the week goes to one person, or is unfilled | A week has each shift of its dates' plans once, in order, with each plan for typed guests in place of its booked one. No shift has the same person twice, or more people than places. The list of places has one for each member of staff. | That the page gives it each date's plan, the totals, the short shifts, and the CSV's order and words |
 | Nobody is in two shifts at once, works on their day off, or exceeds the longest duty | That holds for everyone's shifts in a week, however few are to hand, with two hours less in Ramadan. Nobody has two duties of one date, or is rostered without being to hand. Each person's duties have just their own shifts. | The grid's cells and hours |
 | Each place goes to the lowest number who can take it | When a list of shifts is filled, anyone to hand who could take a shift is left out only if it's full of lower numbers. | That a week is filled this way, with everyone who is to hand, and so has no place unfilled needlessly. That the people needed come from the same week with no limit |
 | Everyone has 12 hours between duties, even from week to week | Within a week, there are 12 hours between a person's duties, standby included. Given who works in the weeks on either side, filling a list of shifts gives nobody one within 12 hours of theirs. | The rest from week to week, as explained below |
@@ -112,8 +115,7 @@ way that the shortest duty does.
 **The rest from week to week is only tested.** Each week is rostered by itself, so it works out who
 will start the next Sunday. A Sunday whose guests are typed also works out who ended the week before,
 standby included. It isn't proved that these match those weeks' own rosters. They may not if the two
-weeks have different settings, or if guests were typed in both. Then someone can get under 12 hours,
-and the page doesn't flag it.
+weeks have different settings.
 
 The proofs stop at `rules/`, and are about calls that return. That a timetable's prayers are in order
 and that a span isn't empty are checked at run time, as are the indexes and sums that the compiler
@@ -158,11 +160,11 @@ chosen together, about one peak in 4,000 is on the wrong clock.
 - A new week's roster comes a second or so after its plan, since its other dates are planned in the
   background. Stepping within the week doesn't wait.
 - A day off goes by a shift's date, but by the clock for standby. Hours on duty include the gaps between a duty's shifts.
-- The rest from week to week holds between rosters with the same settings. Guests that were typed for
-  another date are forgotten, so the week after a typed Saturday knows only its bookings.
+- The rest from week to week holds between rosters with the same settings.
 - A phone scrolls the roster's grid sideways, with the names and the dates kept in sight.
 - Only the roster's settings are saved, each as it's typed, and every tab shares them. Typing "100"
-  doesn't save the "10" on the way. A reload forgets the brush, the filters and the date.
+  doesn't save the "10" on the way. A reload forgets the brush, the filters, the date and any
+  typed guests.
 
 ## The code
 

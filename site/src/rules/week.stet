@@ -11,12 +11,25 @@ import ./standby { have_their_standby, misses_the_day_off, with_standby }
 
 const days_per_week = 7
 
-// `has_other_guests` says that the shifts aren't for the guests who are booked.
-pub data DayPlan { day: Day, shifts: List<Shift>, has_other_guests: Bool = false }
+pub data DayPlan { day: Day, shifts: List<Shift> }
 
-// The week before rests just those who start this Sunday by its bookings. Other guests may call for
-// other people, so this week then has to see who worked on Saturday.
-pub fn DayPlan.looks_back(self) -> Bool { @has_other_guests and @day.weekday() == :sunday }
+// The shifts of each date that has other guests typed in place of its bookings.
+pub type Typed = Map<time.Date, List<Shift>>
+
+// The week before rests just those who start a Sunday by its bookings. Typed guests may call for
+// other people, so their week then has to see who worked on Saturday.
+fn looks_back(typed: Typed, sunday: Int) -> Bool {
+  typed.any((date, _) => date.day_number() == sunday)
+}
+
+fn as_typed(booked: [DayPlan], typed: Typed) -> List<DayPlan> {
+  claim result.size == booked.size
+  claim every i, plan in result {
+    plan.day == booked[i].day and plan.shifts == (typed.get(plan.day.date) else booked[i].shifts)
+  }
+
+  booked.map(plan => DayPlan { ..plan, shifts: typed.get(plan.day.date) else plan.shifts })
+}
 
 fn DayPlan.dated_shifts(self) -> List<DatedShift> {
   claim result.size == @shifts.size
@@ -37,10 +50,11 @@ fn is_among(day: Day, first: Int, count: Int) -> Bool {
   first <= day.date.day_number() < first + count
 }
 
-// The days whose plans the chosen date's roster is made from.
-pub fn days_needed(almanac: [Day], chosen: DayPlan) -> List<Day> {
-  sunday = sunday_of(chosen.day.date)
-  before = if chosen.looks_back() { days_per_week } else { 0 }
+// The days whose plans this date's roster is made from.
+pub fn days_needed(almanac: [Day], typed: Typed, date: time.Date) -> List<Day> {
+  sunday = sunday_of(date)
+  var before = 0
+  while looks_back(typed, sunday - before) { before += days_per_week }
   almanac.filter(day => is_among(day, sunday - before, before + days_per_week + 1))
 }
 
@@ -72,10 +86,16 @@ data Filled { crews: List<Crew>, next_sunday: List<Crew> }
 
 // Only the next Sunday's shifts come within 12 hours of this week's duties. They're filled before
 // the rest of their own week, so who takes them doesn't depend on it.
-fn crews_for(plans: [DayPlan], sunday: Int, worked: [Crew], settings: Settings) -> Filled {
-  next_sunday = fill(shifts_from(plans, sunday + days_per_week, 1), [], settings)
-  crews = fill(shifts_from(plans, sunday, days_per_week), worked + next_sunday, settings)
-  Filled { crews, next_sunday }
+fn crews_for(booked: [DayPlan], typed: Typed, sunday: Int, settings: Settings) -> Filled {
+  worked = if looks_back(typed, sunday) {
+    crews_for(booked, typed, sunday - days_per_week, settings).duty_endings(settings)
+  } else {
+    []
+  }
+
+  next_sunday = fill(shifts_from(booked, sunday + days_per_week, 1), [], settings)
+  shifts = shifts_from(as_typed(booked, typed), sunday, days_per_week)
+  Filled { crews: fill(shifts, worked + next_sunday, settings), next_sunday }
 }
 
 fn duties_of(person: Person, crews: [Crew], next_sunday: [Crew], settings: Settings) -> List<Duty> {
@@ -121,18 +141,6 @@ fn Filled.duty_endings(self, settings: Settings) -> List<Crew> {
   endings
 }
 
-fn crews_around(chosen: DayPlan, booked: [DayPlan], settings: Settings) -> Filled {
-  sunday = sunday_of(chosen.day.date)
-  worked = if chosen.looks_back() {
-    crews_for(booked, sunday - days_per_week, [], settings).duty_endings(settings)
-  } else {
-    []
-  }
-
-  plans = booked.map(plan => if plan.day.date == chosen.day.date { chosen } else { plan })
-  crews_for(plans, sunday, worked, settings)
-}
-
 // `unlimited` has the crews that there would be with everyone to hand.
 pub data Week {
   days: List<Day>,
@@ -142,19 +150,18 @@ pub data Week {
   settings: Settings,
 }
 
-// `booked` has the plans of `days_needed` for their bookings, and `chosen` stands in for one.
-pub fn Week.of(booked: [DayPlan], chosen: DayPlan, settings: Settings) -> Week {
+// `booked` has the plans of `days_needed` for their bookings.
+pub fn Week.of(booked: [DayPlan], typed: Typed, date: time.Date, settings: Settings) -> Week {
   // The week has each shift of its own dates' plans once, in order, and no other.
-  spec plans = booked.map(plan => if plan.day.date == chosen.day.date { chosen } else { plan })
   spec shifts = result.crews.map(crew => crew.shift)
-  claim is_permutation(shifts, planned(plans, sunday_of(chosen.day.date), 7))
+  claim is_permutation(shifts, planned(as_typed(booked, typed), sunday_of(date), 7))
     and is_in_order(shifts)
   claim is_lawful(result.crews, settings.longest_duty)
 
-  // Standby is worked out by these settings, and against the next Sunday's own shifts.
+  // Standby is worked out by these settings, and against the next Sunday's booked shifts.
   spec next_shifts = result.next_sunday.map(crew => crew.shift)
   claim result.settings == settings
-  claim is_permutation(next_shifts, planned(plans, sunday_of(chosen.day.date) + 7, 1))
+  claim is_permutation(next_shifts, planned(booked, sunday_of(date) + 7, 1))
 
   // No shift has more people than places, or the same one twice, or one who isn't to hand.
   claim every crew in result.crews {
@@ -164,15 +171,15 @@ pub fn Week.of(booked: [DayPlan], chosen: DayPlan, settings: Settings) -> Week {
     }
   }
 
-  sunday = sunday_of(chosen.day.date)
-  Filled { crews, next_sunday } = crews_around(chosen, booked, settings)
+  sunday = sunday_of(date)
+  Filled { crews, next_sunday } = crews_for(booked, typed, sunday, settings)
   no_limit = Settings { ..settings, to_hand: Map() }
   Week {
     days: booked.map(plan => plan.day).filter(day => is_among(day, sunday, days_per_week)),
     unlimited: if settings == no_limit {
       crews
     } else {
-      crews_around(chosen, booked, no_limit).crews
+      crews_for(booked, typed, sunday, no_limit).crews
     },
     crews,
     next_sunday,

@@ -1,5 +1,5 @@
 import ../invented/logbook
-import ./by_the_book { Given, Stay }
+import ./by_the_book { Given, Stay, Wanted }
 import ./examples { at, civil, march_day, shift_on }
 import ./spans { Span }
 import ./staffing
@@ -28,6 +28,10 @@ fn plans_of(drawn: [Drawn]) -> List<DayPlan> {
     day: march_day(days_on),
     shifts: drawn.filter(it => drawn_days[it.day] == days_on).map(it => it.shift()),
   })
+}
+
+fn typed_for(days_on: Int, shifts: List<Shift>) -> Typed {
+  Map.of([days_on], it => (march_day(it).date, shifts))
 }
 
 fn dated_by_hand(plans: [DayPlan], first: Int) -> List<DatedShift> {
@@ -103,7 +107,7 @@ test "three weeks in a row are filled by the book, with rest between them" (
   var settings = Settings { longest_duty, shortest_duty }
   if marshals is some(count) { settings.to_hand[:elevator] = count }
   shifts = [0, 7, 14].map(first => dated_by_hand(plans, first))
-  weeks = [3, 13, 14].map(chosen => Week.of(plans, plans[chosen], settings))
+  weeks = [3, 13, 14].map(chosen => Week.of(plans, Map(), plans[chosen].day.date, settings))
   expect_by_the_book(weeks, shifts, settings)
 
   unlimited = by_the_book.rosters(shifts, Settings { longest_duty })[0]
@@ -121,7 +125,7 @@ test "the hotel's own weeks, out of Ramadan into Shawwal, are filled by the book
   for (longest_duty, shortest_duty) in [(4, 4), (8, 0), (8, 4), (12, 3)] {
     var settings = Settings { longest_duty, shortest_duty }
     settings.to_hand[:dining] = 25
-    weeks = [0, 7, 14].map(sunday => Week.of(plans, plans[sunday], settings))
+    weeks = [0, 7, 14].map(sunday => Week.of(plans, Map(), plans[sunday].day.date, settings))
     expect_by_the_book(weeks, shifts, settings)
   }
 }
@@ -133,22 +137,61 @@ test "other guests on a Sunday cut nobody's rest, and change the rule only where
   shortest_duty: duties.ShortestDuty,
 ) {
   (booked, settings) = (plans_of(drawn), Settings { longest_duty, shortest_duty })
-  chosen = DayPlan {
-    day: march_day(7),
-    shifts: instead.map(it => it.shift()),
-    has_other_guests: true,
-  }
-
-  (before, after) = (Week.of(booked, booked[0], settings), Week.of(booked, booked[14], settings))
-  week = Week.of(booked, chosen, settings)
+  (sunday, shifts) = (march_day(7).date, instead.map(it => it.shift()))
+  typed = typed_for(7, shifts)
+  [before, week, after] = [0, 7, 14].map(i => Week.of(booked, typed, march_day(i).date, settings))
+    else panic("there are three")
   expect is_rested_between(before, week) and is_rested_between(week, after)
 
-  as_if_rested = Week.of(booked, DayPlan { ..chosen, has_other_guests: false }, settings)
+  var rebooked = copy booked
+  rebooked[7].shifts = shifts
+  as_if_rested = Week.of(rebooked, Map(), sunday, settings)
   expect (week == as_if_rested) == is_rested_between(before, as_if_rested)
 
   // Standby changes who takes a place only if they'd still be resting from it.
-  no_standby = Week.of(booked, chosen, Settings { longest_duty })
+  no_standby = Week.of(booked, typed, sunday, Settings { longest_duty })
   expect (week.crews == no_standby.crews) == is_rested_between(before, no_standby)
+}
+
+test "with guests typed for any dates, each week is by the book, from any of its dates" (
+  drawn: List<Drawn>,
+  instead: List<Drawn>,
+  has_nobody: List<DrawnDay>,
+  longest_duty: duties.LongestDuty,
+  shortest_duty: duties.ShortestDuty,
+  marshals: Few?,
+) {
+  set_time_limit(120s)
+  (booked, others) = (plans_of(drawn), plans_of(instead))
+  var settings = Settings { longest_duty, shortest_duty }, plans = copy booked, typed: Typed = Map()
+  if marshals is some(count) { settings.to_hand[:elevator] = count }
+  for i in (instead.map(it => it.day) + has_nobody).map(it => drawn_days[it]) {
+    plans[i] = others[i]
+    typed[march_day(i).date] = others[i].shifts
+  }
+
+  wanted = [0, 7, 14].map(first => Wanted {
+    booked: dated_by_hand(booked, first),
+    typed: dated_by_hand(plans, first),
+    has_typed_sunday: typed.has(march_day(first).date),
+  })
+
+  book = by_the_book.with_typed_guests(wanted, settings)
+  unlimited = by_the_book.with_typed_guests(wanted, Settings { longest_duty, shortest_duty })
+
+  // As on the page, a week is given only the plans that it asks for.
+  weeks = booked.map(chosen => {
+    needed = days_needed(booked.map(it => it.day), typed, chosen.day.date)
+    Week.of(booked.filter(it => needed.has(it.day)), typed, chosen.day.date, settings)
+  })
+
+  for i, week in weeks {
+    expect given_in(week) == book[i / 7].given and stays_in(week) == book[i / 7].stays
+    used = unlimited[i / 7].stays.filter(it => it.service == :elevator).map(it => it.number)
+    expect week.people_needed(:elevator) == (used.max() else 0)
+  }
+
+  expect is_rested_between(weeks[0], weeks[7]) and is_rested_between(weeks[7], weeks[14])
 }
 
 test "other guests on a Sunday pass over someone who is still resting from Saturday's standby" {
@@ -156,13 +199,13 @@ test "other guests on a Sunday pass over someone who is still resting from Satur
     DayPlan { day: march_day(6), shifts: [shift(at(13, 0), at(14, 0), 2)] },
     DayPlan { day: march_day(7), shifts: [shift(at(4, 0), at(5, 0), 0)] },
   ]
-  busier = DayPlan { ..booked[1], shifts: [shift(at(4, 0), at(5, 0), 1)], has_other_guests: true }
+  busier = typed_for(7, [shift(at(4, 0), at(5, 0), 1)])
 
   // Number 2 stays until 16:00, or until 17:00.
   for (shortest_duty, number) in [(3, 2), (4, 3)] {
     var settings = Settings { shortest_duty }
     settings.to_hand[:elevator] = 9
-    week = Week.of(booked, busier, settings)
+    week = Week.of(booked, busier, march_day(7).date, settings)
     expect week.crews[0].numbers == [number] and week.people_needed(:elevator) == number
   }
 }
@@ -170,7 +213,7 @@ test "other guests on a Sunday pass over someone who is still resting from Satur
 test "a week is made from its own days and the next Sunday, as far as the almanac goes" {
   almanac = List.filled_by(16, i => march_day(i - 4))
   for (chosen, first, last) in [(-1, 3, 7), (0, 7, 14), (6, 7, 14), (7, 14, 18)] {
-    needed = days_needed(almanac, DayPlan { day: march_day(chosen), shifts: [] })
+    needed = days_needed(almanac, Map(), march_day(chosen).date)
     expect needed.map(day => day.date)
       == time.Date { year: 2027, month: 3, day: first }.through(time.Date {
         year: 2027,
@@ -180,12 +223,20 @@ test "a week is made from its own days and the next Sunday, as far as the almana
   }
 }
 
-test "the chosen plan stands in for its date's, and hours run from a duty's start to its end" {
+test "a week needs the weeks before it, as far back as their Sundays all have typed guests" {
+  almanac = List.filled_by(36, i => march_day(i - 4))
+  typed: Typed = Map.of([0, 13, 14, 21], it => (march_day(it).date, []))
+  for (chosen, first, last) in [(2, -4, 7), (13, 7, 14), (14, 7, 21), (27, 7, 28), (28, 28, 31)] {
+    expect days_needed(almanac, typed, march_day(chosen).date) == almanac[first + 4..=last + 4]
+  }
+}
+
+test "a typed plan stands in for its date's, and hours run from a duty's start to its end" {
   booked = List.filled_by(8, i => DayPlan { day: march_day(i), shifts: [shift(540, 600, 1)] })
   shifts: List<Shift> = [shift(at(9, 0), at(10, 0), 3), shift(at(13, 0), at(13, 30), 1)]
   var settings = Settings {}
   settings.to_hand[:elevator] = 3
-  week = Week.of(booked, DayPlan { day: march_day(2), shifts }, settings)
+  week = Week.of(booked, typed_for(2, shifts), march_day(5).date, settings)
   expect week.days.size == 7 and week.days[0].date == civil("2027-03-07")
   expect week.schedules(:elevator).map(it => (it.person.number, it.minutes()))
     == [(1, 5 * 60 + 270), (2, 120)]
@@ -198,7 +249,7 @@ test "shifts that start together have their places listed by service, and then b
   tuesday = DayPlan { day: march_day(2), shifts }
   var settings = Settings {}
   settings.to_hand[:elevator] = 4
-  week = Week.of([tuesday], tuesday, settings)
+  week = Week.of([tuesday], Map(), tuesday.day.date, settings)
   expect week.places().map(it => (it.shift.end - it.shift.start, it.number else 0))
     == [(60, 1), (60, 2), (120, 4), (120, 0), (30, 1)]
   expect week.short().map(it => (it.shift.end - it.shift.start, it.unfilled())) == [(120, 1)]

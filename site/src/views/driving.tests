@@ -37,7 +37,11 @@ pub fn downloaded(tab: BrowserTab) -> List<Text> {
 
 // Returns the lines under the heading of the week's CSV.
 pub fn places(tab: BrowserTab) -> List<Text> {
+  earlier = tab.downloads().size
   tab.click("Download the week as CSV")
+
+  // After ten in quick succession, a download waits its turn.
+  expect becomes_true(2s, () => tab.downloads().size > earlier)
   lines = downloaded(tab)
   expect lines[0] == "Date,Islamic date,Service,On duty,Person"
   lines[1..]

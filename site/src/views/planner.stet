@@ -25,8 +25,11 @@ live last_date = @bookings[@bookings.size - 1].date
 
 var date: time.Date? = today()
 
-// While this is blank, the plan is for the guests who are booked.
-var typed_guests = ""
+// What's in the guests' field. While it's blank, the plan is for the guests who are booked.
+var entry = ""
+
+// Each date that has a good entry, with its plan.
+pub var typed = Map<time.Date, Chosen>()
 
 live chosen_day = @bookings.first_where(day => day.date == @date)
 live chosen_guests = if @chosen_day is some(day) { guests_for(day) } else { none }
@@ -48,7 +51,21 @@ fn today() -> time.Date {
 
 fn go_to(chosen: time.Date?) {
   @date = chosen
-  @typed_guests = ""
+  recall_entry()
+}
+
+fn recall_entry() {
+  kept = if @date is some(date) { @typed.get(date) } else { none }
+  @entry = kept.map(it => "{it.guests}") else ""
+}
+
+// A blank or bad entry also drops what was kept, such as the "24" on the way to "241".
+fn keep_entry() {
+  if @chosen is some(chosen) and not @entry.is_blank() {
+    @typed[chosen.day.date] = chosen
+  } else if @date is some(date) {
+    _ = @typed.swap_remove(date)
+  }
 }
 
 // Goes to the next one from today, or else to the last one in the almanac.
@@ -61,11 +78,7 @@ fn go_to_next(occasion: Occasion) {
 }
 
 fn guests_for(day: Day) -> u16? {
-  count = if @typed_guests.is_blank() {
-    day.guest_count()
-  } else {
-    try @typed_guests.trim().to_int()
-  }
+  count = if @entry.is_blank() { day.guest_count() } else { try @entry.trim().to_int() }
 
   if count > logbook.beds { none } else { u16.of(count) }
 }
@@ -105,7 +118,7 @@ view Controls() {
           min="{@first_date}"
           max="{@last_date}"
           value={edit @date}
-          on.input={@typed_guests = ""}
+          on.input={recall_entry()}
         />
       </label>
       <button
@@ -130,7 +143,8 @@ view Controls() {
       <input
         inputmode="numeric"
         placeholder={@chosen_day.map(day => "{day.guest_count()} booked")}
-        value={edit @typed_guests}
+        value={edit @entry}
+        on.input={keep_entry()}
       />
     </label>
     <div class="jumps">

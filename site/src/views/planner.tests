@@ -126,7 +126,7 @@ test "a past date's totals say how much of its own demand came in shift hours" {
   expect met > 75.0
 }
 
-test "it starts at today, and a new date goes back to its own bookings" {
+test "it starts at today, and a new date has its own bookings" {
   set_time_limit(120s)
   tab = open_page()
   expect heading(tab) == "22 Ramadan 1448 Mon 1 Mar 2027" and totals(tab).size == 4

@@ -1,6 +1,6 @@
 // Guests that are typed for several dates, and the rosters that follow from them.
 import random
-import test_tabs { BrowserTab }
+import test_tabs { BrowserTab, css }
 import time
 import ../invented/logbook
 import ../rules/by_the_book { Given, Shown, Wanted }
@@ -102,5 +102,64 @@ test "whatever is typed, in any order, each week is by the book and rested from 
       expect tab.value("Guests that night") == (typed.get(date).map(it => "{it}") else "")
       expect by_the_book.are_rested(book[week].stays, book[week + 1].stays)
     }
+  }
+}
+
+fn guests_planned(tab: BrowserTab) -> Text { tab.texts(css("#staffing dd"))[0] }
+
+fn people_needed(tab: BrowserTab) -> List<Text> { roster_totals(tab).map(it => it.cut(' ').0) }
+
+fn hours(tab: BrowserTab) -> List<Text> {
+  roster_totals(tab).map(it => it.split(',').list()[1].trim())
+}
+
+test "a full weekend comes to the same in either order, and Sunday's guests leave Saturday alone" {
+  set_time_limit(240s)
+  tab = open_page()
+  for dates in [["2027-08-14", "2027-08-15"], ["2027-08-15", "2027-08-14"]] {
+    tab.reload()
+    for date in dates { type_guests(tab, date, "240") }
+    tab.type("Date", "2027-08-15")
+    expect crew(tab, "Marshal", "2027-08-15", "03:40–04:25") == [2, 3, 6, 7]
+    expect crew(tab, "Server", "2027-08-15", "05:10–06:00") == [2, 3, 4, 5, 6]
+    expect tab.texts(css(".duties td")).chunks(9).any(it => it[..2] == ["Marshal 9", "11:35–19:30"])
+    expect people_needed(tab) == ["17", "23", "12"]
+    tab.click("The day before")
+    expect tab.value("Guests that night") == "240" and guests_planned(tab) == "240"
+    expect hours(tab) == ["256 h 5 min", "120 h 25 min", "49 h 5 min"]
+  }
+}
+
+test "clearing, a bad entry and a reload each put the bookings back" {
+  set_time_limit(240s)
+  tab = open_page()
+  type_guests(tab, "2027-08-15", "240")
+  for last in ["", "241"] {
+    type_guests(tab, "2027-08-14", "240")
+    for entry in ["2", "24", last] { tab.type("Guests that night", entry) }
+    tab.click("The day after")
+    expect crew(tab, "Marshal", "2027-08-15", "03:40–04:25") == [2, 3, 7, 9]
+    tab.click("The day before")
+    expect tab.value("Guests that night") == "" and guests_planned(tab) == "107"
+  }
+
+  tab.reload()
+  tab.type("Date", "2027-08-15")
+  expect tab.value("Guests that night") == "" and guests_planned(tab) == "112"
+  expect crew(tab, "Marshal", "2027-08-15", "03:40–04:25") == [2, 3]
+}
+
+test "a Sunday looks back through each earlier Sunday that has typed guests" {
+  set_time_limit(240s)
+  tab = open_page()
+  for (date, last) in [
+    ("2027-02-14", [14, 21]),
+    ("2027-02-07", [13, 14]),
+    ("2027-02-06", [14, 21]),
+  ] {
+    type_guests(tab, date, "240")
+    tab.type("Date", "2027-02-14")
+    expect crew(tab, "Server", "2027-02-14", "03:40–04:55")
+      == [2, 3, 4, 5, 6, 7, 9, 10, last[0], last[1]]
   }
 }

@@ -4,19 +4,20 @@ import time
 import worker
 import ../invented/logbook
 import ../rules/staffing
-import ../rules/week { DayPlan }
+import ../rules/week { DayPlan, Typed }
 import ./planner
 
 var made = Map<time.Date, DayPlan>()
 pub var has_failed = false
 
-pub live chosen = planner.chosen.map(it => DayPlan {
-  day: it.day,
-  shifts: it.plan.shifts,
-  has_other_guests: it.guests != it.day.guest_count(),
-})
+// The planner has already made these. Typing the number that's booked changes no plan.
+pub live typed: Typed = Map.of(
+  planner.typed.values().filter(it => it.guests != it.day.guest_count()),
+  it => (it.day.date, it.plan.shifts),
+)
 
-live needed = @chosen.map(it => week.days_needed(planner.bookings, it)) else []
+pub live date = planner.chosen?.day.date
+live needed = @date.map(it => week.days_needed(planner.bookings, @typed, it)) else []
 live missing = @needed.first_where(day => not @made.has(day.date))
 
 // This is none until they've all been made.

@@ -1,9 +1,10 @@
 // Who takes each place in the chosen date's week.
 import icons { Icon }
+import time
 import ../rules/duties { hours_less_in_ramadan, rest_minutes }
 import ../rules/hotel { Service }
 import ../rules/roster { Person, Place, Settings }
-import ../rules/week { DayPlan, Week }
+import ../rules/week { DayPlan, Typed, Week }
 import ../words
 import ./roster_grid { RosterGrid }
 import ./roster_settings { Advice, SettingsFields }
@@ -30,9 +31,9 @@ pub view WeekRoster() {
 }
 
 view WhenPlanned(settings: Settings) {
-  if week_plans.chosen is some(chosen) {
+  if week_plans.date is some(date) {
     if week_plans.booked is some(booked) {
-      <Roster booked={booked} chosen={chosen} settings={settings}/>
+      <Roster booked={booked} typed={week_plans.typed} date={date} settings={settings}/>
     } else if week_plans.has_failed {
       <p class="alert warning" role="alert">
         "The week's other dates couldn't be planned. Reload the page to try again."
@@ -45,8 +46,8 @@ view WhenPlanned(settings: Settings) {
   }
 }
 
-view Roster(booked: [DayPlan], chosen: DayPlan, settings: Settings) {
-  live week = Week.of(booked, chosen, settings)
+view Roster(booked: [DayPlan], typed: Typed, date: time.Date, settings: Settings) {
+  live week = Week.of(booked, typed, date, settings)
   live first = @week.days[0]
   live last = @week.days[@week.days.size - 1]
 
@@ -64,7 +65,7 @@ view Roster(booked: [DayPlan], chosen: DayPlan, settings: Settings) {
       <Icon name={icons.download}/>"Download the week as CSV"
     </button>
   </div>
-  if chosen.looks_back() {
+  if @first.weekday() == :sunday and typed.has(@first.date) {
     <p class="alert" role="status">
       "The week before was rostered for this Sunday's bookings. With other guests, anyone who is still resting from its Saturday is passed over."
     </p>

@@ -32,7 +32,7 @@ test "the plan doesn't wait for the roster, which is the same on every date of i
   expect people_needed(tab) == ["21 marshals", "30 servers", "11 attendants"]
 }
 
-test "typed guests count for the chosen date alone" {
+test "typed guests count in their own date's week, until they're cleared" {
   set_time_limit(240s)
   tab = open_page()
   tab.type("Guests that night", "0")
@@ -45,6 +45,9 @@ test "typed guests count for the chosen date alone" {
   expect roster_totals(tab).is_empty()
   tab.type("Guests that night", "0")
   tab.click("The day after")
+  expect places(tab).size == 508
+  tab.click("The day before")
+  tab.type("Guests that night", "")
   expect roster_totals(tab) == first_of_march
 }
 
