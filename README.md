@@ -68,7 +68,7 @@ way that the shortest duty does.
   has just its own plan's shifts, with a place for each member of staff. The roster never changes a plan.
 - **Typed guests** stay with their date, in its field, its plan and its week's roster and CSV, until
   they're cleared or the page is reloaded. A bad entry isn't kept, so leaving its date puts the
-  bookings back.
+  bookings back. The roster names its dates that have them.
 - **Each person** works for one service, and is numbered from 1. Number 1 is off on Sundays, 2 on
   Mondays, and so on, with 8 on Sundays again. They take no shift of that date. Nobody is in two
   shifts at once, but one may start as another ends.

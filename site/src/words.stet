@@ -92,7 +92,7 @@ pub fn floors_and_days(chosen: Filter) -> Text {
   "{floors}, on {weekdays} of {seasons}"
 }
 
-fn listed(items: [Text], if_empty: Str) -> Text {
+pub fn listed(items: [Text], if_empty: Str) -> Text {
   last = items.last() else return if_empty
   if items.size == 1 { last } else { "{items[..items.size - 1].join(", ")} and {last}" }
 }

@@ -163,3 +163,44 @@ test "a Sunday looks back through each earlier Sunday that has typed guests" {
       == [2, 3, 4, 5, 6, 7, 9, 10, last[0], last[1]]
   }
 }
+
+fn typed_dates(tab: BrowserTab) -> List<Text> { tab.texts(css(".typed-dates")) }
+
+test "every date of a week shows the same roster, which names the dates with typed guests" {
+  set_time_limit(240s)
+  tab = open_page()
+  for date in ["2027-08-15", "2027-08-14", "2027-08-13"] { type_guests(tab, date, "240") }
+  wait_for_roster(tab)
+  (roster, lines) = (tab.texts(css("#roster")), places(tab))
+  expect typed_dates(tab) == [
+    "This roster uses the typed guests of Fri 13 Aug 2027 (240 guests) and Sat 14 Aug 2027 (240 guests).",
+  ]
+  expect people_needed(tab) == ["19", "22", "11"] and lines.size == 358
+  expect hours(tab) == ["300 h 55 min", "134 h 40 min", "53 h 45 min"]
+
+  // None of these waits for the roster.
+  for day in logbook.booked_days()
+      .filter(it => civil("2027-08-08") <= it.date <= civil("2027-08-14")) {
+    tab.type("Date", "{day.date}")
+    expect tab.texts(css("#roster")) == roster and places(tab) == lines
+    expect guests_planned(tab) == if day.date.day >= 13 { "240" } else { "{day.guest_count()}" }
+  }
+
+  expect tab.has_text(css(".rules"), "The rest between two weeks needs the same settings for both.")
+  expect tab.has_text(css(".rules"), "A reload forgets typed guests")
+}
+
+test "the number that's booked is kept too, but nothing is kept for a date outside the almanac" {
+  set_time_limit(240s)
+  tab = open_page()
+  type_guests(tab, "2029-05-14", "5")
+  go_to_week_of(tab, "2029-05-13")
+  (totals, booked) = (roster_totals(tab), guests_planned(tab))
+  expect tab.value("Guests that night") == "" and typed_dates(tab).is_empty()
+  tab.type("Guests that night", booked)
+  tab.click("Today")
+  go_to_week_of(tab, "2029-05-13")
+  expect tab.value("Guests that night") == booked and roster_totals(tab) == totals
+  expect typed_dates(tab)
+    == ["This roster uses the typed guests of Sun 13 May 2029 ({booked} guests)."]
+}

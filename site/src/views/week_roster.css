@@ -1,4 +1,5 @@
 .card h3 { margin: 0; font: 600 1.5rem/1.2 var(--font-heading) }
+.typed-dates { margin: 0 }
 .columns { --column-width: 15rem; --gap: 1rem 2.5rem }
 .totals { padding-top: 0.6rem; border-top: 4px solid var(--tint) }
 h4 { margin: 0 0 0.3rem; font-size: 0.8rem; letter-spacing: 0.08em; text-transform: uppercase; color: var(--tint) }

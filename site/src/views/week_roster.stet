@@ -2,10 +2,11 @@
 import icons { Icon }
 import time
 import ../rules/duties { hours_less_in_ramadan, rest_minutes }
-import ../rules/hotel { Service }
+import ../rules/hotel { Day, Service }
 import ../rules/roster { Person, Place, Settings }
 import ../rules/week { DayPlan, Typed, Week }
 import ../words
+import ./planner
 import ./roster_grid { RosterGrid }
 import ./roster_settings { Advice, SettingsFields }
 import ./short_shifts { ShortShifts }
@@ -65,6 +66,7 @@ view Roster(booked: [DayPlan], typed: Typed, date: time.Date, settings: Settings
       <Icon name={icons.download}/>"Download the week as CSV"
     </button>
   </div>
+  <TypedDates days={@week.days}/>
   if @first.weekday() == :sunday and typed.has(@first.date) {
     <p class="alert" role="status">
       "The week before was rostered for this Sunday's bookings. With other guests, anyone who is still resting from its Saturday is passed over."
@@ -77,6 +79,16 @@ view Roster(booked: [DayPlan], typed: Typed, date: time.Date, settings: Settings
   </div>
   <RosterGrid week={@week}/>
   <ShortShifts crews={@week.short()}/>
+}
+
+view TypedDates(days: [Day]) {
+  live named = days.filter_map(day => planner.typed.get(day.date)).map(
+    it => "{words.date(it.day.date)} ({Int(it.guests).with_noun("guest", "guests")})"
+  )
+
+  if not @named.is_empty() {
+    <p class="typed-dates">"This roster uses the typed guests of {words.listed(@named, "")}."</p>
+  }
 }
 
 fn line_for(place: Place) -> List<Text> {
@@ -129,6 +141,9 @@ view Rules() {
     </li>
     <li>
       "Nobody takes a Saturday shift that ends under {rest} before their first in the next week."
+    </li>
+    <li>
+      "The rest between two weeks needs the same settings for both. A reload forgets typed guests, which otherwise stay with their date until they're cleared."
     </li>
   </ul>
 }
