@@ -230,6 +230,32 @@ test "standby stops for the rest before the next duty, a day off, and Ramadan's 
   expect row_of(tab, "Server 13")[2] == "18:05–20:05"
 }
 
+fn counts_under(tab: BrowserTab) -> List<Text> {
+  tab.texts(css(".totals dl div"))
+    .filter_map(line => line.strip_prefix("Duties under the shortest ").map(count => "{count}"))
+}
+
+test "a duty that stays under the shortest says by how much, in its cell and in its list" {
+  set_time_limit(240s)
+  tab = open_page()
+  tab.type("Shortest duty", "4")
+  go_to_week_of(tab, "2027-03-05")
+  tab.click("Attendants")
+  expect row_of(tab, "Attendant 7")[6] == "22:40–00:00 Under by 2 h 40 min"
+  expect duties_of(tab, "Attendant 7")
+    .any(it => it.starts_with("Fri 5 Mar, 22:40–00:00 Under by 2 h 40 min 22:40–"))
+  expect row_of(tab, "Attendant 6")[5] == "22:30–00:00 Under by 2 h 30 min"
+  expect counts_under(tab) == ["0", "0", "6"]
+  expect roster_totals(tab)[2].contains(", 240 h 50 min, ")
+
+  go_to_week_of(tab, "2027-05-18")
+  tab.click("Servers")
+  expect row_of(tab, "Server 5")[3] == "13:30–16:50 Under by 0 h 40 min"
+  expect counts_under(tab) == ["2", "12", "0"]
+  tab.type("Shortest duty", "0")
+  expect not tab.has_text(css("#roster"), "Under by") and counts_under(tab).is_empty()
+}
+
 test "the grid fits a desktop, and on a phone scrolls by itself with the names in sight" {
   set_time_limit(240s)
   tab = open_page()
