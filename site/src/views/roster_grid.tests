@@ -256,6 +256,41 @@ test "a duty that stays under the shortest says by how much, in its cell and in 
   expect not tab.has_text(css("#roster"), "Under by") and counts_under(tab).is_empty()
 }
 
+// Returns the mark that a duty's own times call for, and the mark that it has.
+fn marks(duty: Str, shortest: Int) -> (Text?, Text?) {
+  times = duty.split_text("–").list()
+  lacking = 60 * shortest - (minutes_in(times[1]) - minutes_in(times[0])).floor_mod(1440)
+  wanted = if lacking > 0 { some("{lacking / 60} h {lacking % 60}") } else { none }
+  (wanted, duty.cut_text(" Under by ").1.map(rest => "{rest.cut_text(" min").0}"))
+}
+
+test "just the duties whose times come to under the shortest are marked and counted" {
+  set_time_limit(240s)
+  tab = open_page()
+
+  // Between them, these stop standby at a day off, at the rest, and at Ramadan's longest duty.
+  for date in ["2027-03-09", "2027-05-18"] {
+    go_to_week_of(tab, date)
+    for (longest, shortest) in [(4, 4), (5, 4), (8, 3), (12, 1)] {
+      tab.type("Longest duty", "{longest}")
+      tab.type("Shortest duty", "{shortest}")
+      for i, service in ["Marshals", "Servers", "Attendants"] {
+        tab.click(service)
+        by_person = rows(tab)
+          .map(row => (row[0], row.filter(it => it.has(':')).map(it => marks(it, shortest))))
+        cells = by_person.flat_map(it => it.1)
+        expect cells.filter(((wanted, shown)) => wanted != shown) == []
+        expect counts_under(tab).get(i) == "{cells.count(it => it.0 is not none)}"
+
+        // The list of whoever has most marks says the same as their row.
+        (name, own) = by_person.max_by(it => it.1.count(mark => mark.0 is not none))
+          else panic("somebody has a duty")
+        expect duties_of(tab, name).map(it => marks(it.cut(',').1 else "", shortest)) == own
+      }
+    }
+  }
+}
+
 test "the grid fits a desktop, and on a phone scrolls by itself with the names in sight" {
   set_time_limit(240s)
   tab = open_page()
