@@ -78,6 +78,8 @@ way that the shortest duty does.
 - **Standby** follows the last shift of a duty that's shorter than the "Shortest duty", until it has
   lasted that long, or must stop as above. It counts in the duty's times, and in the person's and the
   service's hours. It isn't a shift, has no places, and never changes a plan.
+- **A duty that's still under the shortest** says by how much, in its cell and in its person's list.
+  Unless the shortest duty is 0, each service's totals count them. Neither CSV does.
 - **The hours agree.** A person's are the sum of the duties in their row, and a service's are the sum
   of its rows.
 - **Places are filled** in order of start, and then of end. Each goes to the lowest number to hand who
@@ -109,7 +111,7 @@ way that the shortest duty does.
 | Nobody is in two shifts at once, works on their day off, or exceeds the longest duty | That holds for everyone's shifts in a week, however few are to hand, with two hours less in Ramadan. Nobody has two duties of one date, or is rostered without being to hand. Each person's duties have just their own shifts. | The grid's cells and hours |
 | Each place goes to the lowest number who can take it | When a list of shifts is filled, anyone to hand who could take a shift is left out only if it's full of lower numbers. | That a week is filled this way, with everyone who is to hand, and so has no place unfilled needlessly. That the people needed come from the same week with no limit |
 | Everyone has 12 hours between duties, even from week to week | Within a week, there are 12 hours between a person's duties, standby included. Given who works in the weeks on either side, filling a list of shifts gives nobody one within 12 hours of theirs. | The rest from week to week, as explained below |
-| A short duty is made up by standby, which breaks no other rule | Each duty has just the standby that takes it to the shortest duty, or as near as it may go. Standby never passes the longest duty or runs into the day off. It ends at least 12 hours before the person's next duty, and before any shift that the week expects them to work next Sunday. | The cells, and each person's list |
+| A short duty is made up by standby, which breaks no other rule | Each duty has just the standby that takes it to the shortest duty, or as near as it may go. Standby never passes the longest duty or runs into the day off. It ends at least 12 hours before the person's next duty, and before any shift that the week expects them to work next Sunday. | The cells, each person's list, and the marks and counts of duties that stay under the shortest |
 | The hours agree, and the shortest duty never changes a plan | A week has just its plans' shifts, whatever the settings. | That the hours add up, and that the plan stays the same. So do the people needed, the short shifts and the week's CSV, unless a Sunday's guests are typed |
 
 **The rest from week to week is only tested.** Each week is rostered by itself, so it works out who

@@ -58,6 +58,9 @@ pub fn Duty.end(self) -> Int { @last_shift().end + @standby }
 
 pub fn Duty.minutes(self) -> Int { @end() - @start() }
 
+// Returns how many minutes short of the shortest duty this is, even with its standby, or else 0.
+pub fn Duty.under_by(self, shortest: ShortestDuty) -> Int { max(0, 60 * shortest - @minutes()) }
+
 fn begins_a_duty(shifts: [DatedShift], i: Int) -> Bool {
   i == 0 or shifts[i].start - shifts[i - 1].end >= rest_minutes
 }

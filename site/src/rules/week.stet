@@ -239,6 +239,10 @@ pub fn Week.minutes_on_duty(self, service: Service) -> Int {
   @schedules(service).sum(schedule => schedule.minutes())
 }
 
+pub fn Week.duties_under_shortest(self, service: Service) -> Int {
+  @schedules(service).sum(schedule => schedule.duties.count(it => it.under_by(@settings.shortest_duty) > 0))
+}
+
 pub fn Week.unfilled(self, service: Service) -> Int {
   @crews.filter(crew => crew.shift.service == service).sum(crew => crew.unfilled())
 }

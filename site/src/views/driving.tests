@@ -21,7 +21,7 @@ pub fn go_to_week_of(tab: BrowserTab, date: Str) {
 
 // Returns each service's people needed, hours on duty and unfilled places.
 pub fn roster_totals(tab: BrowserTab) -> List<Text> {
-  tab.texts(css("#roster dd")).chunks(3).map(it => it.join(", "))
+  tab.texts(css("#roster dl div:nth-child(-n + 3) dd")).chunks(3).map(it => it.join(", "))
 }
 
 // Returns the lines of the latest CSV, without its quotes or the mark at its start.

@@ -4,7 +4,7 @@ import time
 import extra/data_table { column }
 import widgets/dialog
 import widgets/tabs
-import ../rules/duties { Duty, day_off }
+import ../rules/duties { Duty, ShortestDuty, day_off }
 import ../rules/hotel { Day, Service }
 import ../rules/week { Schedule, Week }
 import ../words
@@ -13,21 +13,27 @@ import ./tables { one_page }
 // This outlasts the grid, which goes while another week is planned.
 var shown_service = Service.elevator
 
-pub data PersonRow { number: Int, name: Text, hours: Text, cells: List<Text> }
+// `under_by` has the minutes by which each cell's duty is under the shortest.
+pub data PersonRow { number: Int, name: Text, hours: Text, cells: List<Text>, under_by: List<Int> }
 
 pub PersonRow is fields.Fields
 
-fn row_for(schedule: Schedule, days: [Day]) -> PersonRow {
+fn row_for(schedule: Schedule, days: [Day], shortest: ShortestDuty) -> PersonRow {
   PersonRow {
     number: schedule.person.number,
     name: words.person(schedule.person),
     hours: words.hours(schedule.minutes()),
     cells: days.map(day => cell_for(schedule, day)),
+    under_by: days.map(day => duty_on(schedule, day)?.under_by(shortest) else 0),
   }
 }
 
+fn duty_on(schedule: Schedule, day: Day) -> read Duty? {
+  schedule.duties.first_where(it => it.date() == day.date)
+}
+
 fn cell_for(schedule: Schedule, day: Day) -> Text {
-  if schedule.duties.first_where(it => it.date() == day.date) is some(duty) {
+  if duty_on(schedule, day) is some(duty) {
     return words.times_on(day.date, duty.start(), duty.end())
   }
 
@@ -48,7 +54,8 @@ fn columns_for(days: [Day]) -> List<data_table.Column> {
 pub view RosterGrid(week: Week) {
   var chosen_number: Int? = none
   live schedules = week.schedules(@shown_service)
-  live rows = @schedules.map(schedule => row_for(schedule, week.days))
+  live shortest = week.settings.shortest_duty
+  live rows = @schedules.map(schedule => row_for(schedule, week.days, @shortest))
   live columns = columns_for(week.days)
   live table = data_table.table(@rows, row => row.name, @columns, one_page)
 
@@ -75,6 +82,7 @@ pub view RosterGrid(week: Week) {
       view cell(row, field) {
         if field.to_int() is some(i) {
           <Cell text={row.cells.get(i) else ""} service={@shown_service}/>
+          <UnderMark minutes={row.under_by.get(i) else 0}/>
         } else if field == "name" {
           <button class="link" on.click={@chosen_number = row.number}>{row.name}</button>
         } else {
@@ -84,7 +92,7 @@ pub view RosterGrid(week: Week) {
     </data_table.Table>
   </tabs.Panel>
   if @schedules.first_where(it => it.person.number == @chosen_number) is some(schedule) {
-    <Shifts schedule={schedule} on.close={@chosen_number = none}/>
+    <Shifts schedule={schedule} shortest={@shortest} on.close={@chosen_number = none}/>
   }
 }
 
@@ -101,13 +109,19 @@ view Cell(text: Str, service: Service) {
   }
 }
 
+view UnderMark(minutes: Int) {
+  if minutes > 0 {
+    <span class="under danger">" Under by " <span>"{words.hours(minutes)} "</span></span>
+  }
+}
+
 // Names the date too, if it isn't the duty's own.
 fn times_within(duty: Duty, date: time.Date, start: Int, end: Int) -> Text {
   times = words.times_on(date, start, end)
   if date == duty.date() { times } else { "{times} on {words.date_without_year(date)}" }
 }
 
-view Shifts(schedule: Schedule, on.close) {
+view Shifts(schedule: Schedule, shortest: ShortestDuty, on.close) {
   name = words.person(schedule.person)
 
   <dialog.Dialog aria-label="{name}'s shifts" on.close={on.close()}>
@@ -118,6 +132,7 @@ view Shifts(schedule: Schedule, on.close) {
         <li>
           <div>
             "{words.date_without_year(duty.date())}, {words.times_on(duty.date(), duty.start(), duty.end())} "
+            <UnderMark minutes={duty.under_by(shortest)}/>
             <div class="shifts">
               for shift in duty.shifts key shift.start {
                 <span class="duty {shift.service.name}">

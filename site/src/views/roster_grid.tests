@@ -126,7 +126,7 @@ fn minutes_in(text: Str) -> Int {
 
 // Returns each service's hours, having added them up again from the cells of its grid.
 fn hours_that_agree(tab: BrowserTab) -> List<Text> {
-  hours = tab.texts(css("#roster dd")).chunks(3).map(it => it[1])
+  hours = tab.texts(css("#roster dl div:nth-child(2) dd"))
   for i, service in ["Marshals", "Servers", "Attendants"] {
     tab.click(service)
     var total = 0
@@ -199,7 +199,7 @@ test "standby is marked if it runs past midnight, but not if it ends there" {
   tab.type("To hand: servers", "8")
   for shortest in ["0", "4"] {
     tab.type("Shortest duty", shortest)
-    expect tab.texts(css("#roster dd")).chunks(3).map(it => it[2]) == ["1", "4", "0"]
+    expect tab.texts(css("#roster dl div:nth-child(3) dd")) == ["1", "4", "0"]
   }
 
   expect hours_that_agree(tab) == ["34 h 55 min", "24 h 0 min", "20 h 0 min"]
@@ -219,15 +219,15 @@ test "standby stops for the rest before the next duty, a day off, and Ramadan's 
   go_to_week_of(tab, "2027-05-18")
   tab.click("Servers")
   fifth = row_of(tab, "Server 5")
-  expect fifth[3] == "13:30–16:50" and fifth[4].starts_with("04:50–")
-  expect row_of(tab, "Server 6")[7] == "13:25–16:45"
-  expect row_of(tab, "Server 9")[1..3] == ["20:55–00:00", "Off"]
+  expect fifth[3] == "13:30–16:50 Under by 0 h 40 min" and fifth[4].starts_with("04:50–")
+  expect row_of(tab, "Server 6")[7] == "13:25–16:45 Under by 0 h 40 min"
+  expect row_of(tab, "Server 9")[1..3] == ["20:55–00:00 Under by 0 h 55 min", "Off"]
   go_to_week_of(tab, "2027-05-23")
   expect row_of(tab, "Server 6")[1].starts_with("04:45–")
 
   go_to_week_of(tab, "2027-03-01")
   tab.type("Longest duty", "4")
-  expect row_of(tab, "Server 13")[2] == "18:05–20:05"
+  expect row_of(tab, "Server 13")[2] == "18:05–20:05 Under by 2 h 0 min"
 }
 
 fn counts_under(tab: BrowserTab) -> List<Text> {
@@ -303,4 +303,22 @@ test "the grid fits a desktop, and on a phone scrolls by itself with the names i
   tab.scroll_by(css(".duties"), 2000.0, 0.0)
   hours = tab.bounding_boxes(css(".duties .hours"))[0]
   expect tab.bounding_box("Marshal 1").x.is_near(name, 1.0) and hours.x + hours.width < 320.0
+}
+
+test "the marks fit a desktop, and can be read on a phone" {
+  set_time_limit(240s)
+  tab = open_page()
+  for label in ["Longest duty", "Shortest duty"] { tab.type(label, "4") }
+  wait_for_roster(tab)
+  tab.resize(1280, 800)
+  expect not tab.overflows_horizontally(css(".duties"))
+  tab.resize(320, 800)
+  expect not tab.overflows_horizontally(css("html"))
+
+  // There's room for a whole mark beside the names, which stay in sight.
+  (grid, name) = (tab.bounding_box(css(".duties")), tab.bounding_boxes(css(".duties td"))[0])
+  marks_shown = tab.bounding_boxes(css(".duties .under"))
+  expect marks_shown.size > 7 and marks_shown.all(it => 0.0 < it.width < grid.width - name.width)
+  tab.click("Marshal 1")
+  expect tab.has_text(css("dialog"), "Under by") and not tab.overflows_horizontally(css("dialog"))
 }

@@ -204,3 +204,15 @@ test "the number that's booked is kept too, but nothing is kept for a date outsi
   expect typed_dates(tab)
     == ["This roster uses the typed guests of Sun 13 May 2029 ({booked} guests)."]
 }
+
+test "someone whose standby Ramadan cuts short on a full Saturday has rested by Sunday" {
+  set_time_limit(240s)
+  tab = open_page()
+  for label in ["Longest duty", "Shortest duty"] { tab.type(label, "4") }
+  for date in ["2027-02-27", "2027-02-28"] { type_guests(tab, date, "240") }
+  expect crew(tab, "Marshal", "2027-02-28", "05:35–06:20") == [12, 13, 16, 17]
+  go_to_week_of(tab, "2027-02-27")
+  expect tab.texts(css(".duties td"))
+    .chunks(9)
+    .any(it => it[0] == "Marshal 17" and it[7] == "15:05–17:05 Under by 2 h 0 min")
+}

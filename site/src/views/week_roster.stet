@@ -106,6 +106,7 @@ fn line_for(place: Place) -> List<Text> {
 view Totals(week: Week, service: Service) {
   live needed = week.people_needed(service)
   live unfilled = week.unfilled(service)
+  live under = week.duties_under_shortest(service)
 
   <div class="totals {service.name}">
     <h4>{service.label}</h4>
@@ -116,6 +117,12 @@ view Totals(week: Week, service: Service) {
       </div>
       <div><dt>"Hours on duty"</dt><dd>{words.hours(week.minutes_on_duty(service))}</dd></div>
       <div><dt>"Unfilled places"</dt><dd class.danger={@unfilled > 0}>"{@unfilled}"</dd></div>
+      if week.settings.shortest_duty > 0 {
+        <div>
+          <dt>"Duties under the shortest"</dt>
+          <dd class.danger={@under > 0}>"{@under}"</dd>
+        </div>
+      }
     </dl>
   </div>
 }
