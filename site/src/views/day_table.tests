@@ -1,4 +1,4 @@
-import test_tabs { css }
+import test_tabs { BrowserTab, css }
 import ../invented/logbook
 import ./by_hand
 import ./driving { brush_nine_to_ten, brush_title, open_page }
@@ -80,4 +80,26 @@ test "each row that's shown is found by the dates that it shows" {
       expect tab.texts(css("#days tbody tr")).has(row)
     }
   }
+}
+
+// Returns the civil dates on the first page, and how many days are listed in all.
+fn search(tab: BrowserTab, text: Str) -> (List<Text>, Int) {
+  tab.type(css("#days input"), text)
+  dates = tab.texts(css("#days tbody td:nth-child(2)"))
+  total = tab.texts(css("#days"))[0].cut_text(" of ").1?.cut(' ').0.replace(",", "").to_int()
+  (dates, total else dates.size)
+}
+
+test "a search for a date lists just that date" {
+  set_time_limit(120s)
+  tab = open_page()
+  for text in ["1 Ramadan 1446", "1 mar 2025", "Sat 1 Mar 2025", "2025-03-01"] {
+    expect search(tab, text) == (["Sat 1 Mar 2025"], 1)
+  }
+
+  expect search(tab, "9 Dhul Hijjah").1 == 3
+  expect search(tab, "12 Rabi I 1446") == (["Sun 15 Sep 2024"], 1)
+  expect search(tab, "Rabi I 1446").1 == 30 and search(tab, "Fri Ramadan").1 == 12
+  tab.click("Friday")
+  expect search(tab, "1 Ramadan 1446") == ([], 0) and tab.has_text(css("#days"), "No results")
 }
