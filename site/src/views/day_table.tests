@@ -1,5 +1,8 @@
+import random
 import test_tabs { BrowserTab, css }
 import ../invented/logbook
+import ../rules/hotel { Day }
+import ../words
 import ./by_hand
 import ./driving { brush_nine_to_ten, brush_title, open_page }
 
@@ -102,4 +105,51 @@ test "a search for a date lists just that date" {
   expect search(tab, "Rabi I 1446").1 == 30 and search(tab, "Fri Ramadan").1 == 12
   tab.click("Friday")
   expect search(tab, "1 Ramadan 1446") == ([], 0) and tab.has_text(css("#days"), "No results")
+}
+
+// Returns each way to name the day or its month, cut from the dates as the table writes them.
+fn names_of(day: Day) -> List<Text> {
+  civil = words.date(day.date)
+  var names: List<Text> = [civil]
+  for whole in [words.islamic_date(day.islamic), civil[4..]] {
+    parts = whole.words().list()
+    names.extend([whole, parts[1..].join(" "), parts[..parts.size - 1].join(" ")])
+  }
+
+  names
+}
+
+test "every way to name a date, in every month of either calendar, lists just its days" {
+  set_time_limit(240s)
+  days = logbook.recorded_days()
+  var named = Map<Text, List<Text>>(), rng = random.new(1)
+  for day in days {
+    for name in names_of(day) { named.get_or_insert(name, []).push(words.date(day.date)) }
+  }
+
+  // No month is under 28 days long, so these steps miss none.
+  tab = open_page()
+  for at in 0..400 by 25 {
+    for name in names_of(days[at + rng.below(4)]) {
+      wanted = named.get(name) else panic("it names that day")
+      (dates, total) = search(tab, [name, name.upper_ascii(), name.lower_ascii()][rng.below(3)])
+      expect (name, total) == (name, wanted.size) and dates.all(date => wanted.has(date))
+    }
+  }
+}
+
+test "other searches find each word in any part of a row" {
+  set_time_limit(120s)
+  rows = logbook.recorded_days()
+    .map(day => "{words.islamic_date(day.islamic)} {words.date(day.date)} {day.date}")
+  tab = open_page()
+  others: List<Text> = [
+    "Rabi I", "Mar", "1446 Ramadan", "1 Ram 1446", "46 Ramadan", "Ramadan 144", "Ramadan 2025",
+    "1 Mar 1446", "Sat 1 Mar", "Sat Mar 2025", "Sat 1 Ramadan 1446", "1 1 Mar",
+  ]
+  for text in others {
+    wanted =
+      rows.count(row => text.words().all(word => row.lower_ascii().contains(word.lower_ascii())))
+    expect wanted > 0 and (text, search(tab, text).1) == (text, wanted)
+  }
 }
