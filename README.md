@@ -59,6 +59,10 @@ way that the shortest duty does.
 - **A Friday at Mina borrows ordinary Fridays' hours.** Only three are recorded, which is too few to
   show their peaks. So such a date's peaks are found in those and the ordinary Fridays together, and
   are scaled to the demand on the Fridays at Mina. The page says how few days set the size.
+- **A search for a date lists just that date's days,** of those in the table. That's a month as the
+  table writes it, in either calendar, with its day before it, its four-digit year after it, or both. A
+  whole civil date may begin with its weekday, and capitals don't matter. Any other search finds each
+  of its words in any part of a row's dates.
 - **The hourly capacities** are the made-up figures in `rules/hotel.stet`, and the page states them
   under the shifts.
 
@@ -158,6 +162,8 @@ chosen together, about one peak in 4,000 is on the wrong clock.
   filters. A past date shows how much of its demand came in shift hours, however few were on duty.
 - A crest is an average over the days it was found on, so one day's busiest quarter may bring more.
 - A phone leaves out the shifts' "Expect", and scrolls their timeline sideways.
+- A search that mixes the calendars, such as "Ramadan 2025", isn't a date, so it goes by its words. A
+  date that never was, such as "30 Ramadan 1446" or "Fri 1 Mar 2025", lists nothing.
 - "Today" is Mecca's date.
 - A new week's roster comes a second or so after its plan, since its other dates are planned in the
   background. Stepping within the week doesn't wait.

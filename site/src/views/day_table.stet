@@ -4,6 +4,7 @@ import time
 import extra/data_table { Query, column }
 import ../brush
 import ../explore
+import ../rules/date_search { DateSearch }
 import ../rules/hotel { Day }
 import ../rules/rates
 import ../rules/timetable { minutes_per_day }
@@ -17,6 +18,7 @@ pub data DayRow {
   guests: Int,
   records: Int,
   rate: F64,
+  found_by: Text = "",
 }
 
 pub DayRow is fields.Fields
@@ -42,12 +44,23 @@ fn row_for(day: Day) -> DayRow? {
   }
 }
 
+// The table looks for each word of a search in any part of a row, so a date has to pick its own
+// rows. They're given its words, since the table wouldn't find the "09" of "09 Safar" in them.
+fn rows_of(date: DateSearch, search: Str) -> List<DayRow> {
+  brush.settled_days
+    .filter(day => date.finds(day))
+    .filter_map(day => row_for(day))
+    .map(row => DayRow { ..row, found_by: search })
+}
+
 pub view DayTable() {
   var query = Query { page_size: 10 }
-  live rows = brush.settled_days.filter_map(day => row_for(day))
+  live all_rows = brush.settled_days.filter_map(day => row_for(day))
+  live rows =
+    DateSearch.read(@query.search).map(date => rows_of(date, @query.search)) else @all_rows
   live columns = [
     column("islamic", "Islamic date", sortable: false),
-    column("date", "Civil date", also_shows: ["date_text"]),
+    column("date", "Civil date", also_shows: ["date_text", "found_by"]),
     column("clock", "Brush by the clock", searchable: false),
     column("guests", "Guests", cell_class: "wide-only", searchable: false),
     column("records", "Records", cell_class: "wide-only", searchable: false),

@@ -100,7 +100,7 @@ test "a search for a date lists just that date" {
     expect search(tab, text) == (["Sat 1 Mar 2025"], 1)
   }
 
-  expect search(tab, "9 Dhul Hijjah").1 == 3
+  expect search(tab, "9 Dhul Hijjah").1 == 3 and search(tab, "09 Dhul Hijjah").1 == 3
   expect search(tab, "12 Rabi I 1446") == (["Sun 15 Sep 2024"], 1)
   expect search(tab, "Rabi I 1446").1 == 30 and search(tab, "Fri Ramadan").1 == 12
   tab.click("Friday")
