@@ -21,13 +21,14 @@ test "each service's scores come from its own records" {
   }
 }
 
+const by_the_hour = "By its busiest hour, since three hours were too close to call."
+
 fn card(tab: BrowserTab, service: Str) -> List<Text> {
   tab.texts(css(".card.{service} :is(.verdict, .score b, .window)"))
 }
 
 test "where three hours are too close, a card shows the busiest hour if that decides it" {
   set_time_limit(120s)
-  by_the_hour = "By its busiest hour, since three hours were too close to call."
   tab = open_page()
   tab.click("Ramadan")
   expect card(tab, "dining") == ["Follows the prayers", "74%", "83%", by_the_hour]
@@ -38,6 +39,17 @@ test "where three hours are too close, a card shows the busiest hour if that dec
   // Here laundry's busiest hour holds 1,402 records by the clock, and 1,401 by the prayers.
   for bar in ["Ramadan", "Quiet months"] { tab.click(bar) }
   expect card(tab, "laundry") == ["Too close to call", "87%", "86%"]
+}
+
+test "the busiest hour doesn't name a clock that none of the card's peaks is on" {
+  set_time_limit(120s)
+  tab = open_page()
+  for bar in ["Floor 8", "Ramadan", "Shawwal", "Tuesday", "Saturday"] { tab.click(bar) }
+  expect card(tab, "laundry") == ["Too close to call", "76%", "75%"]
+  expect tab.count(css(".laundry .peaks button")) == 4 and tab.count(css(".laundry .won")) == 0
+  expect card(tab, "dining") == ["Follows the prayers", "48%", "53%", by_the_hour]
+  for bar in ["Floor 8", "Floor 5", "Monday"] { tab.click(bar) }
+  expect card(tab, "laundry")[0] == "Too close to call"
 }
 
 test "picking a peak shows it on the chart, by its own clock" {
