@@ -3,7 +3,7 @@
 // may fit in three hours by either clock, and then its busiest hour can still tell them apart.
 import ./hotel { Day }
 import ./profile
-import ./spans { slot_minutes }
+import ./spans { Span, slot_minutes }
 import ./timetable { Alignment, clock_time }
 
 // How many of the fullest slots a score adds up.
@@ -19,7 +19,8 @@ pub type Verdict = prayers | clock | too_close | too_few
 
 pub data Contest { total: Int, by_clock: Int, by_prayer: Int, window: Window = :three_hours }
 
-pub fn Contest.of(days: [Day]) -> Contest {
+// `peaks` are those that are listed beside the verdict.
+pub fn Contest.of(days: [Day], peaks: [Span]) -> Contest {
   spec wide = over(:three_hours, days)
   spec close = over(:hour, days)
 
@@ -29,6 +30,13 @@ pub fn Contest.of(days: [Day]) -> Contest {
 
   // Looking closer never overturns a verdict, or gives one on too few records.
   claim wide.verdict() == :too_close or result.verdict() == wide.verdict()
+
+  // The hour's scores never stand above peaks that are all on the clock that lost, or above none.
+  claim if result.window == :hour {
+    any peak in peaks {
+      (peak.anchor == :midnight) == (result.by_clock > result.by_prayer)
+    }
+  }
 
   three_hours = over(:three_hours, days)
   if three_hours.verdict() != :too_close { return three_hours }

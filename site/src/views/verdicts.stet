@@ -48,8 +48,8 @@ pub view Verdicts() {
 }
 
 view Card(service: Service) {
-  live scores = Contest.of(explore.days_by_service[Int(service)])
   live spans = peaks_in_order(explore.days_by_service[Int(service)], service)
+  live scores = Contest.of(explore.days_by_service[Int(service)], @spans)
 
   <article class="card {service.name}">
     <h3>{service.label}</h3>
