@@ -50,7 +50,9 @@ way that the shortest duty does.
   its guests. A column that counts under a quarter of the shown guests is hatched, has no curve, and
   sets neither the scale nor a "peaks at" figure. Its records still count everywhere else.
 - **Where three hours are too close to call, the busiest hour is compared.** If that has a clear
-  lead, the card shows the hour's shares and says so. Otherwise it keeps those of the three hours.
+  lead, for a clock that one of the card's peaks is on, the card shows the hour's shares and says so.
+  Otherwise it's "Too close to call", with the three hours' shares. A narrow filter can still name a
+  clock by chance.
 - **A day ends at midnight.** A record at 00:30 uses the new day's timetable, its Islamic date, and
   the guests of the night that begins on that day. So "27 Ramadan" is a civil day, although the
   Islamic date begins at the sunset before.
@@ -106,7 +108,7 @@ way that the shortest duty does.
 | Seasons are compared by the supplied Islamic dates | Each Islamic year is listed once, every date of it has its place, and two dates share a place only if they have the same month and day. The season filter goes by the supplied month. | Which season a month is in, and which weekday a date is |
 | Rates allow for the guests staying that night | A filter keeps just the chosen days, and their records of the chosen services and floors. The guests are that night's, on the chosen floors. Under one filter, a rate's records and guests come from the same days. A brush never changes the guests. Outside the curve, there's no rate exactly when there are no guests. | The division, and that each part of the page passes the right filter and brush |
 | Each rate on the curve takes its records and its guests from the same days and minutes | A column counts each day's guests once for each of that day's minutes whose records it would hold. In clock time that's all five. It has no rate exactly when that comes to under a quarter of the shown guests, or to nobody. | The division, that the curve passes the same days and alignment for both, and that a thin column has no curve and sets no scale or peak |
-| A demand's clock is the one that gathers it more closely | Given the two scores, a clock is named exactly when there are at least 200 records and its lead is clear, as defined below. Neither clock is favored. The hour's scores are given exactly when three hours are too close and the hour names a clock. | The scores, over three hours and over one |
+| A demand's clock is the one that gathers it more closely | Given the two scores, a clock is named exactly when there are at least 200 records and its lead is clear, as defined below. Neither clock is favored. The hour's scores are given exactly when three hours are too close and the hour names a clock that one of the given peaks is on. | The scores, over three hours and over one, and that a card gives its own peaks |
 | No rush is missed | What the peaks leave has no quarter of an hour, by either clock, that's busy enough to be another. Each peak has some records, and none is counted in two. The search ends. | Which clock a peak is given to, where its edges are, and that there are no stray peaks |
 | Shifts fit the chosen date's own timetable | Each shift starts 10 to 14 minutes before its peak, and ends under 5 minutes after it. | The totals, the timeline and the CSV |
 | Every shift's staff can keep up with the busiest quarter of an hour that it expects | A peak's crest is the fullest three slots in a row of its own records, on its own clock. A shift has the fewest staff who can see to its crest in 15 minutes and to all that it expects within the peak, and at least one. A crest is an average, so a real day often brings more. | The table's column |

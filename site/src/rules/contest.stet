@@ -24,8 +24,12 @@ pub fn Contest.of(days: [Day], peaks: [Span]) -> Contest {
   spec wide = over(:three_hours, days)
   spec close = over(:hour, days)
 
-  // The hour is given exactly when three hours are too close and it names a clock.
-  spec is_settled_by_hour = wide.verdict() == :too_close and close.verdict() is :prayers | :clock
+  // The hour is given exactly when three hours are too close, and it names a clock that has a peak.
+  spec has_a_peak = any peak in peaks {
+    close.verdict() == if peak.anchor == :midnight { :clock } else { :prayers }
+  }
+
+  spec is_settled_by_hour = wide.verdict() == :too_close and has_a_peak
   claim result == if is_settled_by_hour { close } else { wide }
 
   // Looking closer never overturns a verdict, or gives one on too few records.
@@ -41,7 +45,11 @@ pub fn Contest.of(days: [Day], peaks: [Span]) -> Contest {
   three_hours = over(:three_hours, days)
   if three_hours.verdict() != :too_close { return three_hours }
   hour = over(:hour, days)
-  if hour.verdict() == :too_close { three_hours } else { hour }
+  if peaks.any(peak => clock_of(peak) == hour.verdict()) { hour } else { three_hours }
+}
+
+fn clock_of(peak: Span) -> Verdict {
+  if peak.anchor == :midnight { :clock } else { :prayers }
 }
 
 fn over(window: Window, days: [Day]) -> Contest {

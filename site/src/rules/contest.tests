@@ -37,6 +37,17 @@ test "a rush that fits in three hours by either clock is settled by its busiest 
   expect at_five.verdict() == :clock
 }
 
+test "the busiest hour names a clock only if a peak is on it" {
+  after_fajr = [winter_day(short_rush(at(5, 40))), summer_day(short_rush(at(4, 10)))]
+  at_five = [winter_day(short_rush(at(5, 0))), summer_day(short_rush(at(5, 0)))]
+  three_hours = Contest { total: 360, by_clock: 360, by_prayer: 360, window: :three_hours }
+  expect Contest.of(after_fajr, [on_a_prayer]).verdict() == :prayers
+  expect Contest.of(at_five, [on_the_clock]).verdict() == :clock
+  expect Contest.of(after_fajr, [on_the_clock]) == three_hours
+  expect Contest.of(at_five, [on_a_prayer]) == three_hours
+  expect Contest.of(at_five, []) == three_hours
+}
+
 test "the busiest hour doesn't settle a few records" {
   few = Contest.of(
     [winter_day(short_rush(at(5, 40))[..99]), summer_day(short_rush(at(4, 10))[..99])],
