@@ -1,6 +1,6 @@
 import test_tabs { BrowserTab, css, role, wait }
 import ../invented/logbook
-import ../rules/examples { civil }
+import ../rules/examples { at, civil }
 import ../rules/staffing
 import ./by_hand
 import ./driving { downloaded, open_page }
@@ -76,6 +76,33 @@ test "the table and the CSV give each shift's busiest 15 minutes, and the staff 
   // A phone leaves out "Expect", but not what the staff are sized for.
   tab.resize(390, 800)
   expect tab.is_visible("36 tables") and not tab.is_visible("47 tables")
+}
+
+test "a real day can bring more than a shift's staff can see to, and the note says so" {
+  set_time_limit(120s)
+  days = logbook.recorded_days().filter(it => it.date == civil("2026-03-18"))
+  busiest = List
+      .filled_by(
+        26,
+        i => by_hand.count(
+          days,
+          (_, it) => it.service == :elevator and 0 <= Int(it.minute) - at(18, 30) - i < 15,
+        ),
+      )
+      .max()
+    else 0
+
+  // Three marshals can see to 15 calls in a quarter of an hour.
+  tab = open_page()
+  tab.type("Date", "2026-03-18")
+  expect shifts(tab)
+    .any(it => it.starts_with("18:30–19:10 Elevators") and it.ends_with(" 3 marshals"))
+  expect busiest > 30
+  expect tab.has_text(
+    css("#staffing"),
+    `"Busiest 15 min" is an average over such days, and a real day often brings more.`,
+  )
+  expect not tab.has_text(css("#staffing"), "keep up")
 }
 
 test "for one guest, each shift has one person" {
