@@ -44,7 +44,8 @@ way that the shortest duty does.
 - **A shift is staffed for its peak's crest.** That's the three five-minute slots in a row, on the
   peak's own clock, that hold most of its own records on the days it was found on, or all of a
   shorter peak. It's scaled to the date's guests as "Expect" is, rounding up. A shift has the fewest
-  staff who can see to that many in 15 minutes, and to all that it expects within the peak.
+  staff who can see to that many in 15 minutes, and to all that it expects within the peak. There's
+  no margin. A crest is an average, so a real day often brings more, and the note under the shifts says so.
 - **A column of the curve counts just the guests of the days that have its minutes,** by any
   alignment, and in a brush's lit curve too. A day with two of the five minutes counts two fifths of
   its guests. A column that counts under a quarter of the shown guests is hatched, has no curve, and
@@ -162,7 +163,7 @@ chosen together, about one peak in 4,000 is on the wrong clock.
 - A date is planned from the other recorded days of its kind: ordinary days, Ramadan's first twenty,
   its last ten, or the days at Mina. Fridays are kept apart. The plan ignores the brush and the
   filters. A past date shows how much of its demand came in shift hours, however few were on duty.
-- A crest is an average over the days it was found on, so one day's busiest quarter may bring more.
+- About 29% of the recorded dates' shifts met a quarter of an hour that their staff couldn't see to.
 - A phone leaves out the shifts' "Expect", and scrolls their timeline sideways.
 - A search that mixes the calendars, such as "Ramadan 2025", isn't a date, so it goes by its words. A
   date that never was, such as "30 Ramadan 1446" or "Fri 1 Mar 2025", lists nothing.

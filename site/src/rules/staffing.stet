@@ -145,7 +145,7 @@ pub fn plan(history: [Day], day: Day, guests: u16) -> Plan {
     }
   }
 
-  // Nobody queues at a crest: in a quarter of an hour, the staff can see to all that it brings.
+  // In a quarter of an hour, the staff can see to all that an average crest brings.
   claim every shift in result.shifts {
     shift.staff * shift.service.hourly_capacity >= 4 * shift.busiest
   }

@@ -61,7 +61,7 @@ test "the table and the CSV give each shift's busiest 15 minutes, and the staff 
   expect totals(tab) == ["236", "70.8", "20", "25"] and shifts(tab).size == 17
   expect tab.texts(css("#staffing th"))
     == ["On duty", "Service", "For the peak at", "Expect", "Busiest 15 min", "Staff"]
-  expect tab.has_text(css("#staffing"), "sized to keep up with its busiest 15 minutes")
+  expect tab.has_text(css("#staffing"), "sized for its busiest 15 minutes")
   tab.click("Download as CSV")
   lines = downloaded(tab)
   expect lines[0] == "On duty,Service,For the peak at,Expect,Busiest 15 min,Staff"

@@ -75,8 +75,9 @@ pub view ShiftTable(shifts: [Shift], date: time.Date) {
   </data_table.Table>
   <div class="row">
     <p class="muted">
-      "These are the staff for the peaks, on top of the usual cover. Each shift is sized to keep up with its busiest 15 minutes, "
-      "and starts at least {lead_minutes} minutes early. In an hour, "
+      "These are the staff for the peaks of days like this one, on top of the usual cover. Each shift is sized for its busiest 15 minutes, "
+      "with no margin, and starts at least {lead_minutes} minutes early. "
+      "\"Busiest 15 min\" is an average over such days, and a real day often brings more. In an hour, "
       {Service.all.map(it => "one {it.worker} sees to {it.hourly_capacity} {it.unit}s").join(", ")}
       "."
     </p>
