@@ -21,24 +21,6 @@ It's written in Stet, whose pages are experimental. It has only been tried in Ch
     stet prove --thorough
     stet test --thorough --scripts     # needs Chromium
 
-## Open questions
-
-Standby can clash with three rules that must always hold: nobody exceeds the longest duty or works on
-their day off, and everyone has 12 hours between duties. For now those win, on just the inputs where
-they clash.
-
-**May a duty stay shorter than the shortest duty?** Its standby stops at the longest duty, so with both
-set to 4, a duty in Ramadan lasts 2 hours. It also stops 12 hours before the person's next duty, even
-one in the next week. With a shortest duty of 4, Server 5's 18 May 2027 is 13:30–16:50, since he starts
-again at 04:50. And it stops at the midnight that begins their day off, so Server 9's Sunday that week is
-20:55–00:00. The other way would be to give such places to other people.
-
-**May Saturday's standby change who works a Sunday whose guests are typed?** The week before stops its
-standby just for those who start that Sunday by its bookings. With a shortest duty of 4, Server 6 stays
-until 17:25 on 29 May 2027, and 240 guests on the 30th would call him in at 04:45. He's still resting,
-so he's passed over. That can change the week's people needed, short shifts and CSV, and it's the only
-way that the shortest duty does.
-
 ## Rules that the owner has settled
 
 - **A shift is staffed for its peak's crest.** That's the three five-minute slots in a row, on the
@@ -83,8 +65,11 @@ way that the shortest duty does.
   from its first start to its last end, and has its first shift's date. Nobody has two of one date.
   It lasts at most the "Longest duty", or two hours less if its date is in Ramadan.
 - **Standby** follows the last shift of a duty that's shorter than the "Shortest duty", until it has
-  lasted that long, or must stop as above. It counts in the duty's times, and in the person's and the
-  service's hours. It isn't a shift, has no places, and never changes a plan.
+  lasted that long. It counts in the duty's times, and in the person's and the service's hours. It
+  isn't a shift, has no places, and never changes a plan.
+- **A duty stays short where its standby meets another rule.** Standby stops at the longest duty, 12
+  hours before the person's next duty, even one in the next week, and at the midnight that begins
+  their day off. So with both settings at 4, a duty in Ramadan lasts 2 hours.
 - **A duty that's still under the shortest** says by how much, in its cell and in its person's list.
   Unless the shortest duty is 0, each service's totals count them. Neither CSV does.
 - **The hours agree.** A person's are the sum of the duties in their row, and a service's are the sum
@@ -96,6 +81,11 @@ way that the shortest duty does.
 - **A Sunday whose guests are typed** passes over anyone who is still resting by the week before's
   roster, just as the page would now show it. That week knows only the Sunday's bookings. The page
   says so.
+- **Saturday's standby may change who works a Sunday with typed guests,** since the rest begins when
+  the standby ends. That's the only way that the shortest duty changes a week's places, people needed,
+  short shifts or CSV.
+- **Everyone has 12 hours between duties, even from week to week,** in the rosters that the page would
+  now show, whichever dates have typed guests. That needs the same settings for both weeks.
 - **"To hand"** is a service's highest number, from 0 to 99, and starts blank, for no limit. **"Longest
   duty"** is 4 to 12 whole hours, and starts at 8. **"Shortest duty"** is 0 to 4 whole hours, and
   starts at 0. A bad entry gets advice in place of the roster. The last good settings survive a reload.
@@ -171,7 +161,8 @@ chosen together, about one peak in 4,000 is on the wrong clock.
 - A new week's roster comes a second or so after its plan, since its other dates are planned in the
   background. Stepping within the week doesn't wait.
 - A day off goes by a shift's date, but by the clock for standby. Hours on duty include the gaps between a duty's shifts.
-- The rest from week to week holds between rosters with the same settings.
+- Typing guests can change the rosters of later weeks, for as long as each has a Sunday with typed
+  guests. A CSV that was downloaded before then is out of date.
 - A phone scrolls the roster's grid sideways, with the names and the dates kept in sight.
 - Only the roster's settings are saved, each as it's typed, and every tab shares them. Typing "100"
   doesn't save the "10" on the way. A reload forgets the brush, the filters, the date and any
