@@ -107,14 +107,14 @@ It's written in Stet, whose pages are experimental. It has only been tried in Ch
 | Every place in the week goes to one person, or is unfilled | A week has each shift of its dates' plans once, in order, with each plan for typed guests in place of its booked one. No shift has the same person twice, or more people than places. The list of places has one for each member of staff. | That the page gives it each date's plan, the totals, the short shifts, and the CSV's order and words |
 | Nobody is in two shifts at once, works on their day off, or exceeds the longest duty | That holds for everyone's shifts in a week, however few are to hand, with two hours less in Ramadan. Nobody has two duties of one date, or is rostered without being to hand. Each person's duties have just their own shifts. | The grid's cells and hours |
 | Each place goes to the lowest number who can take it | When a list of shifts is filled, anyone to hand who could take a shift is left out only if it's full of lower numbers. | That a week is filled this way, with everyone who is to hand, and so has no place unfilled needlessly. That the people needed come from the same week with no limit |
-| Everyone has 12 hours between duties, even from week to week | Within a week, there are 12 hours between a person's duties, standby included. Given who works in the weeks on either side, filling a list of shifts gives nobody one within 12 hours of theirs. | The rest from week to week, as explained below |
+| Everyone has 12 hours between duties, even from week to week | Within a week, there are 12 hours between a person's duties, standby included. Given who works in the weeks on either side, filling a list of shifts gives nobody one within 12 hours of theirs. A week whose Sunday has typed guests gives nobody a shift within 12 hours of the end of their duties in the week before's roster, standby included, whichever other dates have typed guests. | The rest before a Sunday with its booked guests, and the page's part, as explained below |
 | A short duty is made up by standby, which breaks no other rule | Each duty has just the standby that takes it to the shortest duty, or as near as it may go. Standby never passes the longest duty or runs into the day off. It ends at least 12 hours before the person's next duty, and before any shift that the week expects them to work next Sunday. | The cells, each person's list, and the marks and counts of duties that stay under the shortest |
 | The hours agree, and the shortest duty never changes a plan | A week has just its plans' shifts, whatever the settings. | That the hours add up, and that the plan stays the same. So do the people needed, the short shifts and the week's CSV, unless a Sunday's guests are typed |
 
-**The rest from week to week is only tested.** Each week is rostered by itself, so it works out who
-will start the next Sunday. A Sunday whose guests are typed also works out who ended the week before,
-standby included. It isn't proved that these match those weeks' own rosters. They may not if the two
-weeks have different settings.
+**The rest before a Sunday with its booked guests is only tested.** The week before works out who will
+start that Sunday, and it isn't proved that this matches the Sunday's own roster. The proof for typed
+guests gives both weeks the same plans and settings. That the page keeps each date's guests, and gives a
+week the plans of all the weeks that it looks back through, is only tested.
 
 The proofs stop at `rules/`, and are about calls that return. That a timetable's prayers are in order
 and that a span isn't empty are checked at run time, as are the indexes and sums that the compiler
@@ -126,7 +126,8 @@ all four filters and a brush on at once, and `views/curve.tests` for every colum
 
 The roster is compared with a slow one in `rules/by_the_book.tests`, which fills a place at a time
 and looks at the whole of the next week. It adds standby a minute at a time. That's done on generated
-weeks, and on the end of Ramadan 1448.
+weeks, with and without typed guests, and on the end of Ramadan 1448. `views/typed_guests.tests` compares
+it with three weeks on the page, while guests are typed, changed and cleared.
 
 Other tests check that each habit which was planted in the invented records gets one shift, on its
 own clock, and that there's no other shift. They try a Friday and another day of each kind, and every
@@ -173,7 +174,8 @@ chosen together, about one peak in 4,000 is on the wrong clock.
 In site/src, `rules/` has the calculations and their claims, with no vars or views, and
 `rules/proofs/` has lemmas. `invented/` makes the hotel, and the rules don't import it.
 `explore.stet` and `brush.stet` hold the shared state, and `views/` draws it.
-`views/week_plans.stet` makes the week's plans in a worker. saved/ records the settings' type.
+`views/planner.stet` keeps the typed guests with their plans, and
+`views/week_plans.stet` makes the booked plans in a worker. saved/ records the settings' type.
 
 It uses Stet's look, icons, data table, range slider, tabs and dialog. These parts were left out:
 

@@ -124,9 +124,12 @@ pub fn stays(week: [Given], next: [Given], settings: Settings) -> List<Stay> {
 }
 
 pub fn are_rested(week: [Stay], next: [Stay]) -> Bool {
-  week.all(last => next.all(
-    first => (first.service, first.number) != (last.service, last.number) or first.start - last.end >= 720
-  ))
+  week.all(
+    last => next.all(
+      first => (first.service, first.number) != (last.service, last.number)
+        or first.start - last.end >= 720
+    )
+  )
 }
 
 fn is_off(number: Int, minute: Int) -> Bool {

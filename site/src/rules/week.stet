@@ -4,10 +4,13 @@ import ./calendar
 import ./duties { DatedShift, Duty, dated, duties_in, is_dated, is_short_enough }
 import ./hotel { Day, Service }
 import ./roster {
-  Crew, Person, Place, Settings, fill, highest_number, is_lawful, shifts_of, worked_by,
+  Crew, Person, Place, Settings, are_rested_between, fill, highest_number, is_lawful, shifts_of,
+  worked_by,
 }
 import ./staffing { Shift }
 import ./standby { have_their_standby, misses_the_day_off, with_standby }
+
+part proofs/week
 
 const days_per_week = 7
 
@@ -87,6 +90,8 @@ data Filled { crews: List<Crew>, next_sunday: List<Crew> }
 // Only the next Sunday's shifts come within 12 hours of this week's duties. They're filled before
 // the rest of their own week, so who takes them doesn't depend on it.
 fn crews_for(booked: [DayPlan], typed: Typed, sunday: Int, settings: Settings) -> Filled {
+  claim every crew in result.crews { is_to_hand(crew, settings) }
+
   worked = if looks_back(typed, sunday) {
     crews_for(booked, typed, sunday - days_per_week, settings).duty_endings(settings)
   } else {
@@ -96,6 +101,13 @@ fn crews_for(booked: [DayPlan], typed: Typed, sunday: Int, settings: Settings) -
   next_sunday = fill(shifts_from(booked, sunday + days_per_week, 1), [], settings)
   shifts = shifts_from(as_typed(booked, typed), sunday, days_per_week)
   Filled { crews: fill(shifts, worked + next_sunday, settings), next_sunday }
+}
+
+spec fn is_to_hand(crew: Crew, settings: Settings) -> Bool {
+  crew.numbers.size <= crew.shift.staff and every j, number in crew.numbers {
+    1 <= number <= (settings.to_hand.get(crew.shift.service) else number)
+      and every i in 0..j { crew.numbers[i] < number }
+  }
 }
 
 fn duties_of(person: Person, crews: [Crew], next_sunday: [Crew], settings: Settings) -> List<Duty> {
@@ -128,17 +140,53 @@ spec fn has_lawful_standby(
 
 // Returns what people rest from: each duty's last shift, drawn out to the end of any standby.
 fn Filled.duty_endings(self, settings: Settings) -> List<Crew> {
+  claim every person: Person {
+    person.number < 1 or has_endings(result, person, self, settings)
+  }
+
   var endings = List<Crew>()
-  for service in Service.all {
-    for number in 1..=highest_number(@crews, service) {
-      for duty in duties_of(Person { service, number }, @crews, @next_sunday, settings) {
-        shift = DatedShift { ..duty.last_shift(), end: duty.end() }
-        endings.push(Crew { shift, numbers: [number] })
+  for done, service in Service.all {
+    invariant every person: Person {
+      person.number < 1
+        or Int(person.service) >= done
+        or has_endings(endings, person, self, settings)
+    }
+
+    highest = highest_number(@crews, service)
+    for number in 1..=highest {
+      invariant every person: Person {
+        person.number < 1
+          or Int(person.service) > done
+          or (person.service == service and person.number >= number)
+          or has_endings(endings, person, self, settings)
       }
+
+      own = duties_of(Person { service, number }, @crews, @next_sunday, settings)
+      endings.append(own.map(duty => ending_of(duty, number)))
+    }
+
+    prove Int(service) == done
+    prove every number: Int {
+      number <= highest or worked_by(@crews, Person { service, number }).is_empty()
+    }
+
+    prove every number: Int {
+      number <= highest
+        or duties_of(Person { service, number }, @crews, @next_sunday, settings).is_empty()
     }
   }
 
   endings
+}
+
+spec fn has_endings(endings: [Crew], person: Person, filled: Filled, settings: Settings) -> Bool {
+  every duty in duties_of(person, filled.crews, filled.next_sunday, settings) {
+    endings.has(ending_of(duty, person.number))
+  }
+}
+
+fn ending_of(duty: Duty, number: Int) -> Crew {
+  Crew { shift: DatedShift { ..duty.last_shift(), end: duty.end() }, numbers: [number] }
 }
 
 // `unlimited` has the crews that there would be with everyone to hand.
@@ -164,12 +212,7 @@ pub fn Week.of(booked: [DayPlan], typed: Typed, date: time.Date, settings: Setti
   claim is_permutation(next_shifts, planned(booked, sunday_of(date) + 7, 1))
 
   // No shift has more people than places, or the same one twice, or one who isn't to hand.
-  claim every crew in result.crews {
-    crew.numbers.size <= crew.shift.staff and every j, number in crew.numbers {
-      1 <= number <= (settings.to_hand.get(crew.shift.service) else number)
-        and every i in 0..j { crew.numbers[i] < number }
-    }
-  }
+  claim every crew in result.crews { is_to_hand(crew, settings) }
 
   sunday = sunday_of(date)
   Filled { crews, next_sunday } = crews_for(booked, typed, sunday, settings)
@@ -201,6 +244,11 @@ pub fn Week.schedules(self, service: Service) -> List<Schedule> {
 
   claim every schedule in result {
     has_lawful_standby(schedule.person, schedule.duties, @next_sunday, @settings)
+  }
+
+  claim every schedule in result {
+    schedule.person.number >= 1
+      and identical(schedule.duties, duties_of(schedule.person, @crews, @next_sunday, @settings))
   }
 
   claim every i in 1..result.size { result[i - 1].person.number < result[i].person.number }
@@ -240,7 +288,8 @@ pub fn Week.minutes_on_duty(self, service: Service) -> Int {
 }
 
 pub fn Week.duties_under_shortest(self, service: Service) -> Int {
-  @schedules(service).sum(schedule => schedule.duties.count(it => it.under_by(@settings.shortest_duty) > 0))
+  @schedules(service)
+    .sum(schedule => schedule.duties.count(it => it.under_by(@settings.shortest_duty) > 0))
 }
 
 pub fn Week.unfilled(self, service: Service) -> Int {

@@ -82,9 +82,9 @@ view Roster(booked: [DayPlan], typed: Typed, date: time.Date, settings: Settings
 }
 
 view TypedDates(days: [Day]) {
-  live named = days.filter_map(day => planner.typed.get(day.date)).map(
-    it => "{words.date(it.day.date)} ({Int(it.guests).with_noun("guest", "guests")})"
-  )
+  live named = days
+    .filter_map(day => planner.typed.get(day.date))
+    .map(it => "{words.date(it.day.date)} ({Int(it.guests).with_noun("guest", "guests")})")
 
   if not @named.is_empty() {
     <p class="typed-dates">"This roster uses the typed guests of {words.listed(@named, "")}."</p>
