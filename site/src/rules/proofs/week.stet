@@ -36,7 +36,6 @@ pub proof fn a_typed_sunday_begins_rested(
   }
 
   prove are_rested_between(now.crews, endings)
-  prove week.crews == now.crews
   prove earlier.crews == before.crews and earlier.next_sunday == before.next_sunday
   prove every schedule in earlier.schedules(service) {
     has_endings(endings, schedule.person, before, settings)
