@@ -160,7 +160,9 @@ chosen together, about one peak in 4,000 is on the wrong clock.
   date that never was, such as "30 Ramadan 1446" or "Fri 1 Mar 2025", lists nothing.
 - "Today" is Mecca's date.
 - A new week's roster comes a second or so after its plan, since its other dates are planned in the
-  background. Stepping within the week doesn't wait.
+  background. Stepping within the week doesn't wait. A Sunday with typed guests needs the week before
+  planned too, and so on back. With all 304 Sundays typed, that takes some minutes, once, and then a
+  change to the last week takes about a second.
 - A day off goes by a shift's date, but by the clock for standby. Hours on duty include the gaps between a duty's shifts.
 - Typing guests can change the rosters of later weeks, for as long as each has a Sunday with typed
   guests. A CSV that was downloaded before then is out of date.
