@@ -11,7 +11,8 @@ pub proof fn a_typed_sunday_begins_rested(
   settings: Settings,
   service: Service,
 ) {
-  require looks_back(typed, sunday_of(date)) and sunday_of(week_before) == sunday_of(date) - 7
+  require any typed_date, _ in typed { typed_date.day_number() == sunday_of(date) }
+  require sunday_of(week_before) == sunday_of(date) - 7
   require Week.of(booked, typed, date, settings) returns _
   require Week.of(booked, typed, week_before, settings) returns _
 
