@@ -1,9 +1,4 @@
-import ./examples { at, civil, shift_on }
-
-const sunday = 0
-const monday = 1
-const tuesday = 2
-const wednesday = 3
+import ./examples { at, civil, monday, shift_on, sunday, tuesday, wednesday }
 
 test "number 1 is off on Sundays, 7 on Saturdays, and 8 on Sundays again" {
   expect [1, 2, 7, 8, 99].map(day_off) == [:sunday, :monday, :saturday, :sunday, :sunday]

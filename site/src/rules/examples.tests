@@ -51,6 +51,14 @@ pub fn summer_day(records: List<Record> = []) -> Day {
   }
 }
 
+// These name some of the days that `march_day` and `shift_on` count to.
+pub const sunday = 0
+pub const monday = 1
+pub const tuesday = 2
+pub const wednesday = 3
+pub const saturday = 6
+pub const next_sunday = 7
+
 // Counts from Sunday 7 March 2027. That and Monday are the last two days of Ramadan.
 pub fn march_day(days_on: Int) -> Day {
   Day {

@@ -1,10 +1,5 @@
 import ./calendar { IslamicDate }
-import ./examples { at, shift_on }
-
-const monday = 1
-const tuesday = 2
-const saturday = 6
-const next_sunday = 7
+import ./examples { at, monday, next_sunday, saturday, shift_on, tuesday }
 
 fn numbers(crews: [Crew]) -> List<List<Int>> { crews.map(it => it.numbers) }
 

@@ -1,11 +1,5 @@
 import ./duties { duties_in }
-import ./examples { at, shift_on }
-
-const monday = 1
-const tuesday = 2
-const wednesday = 3
-const saturday = 6
-const next_sunday = 7
+import ./examples { at, monday, next_sunday, saturday, shift_on, tuesday, wednesday }
 
 fn standbys(
   shifts: [DatedShift],

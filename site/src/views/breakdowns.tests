@@ -1,25 +1,14 @@
 import test_tabs { BrowserTab, css }
 import ../invented/logbook
-import ../rules/hotel { Day, Service }
-import ./by_hand
+import ../rules/hotel { Service }
+import ./by_hand { every_floor, keep, rate }
 import ./driving { brush_nine_to_ten, open_page }
 
 with test_tabs
 
-const every_floor: List<Int> = [1, 2, 3, 4, 5, 6, 7, 8]
-
-// The rate from 09:00 to 10:00.
-fn rate(days: [Day], services: [Service], floors: [Int]) -> Text {
-  count = by_hand.count(
-    days,
-    (_, it) => 540 <= it.minute < 600 and services.has(it.service) and floors.has(it.floor),
-  )
-  by_hand.per_hundred(count, by_hand.guests(days, floors))
-}
-
 test "the bars show what's in the brush, under each other's filters" {
   set_time_limit(120s)
-  days = logbook.recorded_days()
+  days = keep(logbook.recorded_days(), (_, it) => 540 <= it.minute < 600)
   tab = open_page()
   brush_nine_to_ten(tab)
   expect tab.texts(css("#services .rate")) == Service.all.map(it => rate(days, [it], every_floor))

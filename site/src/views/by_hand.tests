@@ -1,8 +1,8 @@
 // Slow and obvious sums over the invented records, which share no code with the rules. The page
 // tests compare what's shown with these.
-import ../rules/hotel { Day, Record }
+import ../rules/hotel { Day, Record, Service }
 
-const every_floor: List<Int> = [1, 2, 3, 4, 5, 6, 7, 8]
+pub const every_floor: List<Int> = [1, 2, 3, 4, 5, 6, 7, 8]
 
 pub fn count(days: [Day], is_counted: fn(Day, Record) -> Bool) -> Int {
   var total = 0
@@ -15,12 +15,22 @@ pub fn count(days: [Day], is_counted: fn(Day, Record) -> Bool) -> Int {
   total
 }
 
+pub fn keep(days: [Day], is_kept: fn(Day, Record) -> Bool) -> List<Day> {
+  days.map(day => Day { ..day, records: day.records.filter(it => is_kept(day, it)) })
+}
+
 pub fn guests(days: [Day], floors: [Int] = every_floor) -> Int {
   days.sum(day => floors.sum(floor => Int(day.guests[floor - 1])))
 }
 
 pub fn per_hundred(records: Int, guest_nights: Int) -> Text {
   (100.0 * F64(records) / F64(guest_nights)).to_fixed(1)
+}
+
+// Returns these services' records on these floors, per 100 of those floors' guests.
+pub fn rate(days: [Day], services: [Service], floors: [Int]) -> Text {
+  records = count(days, (_, it) => services.has(it.service) and floors.has(it.floor))
+  per_hundred(records, guests(days, floors))
 }
 
 // Returns which prayer is nearest, from 0 to 4, and the minutes from it.

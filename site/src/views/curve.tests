@@ -1,7 +1,7 @@
 import test_tabs { BrowserTab, css }
 import ../invented/logbook
 import ../rules/hotel { Day, Record }
-import ./by_hand
+import ./by_hand { keep }
 import ./driving { brush_nine_to_ten, brush_title, chart, drawn_rates, open_page }
 
 with test_tabs
@@ -103,18 +103,14 @@ fn place(button: Str, day: Day, record: Record) -> (Int, Int) {
   (0, Int(record.minute) - origin)
 }
 
-fn keep(days: [Day], is_kept: fn(Record) -> Bool) -> List<Day> {
-  days.map(day => Day { ..day, records: day.records.filter(it => is_kept(it)) })
-}
-
 test "by every alignment, each column has the rate of the days that have its minutes, or is hatched" {
   set_time_limit(240s)
   all = logbook.recorded_days()
 
   // Floor 8 is closed on some of these days, and the brush is about halfway from Fajr to Dhuhr.
   floors = [2, 8]
-  shown = keep(all.filter(day => day.date.weekday() == 1), it => floors.has(it.floor))
-  brushed = keep(shown, it => 540 <= it.minute < 600)
+  shown = keep(all.filter(day => day.date.weekday() == 1), (_, it) => floors.has(it.floor))
+  brushed = keep(shown, (_, it) => 540 <= it.minute < 600)
   tab = open_page()
   for bar in ["Monday", "Floor 2", "Floor 8"] { tab.click(bar) }
   brush_nine_to_ten(tab)

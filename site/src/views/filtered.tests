@@ -3,7 +3,7 @@
 import test_tabs { BrowserTab, css }
 import ../invented/logbook
 import ../rules/hotel { Day, Record, Service }
-import ./by_hand { per_hundred }
+import ./by_hand { keep, per_hundred, rate }
 import ./driving { brush_title, chart, drawn_rates, open_page }
 
 with test_tabs
@@ -18,10 +18,6 @@ fn is_on_weekday(day: Day) -> Bool { day.date.weekday() is 1 | 5 }
 
 fn is_brushed(day: Day, record: Record) -> Bool {
   -90 <= Int(record.minute) - day.timetable.fajr < -15
-}
-
-fn keep(days: [Day], is_kept: fn(Day, Record) -> Bool) -> List<Day> {
-  days.map(day => Day { ..day, records: day.records.filter(it => is_kept(day, it)) })
 }
 
 fn chosen_days() -> List<Day> {
@@ -92,17 +88,9 @@ test "the curve and its peaks are the chosen records over the chosen floors' gue
     == [by_clock, by_hand.highest_rate(days, by_hand.from_nearest, floors)]
 }
 
-fn rate(days: [Day], of_services: [Service], on_floors: [Int]) -> Text {
-  count = by_hand.count(
-    days,
-    (day, it) => is_brushed(day, it) and of_services.has(it.service) and on_floors.has(it.floor),
-  )
-  per_hundred(count, by_hand.guests(days, on_floors))
-}
-
 test "the summary obeys every filter, and each group of bars obeys all but its own" {
   set_time_limit(120s)
-  (all, days) = (logbook.recorded_days(), chosen_days())
+  (all, days) = (keep(logbook.recorded_days(), is_brushed), keep(chosen_days(), is_brushed))
   tab = open_filtered()
   expect tab.texts(css(".summary dd"))
     == [total(brushed_records()).with_commas(), rate(days, services, floors)]
