@@ -1,5 +1,5 @@
 // Steps that several page tests take.
-import test_tabs { BrowserTab, becomes_true, css, open_blank_tab }
+import test_tabs { BrowserTab, css, open_blank_tab }
 import ./by_hand
 
 // Opens the page without its animation, which is slow in a test.
@@ -8,20 +8,6 @@ pub fn open_page() -> BrowserTab {
   tab.set_reduced_motion(true)
   tab.visit("/")
   tab
-}
-
-pub fn wait_for_roster(tab: BrowserTab) {
-  expect becomes_true(10s, () => tab.is_visible(css("#roster h3")))
-}
-
-pub fn go_to_week_of(tab: BrowserTab, date: Str) {
-  tab.type("Date", date)
-  wait_for_roster(tab)
-}
-
-// Returns each service's people needed, hours on duty and unfilled places.
-pub fn roster_totals(tab: BrowserTab) -> List<Text> {
-  tab.texts(css("#roster dl div:nth-child(-n + 3) dd")).chunks(3).map(it => it.join(", "))
 }
 
 // Returns the lines of the latest CSV, without its quotes or the mark at its start.
@@ -33,26 +19,6 @@ pub fn downloaded(tab: BrowserTab) -> List<Text> {
     .trim()
     .lines()
     .map(line => line.trim())
-}
-
-// Returns the lines under the heading of the week's CSV.
-pub fn places(tab: BrowserTab) -> List<Text> {
-  earlier = tab.downloads().size
-  tab.click("Download the week as CSV")
-
-  // After ten in quick succession, a download waits its turn.
-  expect becomes_true(2s, () => tab.downloads().size > earlier)
-  lines = downloaded(tab)
-  expect lines[0] == "Date,Islamic date,Service,On duty,Person"
-  lines[1..]
-}
-
-// Returns who has a place, in these lines of a CSV, that begins on the date within these hours.
-pub fn starting(lines: [Text], date: Str, from: Str, to: Str) -> List<Text> {
-  lines
-    .map(line => line.split(',').list())
-    .filter(it => it[0] == date and from <= it[3] < to)
-    .map(it => "{it[4]}")
 }
 
 pub fn chart() -> Text { css(".brush-layer") }

@@ -1,18 +1,11 @@
 import test_tabs { BrowserTab, css, role }
-import ./driving { go_to_week_of, open_page, roster_totals, wait_for_roster }
+import ./driving { open_page }
+import ./reading_roster {
+  Figures, counts_under, go_to_week_of, headings, hours_on_duty, roster_totals, row_of, rows,
+  wait_for_roster,
+}
 
 with test_tabs
-
-fn headings(tab: BrowserTab) -> List<Text> { tab.texts(css(".duties th")) }
-
-// Each row has a name, a cell for each date, and the hours.
-fn rows(tab: BrowserTab) -> List<List<Text>> {
-  tab.texts(css(".duties td")).chunks(headings(tab).size).map(row => row.list())
-}
-
-fn row_of(tab: BrowserTab, name: Str) -> List<Text> {
-  rows(tab).first_where(row => row[0] == name) else panic("that person has a row")
-}
 
 // Returns each of the person's duties, followed by its shifts.
 fn duties_of(tab: BrowserTab, name: Str) -> List<Text> {
@@ -126,7 +119,7 @@ fn minutes_in(text: Str) -> Int {
 
 // Returns each service's hours, having added them up again from the cells of its grid.
 fn hours_that_agree(tab: BrowserTab) -> List<Text> {
-  hours = tab.texts(css("#roster dl div:nth-child(2) dd"))
+  hours = hours_on_duty(tab)
   for i, service in ["Marshals", "Servers", "Attendants"] {
     tab.click(service)
     var total = 0
@@ -179,7 +172,8 @@ test "an hour's shortest duty makes up iftar, however few are to hand" {
   expect thirteenth[2] == "18:05–19:05" and thirteenth[8] == "6 h 0 min"
   expect row_of(tab, "Server 1")[8] == "7 h 25 min"
   tab.type("To hand: servers", "25")
-  expect roster_totals(tab)[1] == "33 servers, 166 h 10 min, 28"
+  expect roster_totals(tab)[1]
+    == Figures { people: "33 servers", hours: "166 h 10 min", unfilled: 28, under_shortest: 0 }
 }
 
 test "standby is marked if it runs past midnight, but not if it ends there" {
@@ -199,7 +193,7 @@ test "standby is marked if it runs past midnight, but not if it ends there" {
   tab.type("To hand: servers", "8")
   for shortest in ["0", "4"] {
     tab.type("Shortest duty", shortest)
-    expect tab.texts(css("#roster dl div:nth-child(3) dd")) == ["1", "4", "0"]
+    expect roster_totals(tab).map(it => it.unfilled) == [1, 4, 0]
   }
 
   expect hours_that_agree(tab) == ["34 h 55 min", "24 h 0 min", "20 h 0 min"]
@@ -230,11 +224,6 @@ test "standby stops for the rest before the next duty, a day off, and Ramadan's 
   expect row_of(tab, "Server 13")[2] == "18:05–20:05 Under by 2 h 0 min"
 }
 
-fn counts_under(tab: BrowserTab) -> List<Text> {
-  tab.texts(css(".totals dl div"))
-    .filter_map(line => line.strip_prefix("Duties under the shortest ").map(count => "{count}"))
-}
-
 test "a duty that stays under the shortest says by how much, in its cell and in its list" {
   set_time_limit(240s)
   tab = open_page()
@@ -245,13 +234,13 @@ test "a duty that stays under the shortest says by how much, in its cell and in 
   expect duties_of(tab, "Attendant 7")
     .any(it => it.starts_with("Fri 5 Mar, 22:40–00:00 Under by 2 h 40 min 22:40–"))
   expect row_of(tab, "Attendant 6")[5] == "22:30–00:00 Under by 2 h 30 min"
-  expect counts_under(tab) == ["0", "0", "6"]
-  expect roster_totals(tab)[2].contains(", 240 h 50 min, ")
+  expect counts_under(tab) == [0, 0, 6]
+  expect hours_on_duty(tab)[2] == "240 h 50 min"
 
   go_to_week_of(tab, "2027-05-18")
   tab.click("Servers")
   expect row_of(tab, "Server 5")[3] == "13:30–16:50 Under by 0 h 40 min"
-  expect counts_under(tab) == ["2", "12", "0"]
+  expect counts_under(tab) == [2, 12, 0]
   tab.type("Shortest duty", "0")
   expect not tab.has_text(css("#roster"), "Under by") and counts_under(tab).is_empty()
 }
@@ -280,7 +269,7 @@ test "just the duties whose times come to under the shortest are marked and coun
           .map(row => (row[0], row.filter(it => it.has(':')).map(it => marks(it, shortest))))
         cells = by_person.flat_map(it => it.1)
         expect cells.filter(((wanted, shown)) => wanted != shown) == []
-        expect counts_under(tab).get(i) == "{cells.count(it => it.0 is not none)}"
+        expect counts_under(tab).get(i) == cells.count(it => it.0 is not none)
 
         // The list of whoever has most marks says the same as their row.
         (name, own) = by_person.max_by(it => it.1.count(mark => mark.0 is not none))

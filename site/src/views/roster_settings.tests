@@ -1,5 +1,6 @@
 import test_tabs { BrowserTab, css, role }
-import ./driving { go_to_week_of, open_page, roster_totals, wait_for_roster }
+import ./driving { open_page }
+import ./reading_roster { Figures, go_to_week_of, people_needed, roster_totals, wait_for_roster }
 
 with test_tabs
 
@@ -20,26 +21,31 @@ test "too few to hand leaves places unfilled, and changes neither the need nor t
   expect entries(tab) == ["", "", "", "8", "0"]
   wait_for_roster(tab)
   tab.type("To hand: servers", "25")
-  expect roster_totals(tab)[..2] == ["24 marshals, 557 h 35 min, 0", "33 servers, 145 h 5 min, 28"]
+  expect roster_totals(tab)[..2] == [
+    Figures { people: "24 marshals", hours: "557 h 35 min", unfilled: 0 },
+    Figures { people: "33 servers", hours: "145 h 5 min", unfilled: 28 },
+  ]
   expect tab.is_visible(css("#staffing td", text: "15 servers"))
   tab.type("To hand: servers", "32")
-  expect roster_totals(tab)[1].ends_with(", 1")
+  expect roster_totals(tab)[1].unfilled == 1
   for enough in ["33", "99", " "] {
     tab.type("To hand: servers", enough)
-    expect roster_totals(tab)[1] == "33 servers, 166 h 0 min, 0"
+    expect roster_totals(tab)[1]
+      == Figures { people: "33 servers", hours: "166 h 0 min", unfilled: 0 }
   }
 
   tab.type("To hand: attendants", "0")
-  expect roster_totals(tab)[2] == "11 attendants, 0 h 0 min, 64"
+  expect roster_totals(tab)[2]
+    == Figures { people: "11 attendants", hours: "0 h 0 min", unfilled: 64 }
 }
 
 test "a longer duty needs fewer people" {
   set_time_limit(240s)
   tab = open_page()
   go_to_week_of(tab, "2027-10-12")
-  expect roster_totals(tab).map(it => it.cut(' ').0) == ["11", "11", "7"]
+  expect people_needed(tab) == ["11 marshals", "11 servers", "7 attendants"]
   tab.type("Longest duty", "9")
-  expect roster_totals(tab).map(it => it.cut(' ').0) == ["10", "11", "4"]
+  expect people_needed(tab) == ["10 marshals", "11 servers", "4 attendants"]
 }
 
 test "a bad entry gets advice in place of the roster, and the last good ones survive a reload" {

@@ -10,7 +10,11 @@ import ../rules/hotel { Day, Service }
 import ../rules/roster { Person, Settings }
 import ../rules/staffing
 import ../words
-import ./driving { go_to_week_of, open_page, places, roster_totals, starting, wait_for_roster }
+import ./driving { open_page }
+import ./reading_roster {
+  go_to_week_of, hours_on_duty, people_needed, places, roster_totals, row_of, starting,
+  wait_for_roster,
+}
 
 with test_tabs
 
@@ -60,7 +64,7 @@ fn expect_roster(tab: BrowserTab, book: Shown) {
   expect places(tab).sorted() == book.given.map(line_for).sorted()
   for i, service in Service.all {
     minutes = book.stays.filter(it => it.service == service).sum(it => it.end - it.start)
-    expect roster_totals(tab)[i].contains(", {words.hours(minutes)},")
+    expect hours_on_duty(tab)[i] == words.hours(minutes)
   }
 }
 
@@ -107,12 +111,6 @@ test "whatever is typed, in any order, each week is by the book and rested from 
 
 fn guests_planned(tab: BrowserTab) -> Text { tab.texts(css("#staffing dd"))[0] }
 
-fn people_needed(tab: BrowserTab) -> List<Text> { roster_totals(tab).map(it => it.cut(' ').0) }
-
-fn hours(tab: BrowserTab) -> List<Text> {
-  roster_totals(tab).map(it => it.split(',').list()[1].trim())
-}
-
 test "a full weekend comes to the same in either order, and Sunday's guests leave Saturday alone" {
   set_time_limit(240s)
   tab = open_page()
@@ -122,11 +120,11 @@ test "a full weekend comes to the same in either order, and Sunday's guests leav
     tab.type("Date", "2027-08-15")
     expect crew(tab, "Marshal", "2027-08-15", "03:40–04:25") == [2, 3, 6, 7]
     expect crew(tab, "Server", "2027-08-15", "05:10–06:00") == [2, 3, 4, 5, 6]
-    expect tab.texts(css(".duties td")).chunks(9).any(it => it[..2] == ["Marshal 9", "11:35–19:30"])
-    expect people_needed(tab) == ["17", "23", "12"]
+    expect row_of(tab, "Marshal 9")[1] == "11:35–19:30"
+    expect people_needed(tab) == ["17 marshals", "23 servers", "12 attendants"]
     tab.click("The day before")
     expect tab.value("Guests that night") == "240" and guests_planned(tab) == "240"
-    expect hours(tab) == ["256 h 5 min", "120 h 25 min", "49 h 5 min"]
+    expect hours_on_duty(tab) == ["256 h 5 min", "120 h 25 min", "49 h 5 min"]
   }
 }
 
@@ -175,8 +173,8 @@ test "every date of a week shows the same roster, which names the dates with typ
   expect typed_dates(tab) == [
     "This roster uses the typed guests of Fri 13 Aug 2027 (240 guests) and Sat 14 Aug 2027 (240 guests).",
   ]
-  expect people_needed(tab) == ["19", "22", "11"] and lines.size == 358
-  expect hours(tab) == ["300 h 55 min", "134 h 40 min", "53 h 45 min"]
+  expect people_needed(tab) == ["19 marshals", "22 servers", "11 attendants"] and lines.size == 358
+  expect hours_on_duty(tab) == ["300 h 55 min", "134 h 40 min", "53 h 45 min"]
 
   // None of these waits for the roster.
   for day in logbook.booked_days()
@@ -212,7 +210,5 @@ test "someone whose standby Ramadan cuts short on a full Saturday has rested by 
   for date in ["2027-02-27", "2027-02-28"] { type_guests(tab, date, "240") }
   expect crew(tab, "Marshal", "2027-02-28", "05:35–06:20") == [12, 13, 16, 17]
   go_to_week_of(tab, "2027-02-27")
-  expect tab.texts(css(".duties td"))
-    .chunks(9)
-    .any(it => it[0] == "Marshal 17" and it[7] == "15:05–17:05 Under by 2 h 0 min")
+  expect row_of(tab, "Marshal 17")[7] == "15:05–17:05 Under by 2 h 0 min"
 }

@@ -1,17 +1,19 @@
 import test_tabs { BrowserTab, css }
-import ./driving { go_to_week_of, open_page, places, roster_totals, starting, wait_for_roster }
+import ./driving { open_page }
+import ./reading_roster {
+  Figures, go_to_week_of, hours_on_duty, people_needed, places, roster_totals, starting,
+  wait_for_roster,
+}
 
 with test_tabs
 
-const first_of_march: List<Text> = [
-  "24 marshals, 557 h 35 min, 0",
-  "33 servers, 166 h 0 min, 0",
-  "11 attendants, 70 h 50 min, 0",
+const first_of_march: List<Figures> = [
+  Figures { people: "24 marshals", hours: "557 h 35 min", unfilled: 0 },
+  Figures { people: "33 servers", hours: "166 h 0 min", unfilled: 0 },
+  Figures { people: "11 attendants", hours: "70 h 50 min", unfilled: 0 },
 ]
 
 fn heading(tab: BrowserTab) -> Text { tab.texts(css("#roster h3")).join("") }
-
-fn people_needed(tab: BrowserTab) -> List<Text> { roster_totals(tab).map(it => it.cut(',').0) }
 
 test "the plan doesn't wait for the roster, which is the same on every date of its week" {
   set_time_limit(240s)
@@ -37,8 +39,7 @@ test "typed guests count in their own date's week, until they're cleared" {
   tab = open_page()
   tab.type("Guests that night", "0")
   wait_for_roster(tab)
-  expect roster_totals(tab).map(it => it.split(',').list()[1].trim())
-    == ["478 h 35 min", "142 h 15 min", "60 h 25 min"]
+  expect hours_on_duty(tab) == ["478 h 35 min", "142 h 15 min", "60 h 25 min"]
   expect places(tab).size == 508
   tab.type("Guests that night", "many")
   expect tab.is_visible("There's no roster until there's a plan above.")
@@ -55,7 +56,8 @@ test "the almanac's first and last weeks are cut short" {
   set_time_limit(240s)
   tab = open_page()
   go_to_week_of(tab, "2029-05-13")
-  expect heading(tab) == "Sun 13 May 2029" and roster_totals(tab)[0] == "9 marshals, 29 h 50 min, 0"
+  expect heading(tab) == "Sun 13 May 2029"
+    and roster_totals(tab)[0] == Figures { people: "9 marshals", hours: "29 h 50 min", unfilled: 0 }
   go_to_week_of(tab, "2023-07-19")
   expect heading(tab) == "Wed 19 Jul 2023 to Sat 22 Jul 2023"
   expect people_needed(tab) == ["8 marshals", "9 servers", "5 attendants"]
