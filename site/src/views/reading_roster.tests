@@ -11,8 +11,17 @@ pub fn go_to_week_of(tab: BrowserTab, date: Str) {
   wait_for_roster(tab)
 }
 
+pub fn week_shown(tab: BrowserTab) -> Text { tab.texts(css("#roster h3")).join("") }
+
 // One service's totals. The count of duties under the shortest isn't shown while that's 0.
 pub data Figures { people: Text, hours: Text, unfilled: Int, under_shortest: Int? = none }
+
+// The totals of the week that the page opens on.
+pub const first_of_march: List<Figures> = [
+  Figures { people: "24 marshals", hours: "557 h 35 min", unfilled: 0 },
+  Figures { people: "33 servers", hours: "166 h 0 min", unfilled: 0 },
+  Figures { people: "11 attendants", hours: "70 h 50 min", unfilled: 0 },
+]
 
 // Returns those of the marshals, the servers and the attendants, or nothing if there's no roster.
 pub fn roster_totals(tab: BrowserTab) -> List<Figures> {

@@ -12,8 +12,8 @@ import ../rules/staffing
 import ../words
 import ./driving { open_page }
 import ./reading_roster {
-  go_to_week_of, hours_on_duty, people_needed, places, roster_totals, row_of, starting,
-  wait_for_roster,
+  first_of_march, go_to_week_of, hours_on_duty, people_needed, places, roster_totals, row_of,
+  starting, wait_for_roster, week_shown,
 }
 
 with test_tabs
@@ -211,4 +211,65 @@ test "someone whose standby Ramadan cuts short on a full Saturday has rested by 
   expect crew(tab, "Marshal", "2027-02-28", "05:35–06:20") == [12, 13, 16, 17]
   go_to_week_of(tab, "2027-02-27")
   expect row_of(tab, "Marshal 17")[7] == "15:05–17:05 Under by 2 h 0 min"
+}
+
+test "typed guests count in their own date's week, until they're cleared" {
+  set_time_limit(240s)
+  tab = open_page()
+  tab.type("Guests that night", "0")
+  wait_for_roster(tab)
+  expect hours_on_duty(tab) == ["478 h 35 min", "142 h 15 min", "60 h 25 min"]
+  expect places(tab).size == 508
+  tab.type("Guests that night", "many")
+  expect tab.is_visible("There's no roster until there's a plan above.")
+  expect roster_totals(tab).is_empty()
+  tab.type("Guests that night", "0")
+  tab.click("The day after")
+  expect places(tab).size == 508
+  tab.click("The day before")
+  tab.type("Guests that night", "")
+  expect roster_totals(tab) == first_of_march
+}
+
+test "more guests on a Sunday don't call in someone who worked on Saturday night" {
+  set_time_limit(240s)
+  tab = open_page()
+  go_to_week_of(tab, "2027-10-09")
+  late = starting(places(tab), "2027-10-09", "18:00", "24:00")
+  tab.click("The day after")
+  tab.type("Guests that night", "240")
+  wait_for_roster(tab)
+  early = starting(places(tab), "2027-10-10", "00:00", "06:00")
+  expect late.size > 5 and early.size > 5 and not early.has("Unfilled")
+  expect early.filter(person => late.has(person)) == []
+  expect tab.has_text(css("#roster"), "still resting")
+  tab.type("Guests that night", "")
+  expect week_shown(tab).starts_with("Sun 10 Oct")
+    and not tab.has_text(css("#roster"), "still resting")
+}
+
+test "who starts a Sunday whose guests are typed goes by the longest duty" {
+  set_time_limit(240s)
+  tab = open_page()
+  tab.type("Date", "2027-10-10")
+  tab.type("Guests that night", "240")
+  wait_for_roster(tab)
+  for (longest, numbers) in [("8", [2, 3, 5, 7]), ("6", [2, 3, 4, 7]), ("12", [2, 3, 7, 10])] {
+    tab.type("Longest duty", longest)
+    expect starting(places(tab), "2027-10-10", "04:00–04:45", "04:01")
+      == numbers.map(n => "Marshal {n}")
+  }
+}
+
+test "more guests on a Sunday don't call in someone who is resting from Saturday's standby" {
+  set_time_limit(240s)
+  tab = open_page()
+  tab.type("Date", "2027-05-30")
+  tab.type("Guests that night", "240")
+  wait_for_roster(tab)
+  before = starting(places(tab), "2027-05-30", "04:45", "04:46")
+  tab.type("Shortest duty", "4")
+  after = starting(places(tab), "2027-05-30", "04:45", "04:46")
+  expect before.has("Server 6") and not after.has("Server 6")
+  expect after.size == before.size and not after.has("Unfilled")
 }

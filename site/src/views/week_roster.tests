@@ -1,19 +1,11 @@
 import test_tabs { BrowserTab, css }
 import ./driving { open_page }
 import ./reading_roster {
-  Figures, go_to_week_of, hours_on_duty, people_needed, places, roster_totals, starting,
-  wait_for_roster,
+  Figures, first_of_march, go_to_week_of, people_needed, places, roster_totals, wait_for_roster,
+  week_shown,
 }
 
 with test_tabs
-
-const first_of_march: List<Figures> = [
-  Figures { people: "24 marshals", hours: "557 h 35 min", unfilled: 0 },
-  Figures { people: "33 servers", hours: "166 h 0 min", unfilled: 0 },
-  Figures { people: "11 attendants", hours: "70 h 50 min", unfilled: 0 },
-]
-
-fn heading(tab: BrowserTab) -> Text { tab.texts(css("#roster h3")).join("") }
 
 test "the plan doesn't wait for the roster, which is the same on every date of its week" {
   set_time_limit(240s)
@@ -22,7 +14,7 @@ test "the plan doesn't wait for the roster, which is the same on every date of i
   wait_for_roster(tab)
   tab.type("Date", "2027-02-28")
   for _ in 0..7 {
-    expect heading(tab) == "Sun 28 Feb 2027 to Sat 6 Mar 2027"
+    expect week_shown(tab) == "Sun 28 Feb 2027 to Sat 6 Mar 2027"
     expect roster_totals(tab) == first_of_march
     tab.click("The day after")
   }
@@ -30,36 +22,18 @@ test "the plan doesn't wait for the roster, which is the same on every date of i
   // The last week's roster doesn't stay up meanwhile.
   expect roster_totals(tab).is_empty()
   wait_for_roster(tab)
-  expect heading(tab) == "Sun 7 Mar 2027 to Sat 13 Mar 2027"
+  expect week_shown(tab) == "Sun 7 Mar 2027 to Sat 13 Mar 2027"
   expect people_needed(tab) == ["21 marshals", "30 servers", "11 attendants"]
-}
-
-test "typed guests count in their own date's week, until they're cleared" {
-  set_time_limit(240s)
-  tab = open_page()
-  tab.type("Guests that night", "0")
-  wait_for_roster(tab)
-  expect hours_on_duty(tab) == ["478 h 35 min", "142 h 15 min", "60 h 25 min"]
-  expect places(tab).size == 508
-  tab.type("Guests that night", "many")
-  expect tab.is_visible("There's no roster until there's a plan above.")
-  expect roster_totals(tab).is_empty()
-  tab.type("Guests that night", "0")
-  tab.click("The day after")
-  expect places(tab).size == 508
-  tab.click("The day before")
-  tab.type("Guests that night", "")
-  expect roster_totals(tab) == first_of_march
 }
 
 test "the almanac's first and last weeks are cut short" {
   set_time_limit(240s)
   tab = open_page()
   go_to_week_of(tab, "2029-05-13")
-  expect heading(tab) == "Sun 13 May 2029"
+  expect week_shown(tab) == "Sun 13 May 2029"
     and roster_totals(tab)[0] == Figures { people: "9 marshals", hours: "29 h 50 min", unfilled: 0 }
   go_to_week_of(tab, "2023-07-19")
-  expect heading(tab) == "Wed 19 Jul 2023 to Sat 22 Jul 2023"
+  expect week_shown(tab) == "Wed 19 Jul 2023 to Sat 22 Jul 2023"
   expect people_needed(tab) == ["8 marshals", "9 servers", "5 attendants"]
 }
 
@@ -118,23 +92,6 @@ test "the shifts that are short are listed in time order, and by how many" {
   expect not tab.overflows_horizontally(css(".short-shifts"))
 }
 
-test "more guests on a Sunday don't call in someone who worked on Saturday night" {
-  set_time_limit(240s)
-  tab = open_page()
-  go_to_week_of(tab, "2027-10-09")
-  late = starting(places(tab), "2027-10-09", "18:00", "24:00")
-  tab.click("The day after")
-  tab.type("Guests that night", "240")
-  wait_for_roster(tab)
-  early = starting(places(tab), "2027-10-10", "00:00", "06:00")
-  expect late.size > 5 and early.size > 5 and not early.has("Unfilled")
-  expect early.filter(person => late.has(person)) == []
-  expect tab.has_text(css("#roster"), "still resting")
-  tab.type("Guests that night", "")
-  expect heading(tab).starts_with("Sun 10 Oct")
-    and not tab.has_text(css("#roster"), "still resting")
-}
-
 // Returns what the shortest duty must leave alone.
 fn all_but_the_hours(tab: BrowserTab) -> List<Text> {
   plan = tab.texts(css("#staffing"))
@@ -155,30 +112,4 @@ test "the shortest duty changes neither the plan, nor who takes each place" {
       expect all_but_the_hours(tab) == before
     }
   }
-}
-
-test "who starts a Sunday whose guests are typed goes by the longest duty" {
-  set_time_limit(240s)
-  tab = open_page()
-  tab.type("Date", "2027-10-10")
-  tab.type("Guests that night", "240")
-  wait_for_roster(tab)
-  for (longest, numbers) in [("8", [2, 3, 5, 7]), ("6", [2, 3, 4, 7]), ("12", [2, 3, 7, 10])] {
-    tab.type("Longest duty", longest)
-    expect starting(places(tab), "2027-10-10", "04:00–04:45", "04:01")
-      == numbers.map(n => "Marshal {n}")
-  }
-}
-
-test "more guests on a Sunday don't call in someone who is resting from Saturday's standby" {
-  set_time_limit(240s)
-  tab = open_page()
-  tab.type("Date", "2027-05-30")
-  tab.type("Guests that night", "240")
-  wait_for_roster(tab)
-  before = starting(places(tab), "2027-05-30", "04:45", "04:46")
-  tab.type("Shortest duty", "4")
-  after = starting(places(tab), "2027-05-30", "04:45", "04:46")
-  expect before.has("Server 6") and not after.has("Server 6")
-  expect after.size == before.size and not after.has("Unfilled")
 }
