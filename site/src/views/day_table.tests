@@ -153,3 +153,45 @@ test "other searches find each word in any part of a row" {
     expect wanted > 0 and (text, search(tab, text).1) == (text, wanted)
   }
 }
+
+test "a search for a date follows the brush and the filters" {
+  set_time_limit(120s)
+  tab = open_page()
+  brush_nine_to_ten(tab)
+  for bar in ["Laundry", "Floor 3"] { tab.click(bar) }
+  expect search(tab, "1 Muharram") == ([], 0)
+  expect search(tab, "1 Rajab") == (["Wed 1 Jan 2025"], 1)
+  expect tab.texts(css("#days tbody td"))[3..] == ["18", "1", "5.6"]
+  tab.click("Clear the brush")
+  expect tab.texts(css("#days tbody td:nth-child(1)"))
+    == ["1 Rajab 1446", "1 Rajab 1447", "1 Rajab 1445"]
+}
+
+fn first_and_last(tab: BrowserTab) -> (Text, Text) {
+  dates = tab.texts(css("#days tbody td:nth-child(2)"))
+  (dates[0], dates[dates.size - 1])
+}
+
+test "a month's days sort and page, and the next search keeps the order" {
+  set_time_limit(120s)
+  tab = open_page()
+  tab.type(css("#days input"), "Rabi I 1446")
+  tab.click("Civil date")
+  expect first_and_last(tab) == ("Wed 4 Sep 2024", "Fri 13 Sep 2024")
+  tab.click("Next page")
+  expect first_and_last(tab) == ("Sat 14 Sep 2024", "Mon 23 Sep 2024")
+  expect tab.value(css("#days input")) == "Rabi I 1446"
+  expect search(tab, "1 Mar 2025") == (["Sat 1 Mar 2025"], 1)
+  expect search(tab, "").1 == 1063 and first_and_last(tab).0 == "Wed 19 Jul 2023"
+}
+
+test "a date that never was lists nothing, until its search is cleared" {
+  set_time_limit(120s)
+  tab = open_page()
+  expect search(tab, "Saturday 1 Mar 2025") == (["Sat 1 Mar 2025"], 1)
+  tab.press_in(css("#days input"), "escape")
+  expect tab.value(css("#days input")) == "" and tab.has_text(css("#days"), "of 1,063")
+  expect search(tab, "30 Ramadan 1446") == ([], 0)
+  tab.click("Clear filters")
+  expect tab.value(css("#days input")) == "" and tab.has_text(css("#days"), "of 1,063")
+}

@@ -245,6 +245,19 @@ test "a duty that stays under the shortest says by how much, in its cell and in 
   expect not tab.has_text(css("#roster"), "Under by") and counts_under(tab).is_empty()
 }
 
+test "one row can have a duty past midnight, one that ends there, a day off and a blank" {
+  set_time_limit(240s)
+  tab = open_page()
+  for label in ["Longest duty", "Shortest duty"] { tab.type(label, "4") }
+  wait_for_roster(tab)
+  tab.click("Attendants")
+  row = row_of(tab, "Attendant 11")
+  sunday = "22:30–00:30 (into the next day) Under by 2 h 0 min"
+  expect row[1] == sunday and row[3..6] == ["22:30–00:00 Under by 2 h 30 min", "Off", ""]
+  expect row[8] == "9 h 30 min"
+  expect duties_of(tab, "Attendant 11")[0].starts_with("Sun 28 Feb, {sunday} ")
+}
+
 // Returns the mark that a duty's own times call for, and the mark that it has.
 fn marks(duty: Str, shortest: Int) -> (Text?, Text?) {
   times = duty.split_text("–").list()

@@ -12,8 +12,8 @@ import ../rules/staffing
 import ../words
 import ./driving { open_page }
 import ./reading_roster {
-  first_of_march, go_to_week_of, hours_on_duty, people_needed, places, roster_totals, row_of,
-  starting, wait_for_roster, week_shown,
+  Figures, first_of_march, go_to_week_of, hours_on_duty, people_needed, places, roster_totals,
+  row_of, starting, wait_for_roster, week_shown,
 }
 
 with test_tabs
@@ -272,4 +272,74 @@ test "more guests on a Sunday don't call in someone who is resting from Saturday
   after = starting(places(tab), "2027-05-30", "04:45", "04:46")
   expect before.has("Server 6") and not after.has("Server 6")
   expect after.size == before.size and not after.has("Unfilled")
+}
+
+test "each way to reach a date recalls its typed guests, written plainly" {
+  set_time_limit(240s)
+  tab = open_page()
+  tab.type("Guests that night", "200")
+  tab.click("The day after")
+  tab.type("Guests that night", " 007 ")
+  tab.click("27 Ramadan")
+  expect tab.value("Date") == "2027-03-06" and tab.value("Guests that night") == ""
+  tab.type("Guests that night", "1")
+  tab.click("Today")
+  expect tab.value("Guests that night") == "200"
+  tab.click("The day after")
+  expect tab.value("Guests that night") == "7"
+  wait_for_roster(tab)
+  expect typed_dates(tab) == [
+    "This roster uses the typed guests of Mon 1 Mar 2027 (200 guests), Tue 2 Mar 2027 (7 guests) and Sat 6 Mar 2027 (1 guest).",
+  ]
+  expect hours_on_duty(tab) == ["427 h 35 min", "119 h 35 min", "53 h 35 min"]
+}
+
+test "a Sunday with its booked number typed is named, but doesn't look back" {
+  set_time_limit(240s)
+  tab = open_page()
+  type_guests(tab, "2027-08-14", "240")
+  for (guests, looks_back) in [("112", false), ("113", true)] {
+    type_guests(tab, "2027-08-15", guests)
+    wait_for_roster(tab)
+    expect typed_dates(tab)
+      == ["This roster uses the typed guests of Sun 15 Aug 2027 ({guests} guests)."]
+    expect tab.has_text(css("#roster"), "still resting") == looks_back
+    expect people_needed(tab) == ["10 marshals", "13 servers", "6 attendants"]
+  }
+}
+
+test "a full Sunday leaves a place unfilled sooner than call in someone who is resting" {
+  set_time_limit(240s)
+  tab = open_page()
+  tab.type("To hand: marshals", "6")
+  for date in ["2027-08-14", "2027-08-15"] { type_guests(tab, date, "240") }
+  expect crew(tab, "Marshal", "2027-08-15", "03:40–04:25") == [2, 3, 6]
+  expect tab.texts(css(".short-shifts tbody tr"))[0] == "Sun 15 Aug 03:40–04:25 1 marshal"
+  expect roster_totals(tab)[0]
+    == Figures { people: "17 marshals", hours: "215 h 5 min", unfilled: 42 }
+}
+
+test "the almanac's first Sunday looks back at a week of four days" {
+  set_time_limit(240s)
+  tab = open_page()
+  type_guests(tab, "2023-07-23", "240")
+  expect crew(tab, "Marshal", "2023-07-23", "03:30–04:10") == [2, 3, 6, 7]
+  type_guests(tab, "2023-07-22", "240")
+  tab.click("The day after")
+  expect crew(tab, "Marshal", "2023-07-23", "03:30–04:10") == [2, 3, 4, 6]
+}
+
+test "mistakes in the settings and the date lose neither the typed guests nor the service shown" {
+  set_time_limit(240s)
+  tab = open_page()
+  tab.type("Guests that night", "200")
+  wait_for_roster(tab)
+  tab.click("Servers")
+  before = tab.texts(css("#roster"))
+  tab.type("Longest duty", "13")
+  type_guests(tab, "", "5")
+  tab.click("Today")
+  tab.type("Longest duty", "8")
+  expect tab.value("Guests that night") == "200"
+  expect tab.texts(css("#roster")) == before and tab.is_visible("Server 1")
 }
