@@ -1,8 +1,9 @@
 import ../invented/logbook
 import ./by_the_book { Given, Stay, Wanted }
+import ./day_plans { days_needed }
 import ./examples { at, civil, march_day, shift_on }
 import ./spans { Span }
-import ./staffing
+import ./staffing { Shift }
 
 // Most drawn shifts are around a weekend, and some reach across a midnight.
 const drawn_days = [0, 1, 2, 5, 6, 6, 7, 7, 8, 13, 13, 14]
@@ -207,27 +208,6 @@ test "other guests on a Sunday pass over someone who is still resting from Satur
     settings.to_hand[:elevator] = 9
     week = Week.of(booked, busier, march_day(7).date, settings)
     expect week.crews[0].numbers == [number] and week.people_needed(:elevator) == number
-  }
-}
-
-test "a week is made from its own days and the next Sunday, as far as the almanac goes" {
-  almanac = List.filled_by(16, i => march_day(i - 4))
-  for (chosen, first, last) in [(-1, 3, 7), (0, 7, 14), (6, 7, 14), (7, 14, 18)] {
-    needed = days_needed(almanac, Map(), march_day(chosen).date)
-    expect needed.map(day => day.date)
-      == time.Date { year: 2027, month: 3, day: first }.through(time.Date {
-        year: 2027,
-        month: 3,
-        day: last,
-      })
-  }
-}
-
-test "a week needs the weeks before it, as far back as their Sundays all have typed guests" {
-  almanac = List.filled_by(36, i => march_day(i - 4))
-  typed: Typed = Map.of([0, 13, 14, 21], it => (march_day(it).date, []))
-  for (chosen, first, last) in [(2, -4, 7), (13, 7, 14), (14, 7, 21), (27, 7, 28), (28, 28, 31)] {
-    expect days_needed(almanac, typed, march_day(chosen).date) == almanac[first + 4..=last + 4]
   }
 }
 

@@ -3,8 +3,8 @@
 import time
 import worker
 import ../invented/logbook
+import ../rules/day_plans { DayPlan, Typed }
 import ../rules/staffing
-import ../rules/week { DayPlan, Typed }
 import ./planner
 
 var made = Map<time.Date, DayPlan>()
@@ -17,7 +17,7 @@ pub live typed: Typed = Map.of(
 )
 
 pub live date = planner.chosen?.day.date
-live needed = @date.map(it => week.days_needed(planner.bookings, @typed, it)) else []
+live needed = @date.map(it => day_plans.days_needed(planner.bookings, @typed, it)) else []
 live missing = @needed.first_where(day => not @made.has(day.date))
 
 // This is none until they've all been made.

@@ -1,10 +1,11 @@
 // Who takes each place in the chosen date's week.
 import icons { Icon }
 import time
+import ../rules/day_plans { DayPlan, Typed }
 import ../rules/duties { hours_less_in_ramadan, rest_minutes }
 import ../rules/hotel { Day, Service }
 import ../rules/roster { Person, Place, Settings }
-import ../rules/week { DayPlan, Typed, Week }
+import ../rules/week { Week }
 import ../words
 import ./planner
 import ./roster_grid { RosterGrid }
