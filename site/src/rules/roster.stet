@@ -43,6 +43,41 @@ pub fn Crew.places(self) -> List<Place> {
   List.filled_by(@shift.staff, i => Place { shift: @shift, number: @numbers.get(i) })
 }
 
+// A week's crews. Its duties' standby also depends on who works the next Sunday, and on the
+// settings.
+pub data Roster { crews: List<Crew>, next_sunday: List<Crew>, settings: Settings }
+
+pub fn Roster.short(self) -> List<Crew> { @crews.filter(crew => crew.unfilled() > 0) }
+
+// Returns every place, by start, then service, then number, with the unfilled ones last.
+pub fn Roster.places(self) -> List<Place> {
+  claim is_permutation(result, @crews.flat_map(crew => crew.places()))
+  claim result.size == @crews.sum(crew => crew.shift.staff)
+
+  @crews
+    .flat_map(crew => crew.places())
+    .sorted_by(it => (it.shift.start, Int(it.shift.service), it.number is none, it.number else 0))
+}
+
+// A time when someone works in another week. They need their rest on either side of it.
+pub data Stint { person: Person, start: Int, end: Int }
+
+pub fn stints_in(crews: [Crew]) -> List<Stint> {
+  claim every crew in crews {
+    every number in crew.numbers {
+      person = Person { service: crew.shift.service, number }
+      result.has(Stint { person, start: crew.shift.start, end: crew.shift.end })
+    }
+  }
+
+  crews.flat_map(crew => crew.stints())
+}
+
+fn Crew.stints(self) -> List<Stint> {
+  (service, start, end) = (@shift.service, @shift.start, @shift.end)
+  @numbers.map(number => Stint { person: Person { service, number }, start, end })
+}
+
 pub fn shifts_of(crews: [Crew], person: Person) -> List<DatedShift> {
   claim result == worked_by(crews, person)
 
@@ -79,15 +114,14 @@ pub spec fn is_highest(highest: Int, crews: [Crew], service: Service) -> Bool {
       or any crew in crews { crew.shift.service == service and crew.numbers.has(highest) })
 }
 
-// Fills the shifts in the order given. `beside` has crews of other weeks, whose people need their
-// rest on either side of them.
-pub fn fill(shifts: [DatedShift], beside: [Crew], settings: Settings) -> List<Crew> {
+// Fills the shifts in the order given, keeping 12 hours from the stints of the weeks `beside` them.
+pub fn fill(shifts: [DatedShift], beside: [Stint], settings: Settings) -> List<Crew> {
   claim result.map(crew => crew.shift) == shifts
   claim is_filled(result, beside, settings)
 
   // However few are to hand, nobody's week breaks a rule, or cuts into their rest from another.
   claim is_lawful(result, settings.longest_duty)
-  claim are_rested_between(result, beside)
+  claim are_rested_from(result, beside)
   claim is_never_in_two_places(result)
 
   var crews = List<Crew>()
@@ -96,7 +130,7 @@ pub fn fill(shifts: [DatedShift], beside: [Crew], settings: Settings) -> List<Cr
     invariant crews.map(crew => crew.shift) == shifts[..done]
     invariant is_filled(crews, beside, settings)
     invariant is_lawful(crews, settings.longest_duty)
-    invariant are_rested_between(crews, beside) and is_never_in_two_places(crews)
+    invariant are_rested_from(crews, beside) and is_never_in_two_places(crews)
 
     crew = Crew { shift, numbers: numbers_for(shift, crews, resting_at(shift, beside), settings) }
     proof one_more_crew(crews, crew, settings.longest_duty)
@@ -124,31 +158,29 @@ spec fn are_clear(earlier: Crew, later: Crew) -> Bool {
     or every number in later.numbers { not earlier.numbers.has(number) }
 }
 
-pub spec fn are_rested_between(these: [Crew], those: [Crew]) -> Bool {
-  every crew in these {
-    every number in crew.numbers { not is_resting(number, crew.shift, those) }
+pub spec fn are_rested_from(crews: [Crew], stints: [Stint]) -> Bool {
+  every crew in crews {
+    every number in crew.numbers { not is_resting(number, crew.shift, stints) }
   }
 }
 
-spec fn is_resting(number: Int, shift: DatedShift, beside: [Crew]) -> Bool {
-  any crew in beside {
-    crew.shift.service == shift.service
-      and crew.numbers.has(number)
-      and not are_far_apart(crew.shift, shift)
+spec fn is_resting(number: Int, shift: DatedShift, beside: [Stint]) -> Bool {
+  any stint in beside {
+    stint.person == Person { service: shift.service, number } and not is_far_from(shift, stint)
   }
 }
 
-spec fn resting_in(shift: DatedShift, beside: [Crew]) -> [Int] {
+spec fn resting_in(shift: DatedShift, beside: [Stint]) -> [Int] {
   beside
-    .filter(it => it.shift.service == shift.service and not are_far_apart(it.shift, shift))
-    .flat_map(it => it.numbers)
+    .filter(it => it.person.service == shift.service and not is_far_from(shift, it))
+    .map(it => it.person.number)
 }
 
-spec fn are_far_apart(a: DatedShift, b: DatedShift) -> Bool {
-  a.end + 720 <= b.start or b.end + 720 <= a.start
+spec fn is_far_from(shift: DatedShift, stint: Stint) -> Bool {
+  shift.end + 720 <= stint.start or stint.end + 720 <= shift.start
 }
 
-pub spec fn is_filled(crews: [Crew], beside: [Crew], settings: Settings) -> Bool {
+pub spec fn is_filled(crews: [Crew], beside: [Stint], settings: Settings) -> Bool {
   every i, crew in crews {
     has_the_lowest(crew.numbers, crew.shift, crews[..i], resting_in(crew.shift, beside), settings)
   }
@@ -188,15 +220,14 @@ spec fn can_take(
     and keeps_the_rules(number, own + [shift], settings.longest_duty)
 }
 
-fn resting_at(shift: DatedShift, beside: [Crew]) -> List<Int> {
+fn resting_at(shift: DatedShift, beside: [Stint]) -> List<Int> {
   claim result == resting_in(shift, beside)
   claim every number: Int { result.has(number) == is_resting(number, shift, beside) }
 
   var resting = List<Int>()
-  for crew in beside {
-    is_near =
-      crew.shift.start - shift.end < rest_minutes and shift.start - crew.shift.end < rest_minutes
-    if crew.shift.service == shift.service and is_near { resting.extend(crew.numbers) }
+  for stint in beside {
+    is_near = stint.start - shift.end < rest_minutes and shift.start - stint.end < rest_minutes
+    if stint.person.service == shift.service and is_near { resting.push(stint.person.number) }
   }
 
   resting

@@ -43,10 +43,10 @@ test "such a shift can still end a duty that began before Ramadan" {
 }
 
 test "nobody takes a shift that ends under 12 hours before their own in the next week" {
-  beside = [
+  beside = stints_in([
     Crew { shift: shift_on(next_sunday, at(6, 0), at(7, 0)), numbers: [2] },
     Crew { shift: shift_on(next_sunday, at(6, 0), at(7, 0), service: :dining), numbers: [3] },
-  ]
+  ])
   until = [at(18, 0), at(18, 1)].map(end => shift_on(saturday, at(17, 0), end, staff: 2))
   expect numbers(fill(until[..1], beside, Settings {})) == [[1, 2]]
   expect numbers(fill(until[1..], beside, Settings {})) == [[1, 3]]

@@ -1,9 +1,11 @@
 import ../invented/logbook
 import ./by_the_book { Given, Stay, Wanted }
 import ./day_plans { days_needed }
+import ./duties { DatedShift }
 import ./examples { at, civil, march_day, shift_on }
 import ./spans { Span }
 import ./staffing { Shift }
+import ./totals { Totals }
 
 // Most drawn shifts are around a weekend, and some reach across a midnight.
 const drawn_days = [0, 1, 2, 5, 6, 6, 7, 7, 8, 13, 13, 14]
@@ -49,7 +51,7 @@ fn dated_by_hand(plans: [DayPlan], first: Int) -> List<DatedShift> {
 fn given_in(week: Week) -> List<Given> {
   var given = List<Given>()
   for service in Service.all {
-    for crew in week.crews.filter(it => it.shift.service == service) {
+    for crew in week.roster.crews.filter(it => it.shift.service == service) {
       for place in 0..crew.shift.staff {
         given.push(Given { shift: crew.shift, number: crew.numbers.get(place) })
       }
@@ -62,7 +64,7 @@ fn given_in(week: Week) -> List<Given> {
 fn stays_in(week: Week) -> List<Stay> {
   var stays = List<Stay>()
   for service in Service.all {
-    for schedule in week.schedules(service) {
+    for schedule in schedules_in(week.roster, service) {
       for duty in schedule.duties {
         stays.push(Stay {
           service,
@@ -79,7 +81,7 @@ fn stays_in(week: Week) -> List<Stay> {
 
 fn is_rested_between(week: Week, next: Week) -> Bool {
   stays_in(week).all(
-    last => next.crews.all(
+    last => next.roster.crews.all(
       first => first.shift.start - last.end >= 720
         or first.shift.service != last.service
         or not first.numbers.has(last.number)
@@ -113,7 +115,7 @@ test "three weeks in a row are filled by the book, with rest between them" (
 
   unlimited = by_the_book.rosters(shifts, Settings { longest_duty })[0]
   used = unlimited.filter(it => it.shift.service == :elevator).filter_map(it => it.number)
-  expect weeks[0].people_needed(:elevator) == (used.max() else 0)
+  expect Totals.of(weeks[0], :elevator).people_needed == (used.max() else 0)
 }
 
 test "the hotel's own weeks, out of Ramadan into Shawwal, are filled by the book" {
@@ -151,7 +153,7 @@ test "other guests on a Sunday cut nobody's rest, and change the rule only where
 
   // Standby changes who takes a place only if they'd still be resting from it.
   no_standby = Week.of(booked, typed, sunday, Settings { longest_duty })
-  expect (week.crews == no_standby.crews) == is_rested_between(before, no_standby)
+  expect (week.roster.crews == no_standby.roster.crews) == is_rested_between(before, no_standby)
 }
 
 test "with guests typed for any dates, each week is by the book, from any of its dates" (
@@ -189,7 +191,7 @@ test "with guests typed for any dates, each week is by the book, from any of its
   for i, week in weeks {
     expect given_in(week) == book[i / 7].given and stays_in(week) == book[i / 7].stays
     used = unlimited[i / 7].stays.filter(it => it.service == :elevator).map(it => it.number)
-    expect week.people_needed(:elevator) == (used.max() else 0)
+    expect Totals.of(week, :elevator).people_needed == (used.max() else 0)
   }
 
   expect is_rested_between(weeks[0], weeks[7]) and is_rested_between(weeks[7], weeks[14])
@@ -207,7 +209,8 @@ test "other guests on a Sunday pass over someone who is still resting from Satur
     var settings = Settings { shortest_duty }
     settings.to_hand[:elevator] = 9
     week = Week.of(booked, busier, march_day(7).date, settings)
-    expect week.crews[0].numbers == [number] and week.people_needed(:elevator) == number
+    expect week.roster.crews[0].numbers == [number]
+      and Totals.of(week, :elevator).people_needed == number
   }
 }
 
@@ -218,10 +221,12 @@ test "a typed plan stands in for its date's, and hours run from a duty's start t
   settings.to_hand[:elevator] = 3
   week = Week.of(booked, typed_for(2, shifts), march_day(5).date, settings)
   expect week.days.size == 7 and week.days[0].date == civil("2027-03-07")
-  expect week.schedules(:elevator).map(it => (it.person.number, it.minutes()))
+  expect schedules_in(week.roster, :elevator).map(it => (it.person.number, it.minutes()))
     == [(1, 5 * 60 + 270), (2, 120)]
-  expect week.people_needed(:elevator) == 4 and week.unfilled(:elevator) == 1
-  expect week.minutes_on_duty(:elevator) == 690 and week.minutes_on_duty(:dining) == 0
+  expect Totals.of(week, :elevator).people_needed == 4
+    and Totals.of(week, :elevator).unfilled_places == 1
+  expect Totals.of(week, :elevator).minutes_on_duty == 690
+    and Totals.of(week, :dining).minutes_on_duty == 0
 }
 
 test "shifts that start together have their places listed by service, and then by number" {
@@ -230,7 +235,7 @@ test "shifts that start together have their places listed by service, and then b
   var settings = Settings {}
   settings.to_hand[:elevator] = 4
   week = Week.of([tuesday], Map(), tuesday.day.date, settings)
-  expect week.places().map(it => (it.shift.end - it.shift.start, it.number else 0))
+  expect week.roster.places().map(it => (it.shift.end - it.shift.start, it.number else 0))
     == [(60, 1), (60, 2), (120, 4), (120, 0), (30, 1)]
-  expect week.short().map(it => (it.shift.end - it.shift.start, it.unfilled())) == [(120, 1)]
+  expect week.roster.short().map(it => (it.shift.end - it.shift.start, it.unfilled())) == [(120, 1)]
 }

@@ -6,7 +6,8 @@ import widgets/dialog
 import widgets/tabs
 import ../rules/duties { Duty, ShortestDuty, day_off }
 import ../rules/hotel { Day, Service }
-import ../rules/week { Schedule, Week }
+import ../rules/schedules { Schedule, schedules_in }
+import ../rules/week { Week }
 import ../words
 import ./tables { one_page }
 
@@ -53,8 +54,8 @@ fn columns_for(days: [Day]) -> List<data_table.Column> {
 
 pub view RosterGrid(week: Week) {
   var chosen_number: Int? = none
-  live schedules = week.schedules(@shown_service)
-  live shortest = week.settings.shortest_duty
+  live schedules = schedules_in(week.roster, @shown_service)
+  live shortest = week.roster.settings.shortest_duty
   live rows = @schedules.map(schedule => row_for(schedule, week.days, @shortest))
   live columns = columns_for(week.days)
   live table = data_table.table(@rows, row => row.name, @columns, one_page)

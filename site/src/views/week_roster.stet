@@ -5,6 +5,7 @@ import ../rules/day_plans { DayPlan, Typed }
 import ../rules/duties { hours_less_in_ramadan, rest_minutes }
 import ../rules/hotel { Day, Service }
 import ../rules/roster { Person, Place, Settings }
+import ../rules/totals { Totals }
 import ../rules/week { Week }
 import ../words
 import ./planner
@@ -35,7 +36,7 @@ pub view WeekRoster() {
 view WhenPlanned(settings: Settings) {
   if week_plans.date is some(date) {
     if week_plans.booked is some(booked) {
-      <Roster booked={booked} typed={week_plans.typed} date={date} settings={settings}/>
+      <PlannedWeek booked={booked} typed={week_plans.typed} date={date} settings={settings}/>
     } else if week_plans.has_failed {
       <p class="alert warning" role="alert">
         "The week's other dates couldn't be planned. Reload the page to try again."
@@ -48,14 +49,14 @@ view WhenPlanned(settings: Settings) {
   }
 }
 
-view Roster(booked: [DayPlan], typed: Typed, date: time.Date, settings: Settings) {
+view PlannedWeek(booked: [DayPlan], typed: Typed, date: time.Date, settings: Settings) {
   live week = Week.of(booked, typed, date, settings)
   live first = @week.days[0]
   live last = @week.days[@week.days.size - 1]
 
   fn download() {
     headings: List<Text> = ["Date", "Islamic date", "Service", "On duty", "Person"]
-    download_csv("roster-{@first.date}.csv", [headings] + @week.places().map(line_for))
+    download_csv("roster-{@first.date}.csv", [headings] + @week.roster.places().map(line_for))
   }
 
   <div class="row">
@@ -75,11 +76,11 @@ view Roster(booked: [DayPlan], typed: Typed, date: time.Date, settings: Settings
   }
   <div class="columns">
     for service in Service.all {
-      <Totals week={@week} service={service}/>
+      <ServiceTotals week={@week} service={service}/>
     }
   </div>
   <RosterGrid week={@week}/>
-  <ShortShifts crews={@week.short()}/>
+  <ShortShifts crews={@week.roster.short()}/>
 }
 
 view TypedDates(days: [Day]) {
@@ -104,24 +105,23 @@ fn line_for(place: Place) -> List<Text> {
   ]
 }
 
-view Totals(week: Week, service: Service) {
-  live needed = week.people_needed(service)
-  live unfilled = week.unfilled(service)
-  live under = week.duties_under_shortest(service)
+view ServiceTotals(week: Week, service: Service) {
+  live sums = Totals.of(week, service)
+  (unfilled, under) = (@sums.unfilled_places, @sums.duties_under_shortest)
 
   <div class="totals {service.name}">
     <h4>{service.label}</h4>
     <dl>
       <div>
         <dt>"People needed"</dt>
-        <dd>{@needed.with_noun(service.worker, "{service.worker}s")}</dd>
+        <dd>{@sums.people_needed.with_noun(service.worker, "{service.worker}s")}</dd>
       </div>
-      <div><dt>"Hours on duty"</dt><dd>{words.hours(week.minutes_on_duty(service))}</dd></div>
-      <div><dt>"Unfilled places"</dt><dd class.danger={@unfilled > 0}>"{@unfilled}"</dd></div>
-      if week.settings.shortest_duty > 0 {
+      <div><dt>"Hours on duty"</dt><dd>{words.hours(@sums.minutes_on_duty)}</dd></div>
+      <div><dt>"Unfilled places"</dt><dd class.danger={unfilled > 0}>"{unfilled}"</dd></div>
+      if week.roster.settings.shortest_duty > 0 {
         <div>
           <dt>"Duties under the shortest"</dt>
-          <dd class.danger={@under > 0}>"{@under}"</dd>
+          <dd class.danger={under > 0}>"{under}"</dd>
         </div>
       }
     </dl>

@@ -31,33 +31,42 @@ pub proof fn the_next_week_begins_rested(
   week: [Crew],
   sunday: [Crew],
   next: [Crew],
-  beyond: [Crew],
+  beyond: [Stint],
   early: Int,
   settings: Settings,
 ) {
-  require are_rested_between(week, sunday)
+  require are_rested_from(week, stints_in(sunday))
   require is_filled(sunday, [], settings) and is_filled(next, beyond, settings)
   require begin_alike(sunday, next, beyond, early)
   require every i in early..next.size {
     every crew in week { are_far_apart(next[i].shift, crew.shift) }
   }
 
-  claim are_rested_between(week, next)
+  claim every crew in week {
+    every later in next {
+      crew.shift.service != later.shift.service
+        or are_far_apart(crew.shift, later.shift)
+        or every number in crew.numbers { not later.numbers.has(number) }
+    }
+  }
 
   the_same_start_has_the_same_crews(sunday, next, beyond, early, settings)
 }
 
-spec fn begin_alike(sunday: [Crew], next: [Crew], beyond: [Crew], early: Int) -> Bool {
+spec fn are_far_apart(a: DatedShift, b: DatedShift) -> Bool {
+  a.end + 720 <= b.start or b.end + 720 <= a.start
+}
+
+spec fn begin_alike(sunday: [Crew], next: [Crew], beyond: [Stint], early: Int) -> Bool {
   0 <= early <= min(sunday.size, next.size) and every i in 0..early {
-    sunday[i].shift == next[i].shift
-      and every crew in beyond { are_far_apart(crew.shift, next[i].shift) }
+    sunday[i].shift == next[i].shift and every stint in beyond { is_far_from(next[i].shift, stint) }
   }
 }
 
 proof fn the_same_start_has_the_same_crews(
   sunday: [Crew],
   next: [Crew],
-  beyond: [Crew],
+  beyond: [Stint],
   early: Int,
   settings: Settings,
 ) {

@@ -19,46 +19,33 @@ pub proof fn a_typed_sunday_begins_rested(
   spec week = Week.of(booked, typed, date, settings)
   spec earlier = Week.of(booked, typed, week_before, settings)
 
-  require earlier.schedules(service) returns _
+  require schedules_in(earlier.roster, service) returns _
 
-  claim every schedule in earlier.schedules(service) {
+  claim every schedule in schedules_in(earlier.roster, service) {
     every duty in schedule.duties {
-      every shift in worked_by(week.crews, schedule.person) { is_rested(duty, shift) }
+      every shift in worked_by(week.roster.crews, schedule.person) {
+        duty.end() + 720 <= shift.start or shift.end + 720 <= duty.start()
+      }
     }
   }
 
   sunday = sunday_of(date)
-  prove crews_for(booked, typed, sunday, settings) returns _
-  before = crews_for(booked, typed, sunday - 7, settings)
-  now = crews_for(booked, typed, sunday, settings)
-  endings = before.duty_endings(settings)
-  prove are_rested_between(now.crews, endings + now.next_sunday) by {
-    unfold crews_for(booked, typed, sunday, settings) 1
+  prove roster_for(booked, typed, sunday, settings) returns _
+  before = stints_on_duty(earlier.roster)
+  prove are_rested_from(week.roster.crews, before + stints_in(week.roster.next_sunday)) by {
+    unfold roster_for(booked, typed, sunday, settings) 1
   }
 
-  prove are_rested_between(now.crews, endings)
-  prove earlier.crews == before.crews and earlier.next_sunday == before.next_sunday
-  prove every schedule in earlier.schedules(service) {
-    has_endings(endings, schedule.person, before, settings)
-  }
-
-  prove every schedule in earlier.schedules(service) {
+  prove are_rested_from(week.roster.crews, before)
+  prove every schedule in schedules_in(earlier.roster, service) {
     every duty in schedule.duties {
-      every shift in worked_by(week.crews, schedule.person) { is_rested(duty, shift) }
+      before.has(Stint { person: schedule.person, start: duty.start(), end: duty.end() })
     }
-  } by {
-    prove worked_by(earlier.crews, schedule.person).has(duty.last_shift())
-    prove duty.last_shift().service == schedule.person.service
-    an_ending_rests_its_person(now.crews, endings, schedule.person, duty)
   }
-}
 
-spec fn is_rested(duty: Duty, shift: DatedShift) -> Bool {
-  duty.end() + 720 <= shift.start or shift.end + 720 <= duty.last_shift().start
-}
-
-proof fn an_ending_rests_its_person(crews: [Crew], endings: [Crew], person: Person, duty: Duty) {
-  require are_rested_between(crews, endings) and endings.has(ending_of(duty, person.number))
-  require duty.last_shift().service == person.service
-  claim every shift in worked_by(crews, person) { is_rested(duty, shift) }
+  prove every stint in before {
+    every shift in worked_by(week.roster.crews, stint.person) {
+      stint.end + 720 <= shift.start or shift.end + 720 <= stint.start
+    }
+  }
 }
