@@ -4,13 +4,15 @@ import ./day_plans {
   DayPlan, Typed, as_typed, days_of_week, days_per_week, is_in_order, looks_back, planned,
   shifts_from, sunday_of,
 }
+import ./duties { DatedShift }
 import ./hotel { Day, Service }
 import ./roster {
-  Crew, Roster, Settings, Stint, are_rested_from, fill, is_lawful, stints_in, worked_by,
+  Crew, Roster, Settings, Stint, are_rested_from, begin_alike, fill, is_filled, is_lawful,
+  stints_in, the_same_start_has_the_same_crews, worked_by,
 }
 import ./schedules { schedules_in, stints_on_duty }
 
-part proofs/week
+part proofs/rest_between_weeks
 
 // `unlimited` has the crews that there would be with everyone to hand.
 pub data Week { days: List<Day>, roster: Roster, unlimited: List<Crew> }

@@ -1,7 +1,6 @@
 import ../invented/logbook
 import ./by_the_book { Given, Stay, Wanted }
 import ./day_plans { days_needed }
-import ./duties { DatedShift }
 import ./examples { at, civil, march_day, shift_on }
 import ./spans { Span }
 import ./staffing { Shift }

@@ -24,46 +24,15 @@ proof fn one_more_crew(crews: [Crew], crew: Crew, longest: Int) {
   }
 }
 
-// A week is filled around its own idea of the next `sunday`, and that's enough to rest everyone for
-// the whole of the real `next` week. The two have to begin with the same `early` shifts, which are
-// all that are near this week, and aren't near any other.
-pub proof fn the_next_week_begins_rested(
-  week: [Crew],
-  sunday: [Crew],
-  next: [Crew],
-  beyond: [Stint],
-  early: Int,
-  settings: Settings,
-) {
-  require are_rested_from(week, stints_in(sunday))
-  require is_filled(sunday, [], settings) and is_filled(next, beyond, settings)
-  require begin_alike(sunday, next, beyond, early)
-  require every i in early..next.size {
-    every crew in week { are_far_apart(next[i].shift, crew.shift) }
-  }
-
-  claim every crew in week {
-    every later in next {
-      crew.shift.service != later.shift.service
-        or are_far_apart(crew.shift, later.shift)
-        or every number in crew.numbers { not later.numbers.has(number) }
-    }
-  }
-
-  the_same_start_has_the_same_crews(sunday, next, beyond, early, settings)
-}
-
-spec fn are_far_apart(a: DatedShift, b: DatedShift) -> Bool {
-  a.end + 720 <= b.start or b.end + 720 <= a.start
-}
-
-spec fn begin_alike(sunday: [Crew], next: [Crew], beyond: [Stint], early: Int) -> Bool {
+// The two have the same first `early` shifts, and no stint of the week `beyond` is near those.
+pub spec fn begin_alike(sunday: [Crew], next: [Crew], beyond: [Stint], early: Int) -> Bool {
   0 <= early <= min(sunday.size, next.size) and every i in 0..early {
     sunday[i].shift == next[i].shift and every stint in beyond { is_far_from(next[i].shift, stint) }
   }
 }
 
-proof fn the_same_start_has_the_same_crews(
+// A Sunday that's filled alone begins with the same crews as its whole week does.
+pub proof fn the_same_start_has_the_same_crews(
   sunday: [Crew],
   next: [Crew],
   beyond: [Stint],

@@ -1,4 +1,6 @@
-// The rest from one week's roster to the next.
+// The rest from one week's roster to the next. Before a Sunday with typed guests, the later week
+// gives way, and before a Sunday with its booked guests, the earlier one does. Nothing calls these
+// two proofs, since each is a result in itself.
 part of week
 
 // However many weeks have typed guests, one whose Sunday has some gives nobody a shift within 12
@@ -48,4 +50,38 @@ pub proof fn a_typed_sunday_begins_rested(
       stint.end + 720 <= shift.start or shift.end + 720 <= stint.start
     }
   }
+}
+
+// A `week` is filled around its own idea of the next `sunday`, and that's enough to keep everyone's
+// shifts 12 hours from theirs in the whole of the real `next` week. The two have to begin with the
+// same `early` shifts, which are all that are near this week, and aren't near any other. That the
+// weeks from `Week.of` meet these conditions is only tested.
+pub proof fn the_next_week_begins_rested(
+  week: [Crew],
+  sunday: [Crew],
+  next: [Crew],
+  beyond: [Stint],
+  early: Int,
+  settings: Settings,
+) {
+  require are_rested_from(week, stints_in(sunday))
+  require is_filled(sunday, [], settings) and is_filled(next, beyond, settings)
+  require begin_alike(sunday, next, beyond, early)
+  require every i in early..next.size {
+    every crew in week { are_far_apart(next[i].shift, crew.shift) }
+  }
+
+  claim every crew in week {
+    every later in next {
+      crew.shift.service != later.shift.service
+        or are_far_apart(crew.shift, later.shift)
+        or every number in crew.numbers { not later.numbers.has(number) }
+    }
+  }
+
+  the_same_start_has_the_same_crews(sunday, next, beyond, early, settings)
+}
+
+spec fn are_far_apart(a: DatedShift, b: DatedShift) -> Bool {
+  a.end + 720 <= b.start or b.end + 720 <= a.start
 }
