@@ -7,24 +7,23 @@ import ./staffing { Shift }
 
 pub const days_per_week = 7
 
-pub data DayPlan { day: Day, shifts: List<Shift> }
+// A date's shifts for this many guests.
+pub data DayPlan { day: Day, guests: Int, shifts: List<Shift> }
 
-// The shifts of each date that has other guests typed in place of its bookings.
-pub type Typed = Map<time.Date, List<Shift>>
+// The plan of each date that has guests typed for it, even if that's the number who are booked.
+pub type Typed = Map<time.Date, DayPlan>
 
-// The week before rests just those who start a Sunday by its bookings. Typed guests may call for
-// other people, so their week then has to see who worked on Saturday.
+// The week before rests just those who start a Sunday by its bookings. Any other number of guests
+// may call for other people, so their week then has to see who worked on Saturday.
 pub fn looks_back(typed: Typed, sunday: Int) -> Bool {
-  typed.any((date, _) => date.day_number() == sunday)
+  typed.any((date, plan) => date.day_number() == sunday and plan.guests != plan.day.guest_count())
 }
 
 pub fn as_typed(booked: [DayPlan], typed: Typed) -> List<DayPlan> {
   claim result.size == booked.size
-  claim every i, plan in result {
-    plan.day == booked[i].day and plan.shifts == (typed.get(plan.day.date) else booked[i].shifts)
-  }
+  claim every i, plan in booked { result[i] == (typed.get(plan.day.date) else plan) }
 
-  booked.map(plan => DayPlan { ..plan, shifts: typed.get(plan.day.date) else plan.shifts })
+  booked.map(plan => typed.get(plan.day.date) else plan)
 }
 
 pub fn DayPlan.dated_shifts(self) -> List<DatedShift> {

@@ -1,8 +1,10 @@
 // Small days whose answers can be worked out by hand.
 import time
 import ./calendar { IslamicDate }
+import ./day_plans { DayPlan }
 import ./duties { DatedShift, midnight_of }
 import ./hotel { Day, Floor, Record, Service }
+import ./staffing { Shift }
 import ./timetable { Minute, Timetable }
 
 pub fn at(hour: Int, minute: Int) -> Minute { hour * 60 + minute }
@@ -70,6 +72,16 @@ pub fn march_day(days_on: Int) -> Day {
       IslamicDate { year: 1448, month: :shawwal, day: days_on - 1 }
     },
   }
+}
+
+pub fn booked_plan(days_on: Int, shifts: List<Shift> = []) -> DayPlan {
+  day = march_day(days_on)
+  DayPlan { day, guests: day.guest_count(), shifts }
+}
+
+// This is for more guests than are booked.
+pub fn typed_plan(days_on: Int, shifts: List<Shift> = []) -> DayPlan {
+  DayPlan { day: march_day(days_on), guests: 100, shifts }
 }
 
 // `start` and `end` are minutes from that day's midnight.

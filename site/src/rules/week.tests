@@ -1,7 +1,7 @@
 import ../invented/logbook
 import ./by_the_book { Given, Stay, Wanted }
 import ./day_plans { days_needed }
-import ./examples { at, civil, march_day, shift_on }
+import ./examples { at, booked_plan, civil, march_day, shift_on, typed_plan }
 import ./spans { Span }
 import ./staffing { Shift }
 import ./totals { Totals }
@@ -26,14 +26,14 @@ fn shift(start: Int, end: Int, staff: Int, service: Service = :elevator) -> Shif
 }
 
 fn plans_of(drawn: [Drawn]) -> List<DayPlan> {
-  List.filled_by(15, days_on => DayPlan {
-    day: march_day(days_on),
-    shifts: drawn.filter(it => drawn_days[it.day] == days_on).map(it => it.shift()),
+  List.filled_by(15, days_on => {
+    own = drawn.filter(it => drawn_days[it.day] == days_on)
+    booked_plan(days_on, own.map(it => it.shift()))
   })
 }
 
 fn typed_for(days_on: Int, shifts: List<Shift>) -> Typed {
-  Map.of([days_on], it => (march_day(it).date, shifts))
+  Map.of([days_on], it => (march_day(it).date, typed_plan(it, shifts)))
 }
 
 fn dated_by_hand(plans: [DayPlan], first: Int) -> List<DatedShift> {
@@ -122,7 +122,11 @@ test "the hotel's own weeks, out of Ramadan into Shawwal, are filled by the book
   history = logbook.recorded_days()
   plans = logbook.booked_days()
     .filter(day => civil("2027-02-28") <= day.date <= civil("2027-03-14"))
-    .map(day => DayPlan { day, shifts: staffing.plan(history, day, u16(day.guest_count())).shifts })
+    .map(day => {
+      guests = day.guest_count()
+      DayPlan { day, guests, shifts: staffing.plan(history, day, u16(guests)).shifts }
+    })
+
   shifts = plans.chunks(7).map(week => week.flat_map(plan => plan.dated_shifts()))
   for (longest_duty, shortest_duty) in [(4, 4), (8, 0), (8, 4), (12, 3)] {
     var settings = Settings { longest_duty, shortest_duty }
@@ -169,7 +173,7 @@ test "with guests typed for any dates, each week is by the book, from any of its
   if marshals is some(count) { settings.to_hand[:elevator] = count }
   for i in (instead.map(it => it.day) + has_nobody).map(it => drawn_days[it]) {
     plans[i] = others[i]
-    typed[march_day(i).date] = others[i].shifts
+    typed[march_day(i).date] = typed_plan(i, others[i].shifts)
   }
 
   wanted = [0, 7, 14].map(first => Wanted {
@@ -198,8 +202,8 @@ test "with guests typed for any dates, each week is by the book, from any of its
 
 test "other guests on a Sunday pass over someone who is still resting from Saturday's standby" {
   booked = [
-    DayPlan { day: march_day(6), shifts: [shift(at(13, 0), at(14, 0), 2)] },
-    DayPlan { day: march_day(7), shifts: [shift(at(4, 0), at(5, 0), 0)] },
+    booked_plan(6, [shift(at(13, 0), at(14, 0), 2)]),
+    booked_plan(7, [shift(at(4, 0), at(5, 0), 0)]),
   ]
   busier = typed_for(7, [shift(at(4, 0), at(5, 0), 1)])
 
@@ -214,7 +218,7 @@ test "other guests on a Sunday pass over someone who is still resting from Satur
 }
 
 test "a typed plan stands in for its date's, and hours run from a duty's start to its end" {
-  booked = List.filled_by(8, i => DayPlan { day: march_day(i), shifts: [shift(540, 600, 1)] })
+  booked = List.filled_by(8, i => booked_plan(i, [shift(540, 600, 1)]))
   shifts: List<Shift> = [shift(at(9, 0), at(10, 0), 3), shift(at(13, 0), at(13, 30), 1)]
   var settings = Settings {}
   settings.to_hand[:elevator] = 3
@@ -230,7 +234,7 @@ test "a typed plan stands in for its date's, and hours run from a duty's start t
 
 test "shifts that start together have their places listed by service, and then by number" {
   shifts: List<Shift> = [shift(540, 570, 1, :dining), shift(540, 660, 2), shift(540, 600, 2)]
-  tuesday = DayPlan { day: march_day(2), shifts }
+  tuesday = booked_plan(2, shifts)
   var settings = Settings {}
   settings.to_hand[:elevator] = 4
   week = Week.of([tuesday], Map(), tuesday.day.date, settings)

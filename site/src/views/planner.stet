@@ -5,6 +5,7 @@ import time
 import ../explore
 import ../invented/logbook
 import ../rules/calendar { Month }
+import ../rules/day_plans { DayPlan, Typed }
 import ../rules/hotel { Day }
 import ../rules/staffing { Plan }
 import ../words
@@ -29,7 +30,7 @@ var date: time.Date? = today()
 var entry = ""
 
 // Each date that has a good entry, with its plan.
-pub var typed = Map<time.Date, Chosen>()
+pub var typed: Typed = Map()
 
 live chosen_day = @bookings.first_where(day => day.date == @date)
 live chosen_guests = if @chosen_day is some(day) { guests_for(day) } else { none }
@@ -62,7 +63,8 @@ fn recall_entry() {
 // A blank or bad entry also drops what was kept, such as the "24" on the way to "241".
 fn keep_entry() {
   if @chosen is some(chosen) and not @entry.is_blank() {
-    @typed[chosen.day.date] = chosen
+    (day, guests) = (chosen.day, chosen.guests)
+    @typed[day.date] = DayPlan { day, guests, shifts: chosen.plan.shifts }
   } else if @date is some(date) {
     _ = @typed.swap_remove(date)
   }

@@ -51,13 +51,14 @@ fn Field.advice(self) -> Text {
   }
 }
 
-live saved = storage.slot("roster-settings", Settings {}, on.outside_change: @typed = saved_texts())
+live saved =
+  storage.slot("roster-settings", Settings {}, on.outside_change: @field_texts = saved_texts())
 
 // This has the text in each of `fields`.
-var typed = saved_texts()
+var field_texts = saved_texts()
 
 // This is none while any entry is bad.
-pub live settings = read_all(@typed)
+pub live settings = read_all(@field_texts)
 
 fn saved_texts() -> List<Text> { fields.map(field => field.text_in(@saved.value)) }
 
@@ -73,7 +74,7 @@ fn read_all(texts: [Text]) -> Settings? {
 pub view SettingsFields() {
   <div class="fields">
     for i, field in fields key i {
-      <Entry field={field} text={edit @typed[i]}/>
+      <Entry field={field} text={edit @field_texts[i]}/>
     }
   </div>
 }
@@ -110,6 +111,8 @@ view Entry(field: Field, edit text: Text) {
 
 pub view Advice() {
   for i, field in fields key i {
-    if not field.accepts(@typed[i]) { <p class="alert warning" role="alert">{field.advice()}</p> }
+    if not field.accepts(@field_texts[i]) {
+      <p class="alert warning" role="alert">{field.advice()}</p>
+    }
   }
 }

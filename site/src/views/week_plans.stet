@@ -3,21 +3,15 @@
 import time
 import worker
 import ../invented/logbook
-import ../rules/day_plans { DayPlan, Typed }
+import ../rules/day_plans { DayPlan }
 import ../rules/staffing
 import ./planner
 
 var made = Map<time.Date, DayPlan>()
 pub var has_failed = false
 
-// The planner has already made these. Typing the number that's booked changes no plan.
-pub live typed: Typed = Map.of(
-  planner.typed.values().filter(it => it.guests != it.day.guest_count()),
-  it => (it.day.date, it.plan.shifts),
-)
-
 pub live date = planner.chosen?.day.date
-live needed = @date.map(it => day_plans.days_needed(planner.bookings, @typed, it)) else []
+live needed = @date.map(it => day_plans.days_needed(planner.bookings, planner.typed, it)) else []
 live missing = @needed.first_where(day => not @made.has(day.date))
 
 // This is none until they've all been made.
@@ -37,7 +31,8 @@ task make_plans {
   loop {
     await until @missing is not none
     day = @missing else continue
-    plan = await history.run(days => staffing.plan(days, day, u16(day.guest_count())))
-    @made[day.date] = DayPlan { day, shifts: plan.shifts }
+    guests = day.guest_count()
+    plan = await history.run(days => staffing.plan(days, day, u16(guests)))
+    @made[day.date] = DayPlan { day, guests, shifts: plan.shifts }
   }
 }

@@ -1,9 +1,9 @@
 // Who takes each place in the chosen date's week.
 import icons { Icon }
 import time
-import ../rules/day_plans { DayPlan, Typed }
+import ../rules/day_plans { DayPlan, Typed, looks_back, sunday_of }
 import ../rules/duties { hours_less_in_ramadan, rest_minutes }
-import ../rules/hotel { Day, Service }
+import ../rules/hotel { Service }
 import ../rules/roster { Person, Place, Settings }
 import ../rules/totals { Totals }
 import ../rules/week { Week }
@@ -36,7 +36,7 @@ pub view WeekRoster() {
 view WhenPlanned(settings: Settings) {
   if week_plans.date is some(date) {
     if week_plans.booked is some(booked) {
-      <PlannedWeek booked={booked} typed={week_plans.typed} date={date} settings={settings}/>
+      <PlannedWeek booked={booked} typed={planner.typed} date={date} settings={settings}/>
     } else if week_plans.has_failed {
       <p class="alert warning" role="alert">
         "The week's other dates couldn't be planned. Reload the page to try again."
@@ -68,8 +68,8 @@ view PlannedWeek(booked: [DayPlan], typed: Typed, date: time.Date, settings: Set
       <Icon name={icons.download}/>"Download the week as CSV"
     </button>
   </div>
-  <TypedDates days={@week.days}/>
-  if @first.weekday() == :sunday and typed.has(@first.date) {
+  <TypedDates plans={@week.days.filter_map(day => typed.get(day.date))}/>
+  if looks_back(typed, sunday_of(date)) {
     <p class="alert" role="status">
       "The week before was rostered for this Sunday's bookings. With other guests, anyone who is still resting from its Saturday is passed over."
     </p>
@@ -83,10 +83,9 @@ view PlannedWeek(booked: [DayPlan], typed: Typed, date: time.Date, settings: Set
   <ShortShifts crews={@week.roster.short()}/>
 }
 
-view TypedDates(days: [Day]) {
-  live named = days
-    .filter_map(day => planner.typed.get(day.date))
-    .map(it => "{words.date(it.day.date)} ({Int(it.guests).with_noun("guest", "guests")})")
+view TypedDates(plans: [DayPlan]) {
+  live named =
+    plans.map(it => "{words.date(it.day.date)} ({it.guests.with_noun("guest", "guests")})")
 
   if not @named.is_empty() {
     <p class="typed-dates">"This roster uses the typed guests of {words.listed(@named, "")}."</p>

@@ -3,8 +3,8 @@
 // two proofs, since each is a result in itself.
 part of week
 
-// However many weeks have typed guests, one whose Sunday has some gives nobody a shift within 12
-// hours of their duties in the week before's roster, standby included.
+// However many weeks have typed guests, one whose Sunday has other than its booked number gives
+// nobody a shift within 12 hours of their duties in the week before's roster, standby included.
 pub proof fn a_typed_sunday_begins_rested(
   booked: [DayPlan],
   typed: Typed,
@@ -13,7 +13,10 @@ pub proof fn a_typed_sunday_begins_rested(
   settings: Settings,
   service: Service,
 ) {
-  require any typed_date, _ in typed { typed_date.day_number() == sunday_of(date) }
+  require any typed_date, plan in typed {
+    typed_date.day_number() == sunday_of(date) and plan.guests != plan.day.guest_count()
+  }
+
   require sunday_of(week_before) == sunday_of(date) - 7
   require Week.of(booked, typed, date, settings) returns _
   require Week.of(booked, typed, week_before, settings) returns _
