@@ -4,8 +4,8 @@ import icons { Icon }
 import time
 import ../explore
 import ../invented/logbook
+import ../planning { today }
 import ../rules/calendar { Month }
-import ../rules/day_plans { DayPlan, Typed }
 import ../rules/hotel { Day }
 import ../rules/staffing { Plan }
 import ../words
@@ -18,71 +18,13 @@ table Occasion | label: Str         | month: Month | day: Int {
   arafah       | "Day of Arafah"    | :dhul_hijjah | 9
 }
 
-const mecca_ahead_of_utc = 3h
-
-pub var bookings = logbook.booked_days()
-live first_date = @bookings[0].date
-live last_date = @bookings[@bookings.size - 1].date
-
-var date: time.Date? = today()
-
-// What's in the guests' field. While it's blank, the plan is for the guests who are booked.
-var entry = ""
-
-// Each date that has a good entry, with its plan.
-pub var typed: Typed = Map()
-
-live chosen_day = @bookings.first_where(day => day.date == @date)
-live chosen_guests = if @chosen_day is some(day) { guests_for(day) } else { none }
-
-// This is none while the date or the guests are mistaken.
-pub live chosen = plan_for(@chosen_day, @chosen_guests)
-
-pub data Chosen { day: Day, guests: u16, plan: Plan }
-
-fn plan_for(chosen_day: Day?, chosen_guests: u16?) -> Chosen? {
-  (day, guests) = (try chosen_day, try chosen_guests)
-  Chosen { day, guests, plan: staffing.plan(explore.days, day, guests) }
-}
-
-// Outside the almanac, this is the nearest date that's in it.
-fn today() -> time.Date {
-  min(max(time.date(Clock.now() + mecca_ahead_of_utc), @first_date), @last_date)
-}
-
-fn go_to(chosen: time.Date?) {
-  @date = chosen
-  recall_entry()
-}
-
-fn recall_entry() {
-  kept = if @date is some(date) { @typed.get(date) } else { none }
-  @entry = kept.map(it => "{it.guests}") else ""
-}
-
-// A blank or bad entry also drops what was kept, such as the "24" on the way to "241".
-fn keep_entry() {
-  if @chosen is some(chosen) and not @entry.is_blank() {
-    (day, guests) = (chosen.day, chosen.guests)
-    @typed[day.date] = DayPlan { day, guests, shifts: chosen.plan.shifts }
-  } else if @date is some(date) {
-    _ = @typed.swap_remove(date)
-  }
-}
-
-// Goes to the next one from today, or else to the last one in the almanac.
-fn go_to_next(occasion: Occasion) {
+// Returns the next one from today, or else the last one in the almanac.
+fn date_of(occasion: Occasion) -> time.Date {
   now = today()
-  all = @bookings.filter(
+  all = planning.bookings.filter(
     it => it.islamic.month == occasion.month and it.islamic.day == occasion.day
   )
-  go_to(all.first_where(it => it.date >= now)?.date else all[all.size - 1].date)
-}
-
-fn guests_for(day: Day) -> u16? {
-  count = if @entry.is_blank() { day.guest_count() } else { try @entry.trim().to_int() }
-
-  if count > logbook.beds { none } else { u16.of(count) }
+  all.first_where(it => it.date >= now)?.date else all[all.size - 1].date
 }
 
 pub view Planner() {
@@ -95,15 +37,15 @@ pub view Planner() {
     </hgroup>
     <div class="card stack">
       <Controls/>
-      if @chosen is some(chosen) {
+      if planning.chosen is some(chosen) {
         <DatePlan day={chosen.day} guests={chosen.guests} plan={chosen.plan}/>
-      } else if @chosen_day is not none {
+      } else if planning.day is not none {
         <p class="alert warning" role="alert">
           "Enter a number of guests from 0 to {logbook.beds}, or leave it blank to use the bookings."
         </p>
       } else {
         <p class="alert warning" role="alert">
-          "Choose a date from {words.date(@first_date)} to {words.date(@last_date)}."
+          "Choose a date from {words.date(planning.first_date)} to {words.date(planning.last_date)}."
         </p>
       }
     </div>
@@ -111,31 +53,39 @@ pub view Planner() {
 }
 
 view Controls() {
+  // Only a field that's tied to a var reports a half-typed date, which has to take the plan away.
+  var date_in_field = planning.date
+
+  fn go_to(date: time.Date?) {
+    @date_in_field = date
+    planning.go_to(date)
+  }
+
   <div class="controls">
     <div class="stepper">
       <label>
         "Date"
         <input
           type="date"
-          min="{@first_date}"
-          max="{@last_date}"
-          value={edit @date}
-          on.input={recall_entry()}
+          min="{planning.first_date}"
+          max="{planning.last_date}"
+          value={edit @date_in_field}
+          on.input={planning.go_to(@date_in_field)}
         />
       </label>
       <button
         class="icon"
         aria-label="The day before"
-        disabled={@chosen_day is none or @date == @first_date}
-        on.click={go_to(@date?.plus_days(-1))}
+        disabled={planning.day is none or planning.date == planning.first_date}
+        on.click={go_to(planning.date?.plus_days(-1))}
       >
         <Icon name={icons.chevron_left}/>
       </button>
       <button
         class="icon"
         aria-label="The day after"
-        disabled={@chosen_day is none or @date == @last_date}
-        on.click={go_to(@date?.plus_days(1))}
+        disabled={planning.day is none or planning.date == planning.last_date}
+        on.click={go_to(planning.date?.plus_days(1))}
       >
         <Icon name={icons.chevron_right}/>
       </button>
@@ -144,15 +94,15 @@ view Controls() {
       "Guests that night"
       <input
         inputmode="numeric"
-        placeholder={@chosen_day.map(day => "{day.guest_count()} booked")}
-        value={edit @entry}
-        on.input={keep_entry()}
+        placeholder={planning.day.map(day => "{day.guest_count()} booked")}
+        value={planning.entry}
+        on.input={planning.enter_guests(value)}
       />
     </label>
     <div class="jumps">
       <button on.click={go_to(today())}>"Today"</button>
       for occasion in Occasion.all {
-        <button on.click={go_to_next(occasion)}>{occasion.label}</button>
+        <button on.click={go_to(date_of(occasion))}>{occasion.label}</button>
       }
     </div>
   </div>

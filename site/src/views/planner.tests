@@ -185,6 +185,17 @@ test "a mistaken date or number of guests gets advice and no plan" {
   expect heading(tab) == "22 Ramadan 1448 Mon 1 Mar 2027"
 }
 
+test "a date that's half typed has no plan, and typing can go on" {
+  set_time_limit(120s)
+  tab = open_page()
+  tab.type("Guests that night", "200")
+  tab.press_in("Date", "backspace")
+  expect tab.has_text(role(:alert), "Choose a date from") and shifts(tab).is_empty()
+  expect tab.value("Guests that night") == ""
+  for key in ["0", "4"] { tab.press(key) }
+  expect heading(tab) == "24 Shawwal 1448 Thu 1 Apr 2027"
+}
+
 test "today turns at Mecca's midnight, which is 21:00 UTC" {
   set_time_limit(120s)
   tab = open_page()

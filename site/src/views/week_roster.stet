@@ -1,19 +1,19 @@
 // Who takes each place in the chosen date's week.
 import icons { Icon }
 import time
+import ../planning
 import ../rules/day_plans { DayPlan, Typed, looks_back, sunday_of }
 import ../rules/duties { hours_less_in_ramadan, rest_minutes }
 import ../rules/hotel { Service }
 import ../rules/roster { Person, Place, Settings }
 import ../rules/totals { Totals }
 import ../rules/week { Week }
+import ../week_plans
 import ../words
-import ./planner
 import ./roster_grid { RosterGrid }
 import ./roster_settings { Advice, SettingsFields }
 import ./short_shifts { ShortShifts }
 import ./tables { download_csv }
-import ./week_plans
 
 pub view WeekRoster() {
   <section id="roster">
@@ -36,7 +36,7 @@ pub view WeekRoster() {
 view WhenPlanned(settings: Settings) {
   if week_plans.date is some(date) {
     if week_plans.booked is some(booked) {
-      <PlannedWeek booked={booked} typed={planner.typed} date={date} settings={settings}/>
+      <PlannedWeek booked={booked} typed={planning.typed} date={date} settings={settings}/>
     } else if week_plans.has_failed {
       <p class="alert warning" role="alert">
         "The week's other dates couldn't be planned. Reload the page to try again."

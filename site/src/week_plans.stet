@@ -2,16 +2,16 @@
 // they're made in a worker, and kept.
 import time
 import worker
-import ../invented/logbook
-import ../rules/day_plans { DayPlan }
-import ../rules/staffing
-import ./planner
+import ./invented/logbook
+import ./planning
+import ./rules/day_plans { DayPlan }
+import ./rules/staffing
 
 var made = Map<time.Date, DayPlan>()
 pub var has_failed = false
 
-pub live date = planner.chosen?.day.date
-live needed = @date.map(it => day_plans.days_needed(planner.bookings, planner.typed, it)) else []
+pub live date = planning.chosen?.day.date
+live needed = @date.map(it => day_plans.days_needed(planning.bookings, planning.typed, it)) else []
 live missing = @needed.first_where(day => not @made.has(day.date))
 
 // This is none until they've all been made.
