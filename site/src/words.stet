@@ -20,12 +20,19 @@ expect [0, 305, 1440, -10].map(clock) == ["00:00", "05:05", "00:00", "23:50"]
 
 // `start` and `end` are minutes from a date's midnight.
 pub fn times(start: Int, end: Int) -> Text {
-  before = if start < 0 { " (from the day before)" } else { "" }
-  after = if end > minutes_per_day { " (into the next day)" } else { "" }
-  "{clock(start)}–{clock(end)}{before}{after}"
+  clock_times(start, end) + midnights_crossed(start, end)
 }
 
-// The same for a shift or a duty of this date, on the roster's running clock.
+pub fn clock_times(start: Int, end: Int) -> Text { "{clock(start)}–{clock(end)}" }
+
+// This is empty, or else begins with a space.
+pub fn midnights_crossed(start: Int, end: Int) -> Text {
+  before = if start < 0 { " (from the day before)" } else { "" }
+  after = if end > minutes_per_day { " (into the next day)" } else { "" }
+  "{before}{after}"
+}
+
+// The same as `times`, for a shift or a duty of this date, on the roster's running clock.
 pub fn times_on(civil: time.Date, start: Int, end: Int) -> Text {
   times(start - midnight_of(civil), end - midnight_of(civil))
 }
@@ -61,7 +68,7 @@ pub fn alignment(chosen: Alignment) -> Text {
 
 pub fn span(of: Span) -> Text {
   prayer = of.anchor.label
-  if of.anchor == :midnight { return "{clock(of.from)}–{clock(of.to)}" }
+  if of.anchor == :midnight { return clock_times(of.from, of.to) }
   if of.to <= 0 { return "{-of.from}–{-of.to} min before {prayer}" }
   if of.from >= 0 { return "{of.from}–{of.to} min after {prayer}" }
   "{-of.from} min before {prayer} to {of.to} after"

@@ -4,7 +4,7 @@ import time
 import extra/data_table { column }
 import widgets/dialog
 import widgets/tabs
-import ../rules/duties { Duty, ShortestDuty, day_off }
+import ../rules/duties { Duty, ShortestDuty, day_off, midnight_of }
 import ../rules/hotel { Day, Service }
 import ../rules/schedules { Schedule, schedules_in }
 import ../rules/week { Week }
@@ -14,8 +14,10 @@ import ./tables { one_page }
 // This outlasts the grid, which goes while another week is planned.
 var shown_service = Service.elevator
 
-// `under_by` has the minutes by which each cell's duty is under the shortest.
-pub data PersonRow { number: Int, name: Text, hours: Text, cells: List<Text>, under_by: List<Int> }
+// A duty's `start` and `end` are minutes from its date's midnight.
+pub type Cell = duty(start: Int, end: Int, under_shortest: Int) | off | blank
+
+pub data PersonRow { number: Int, name: Text, hours: Text, cells: List<Cell> }
 
 pub PersonRow is fields.Fields
 
@@ -24,21 +26,17 @@ fn row_for(schedule: Schedule, days: [Day], shortest: ShortestDuty) -> PersonRow
     number: schedule.person.number,
     name: words.person(schedule.person),
     hours: words.hours(schedule.minutes()),
-    cells: days.map(day => cell_for(schedule, day)),
-    under_by: days.map(day => duty_on(schedule, day)?.under_by(shortest) else 0),
+    cells: days.map(day => cell_for(schedule, day, shortest)),
   }
 }
 
-fn duty_on(schedule: Schedule, day: Day) -> read Duty? {
-  schedule.duties.first_where(it => it.date() == day.date)
-}
-
-fn cell_for(schedule: Schedule, day: Day) -> Text {
-  if duty_on(schedule, day) is some(duty) {
-    return words.times_on(day.date, duty.start(), duty.end())
+fn cell_for(schedule: Schedule, day: Day, shortest: ShortestDuty) -> Cell {
+  if schedule.duties.first_where(it => it.date() == day.date) is some(duty) {
+    midnight = midnight_of(day.date)
+    return :duty(duty.start() - midnight, duty.end() - midnight, duty.under_by(shortest))
   }
 
-  if day.weekday() == day_off(schedule.person.number) { "Off" } else { "" }
+  if day.weekday() == day_off(schedule.person.number) { :off } else { :blank }
 }
 
 // A date's column has its place in the week for a name.
@@ -82,8 +80,7 @@ pub view RosterGrid(week: Week) {
     >
       view cell(row, field) {
         if field.to_int() is some(i) {
-          <Cell text={row.cells.get(i) else ""} service={@shown_service}/>
-          <UnderMark minutes={row.under_by.get(i) else 0}/>
+          <DayCell cell={row.cells.get(i) else :blank} service={@shown_service}/>
         } else if field == "name" {
           <button class="link" on.click={@chosen_number = row.number}>{row.name}</button>
         } else {
@@ -97,16 +94,18 @@ pub view RosterGrid(week: Week) {
   }
 }
 
-view Cell(text: Str, service: Service) {
-  (times, mark) = text.cut(' ')
-
-  if text == "Off" {
-    <span class="muted">{text}</span>
-  } else if text != "" {
-    <span class="duty {service.name}">
-      {times}
-      if mark is some(crossing) { <small>" {crossing}"</small> }
-    </span>
+view DayCell(cell: Cell, service: Service) {
+  match cell {
+    :duty(start, end, under_shortest) => {
+      crossing = words.midnights_crossed(start, end)
+      <span class="duty {service.name}">
+        {words.clock_times(start, end)}
+        if crossing != "" { <small>{crossing}</small> }
+      </span>
+      <UnderMark minutes={under_shortest}/>
+    }
+    :off => <span class="muted">"Off"</span>
+    :blank => {}
   }
 }
 
