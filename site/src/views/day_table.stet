@@ -18,7 +18,6 @@ pub data DayRow {
   guests: Int,
   records: Int,
   rate: F64,
-  found_by: Text = "",
 }
 
 pub DayRow is fields.Fields
@@ -44,23 +43,30 @@ fn row_for(day: Day) -> DayRow? {
   }
 }
 
-// The table looks for each word of a search in any part of a row, so a date has to pick its own
-// rows. They're given its words, since the table wouldn't find the "09" of "09 Safar" in them.
-fn rows_of(date: DateSearch, search: Str) -> List<DayRow> {
-  brush.settled_days
-    .filter(day => date.finds(day))
-    .filter_map(day => row_for(day))
-    .map(row => DayRow { ..row, found_by: search })
+fn rows_for(days: [Day]) -> List<DayRow> { days.filter_map(day => row_for(day)) }
+
+// The table looks for each word of its search in any part of a row, which would bury a date among
+// others. So a search for a date is kept in this filter instead, and picks the days itself.
+const date_filter = "named_date"
+
+fn with_search(query: Query, text: Str) -> Query {
+  (as_words, as_date) = if DateSearch.read(text) is none { (text, "") } else { ("", text) }
+  query.with_search(as_words).with_filter_value(date_filter, as_date)
 }
+
+fn search_in(query: Query) -> Text { query.search + query.filter_value(date_filter) }
 
 pub view DayTable() {
   var query = Query { page_size: 10 }
-  live all_rows = brush.settled_days.filter_map(day => row_for(day))
+  live date = DateSearch.read(@query.filter_value(date_filter))
+
+  // This is kept apart so that it isn't made again as the search changes.
+  live all_rows = rows_for(brush.settled_days)
   live rows =
-    DateSearch.read(@query.search).map(date => rows_of(date, @query.search)) else @all_rows
+    @date.map(it => rows_for(brush.settled_days.filter(day => it.finds(day)))) else @all_rows
   live columns = [
     column("islamic", "Islamic date", sortable: false),
-    column("date", "Civil date", also_shows: ["date_text", "found_by"]),
+    column("date", "Civil date", also_shows: ["date_text"]),
     column("clock", "Brush by the clock", searchable: false),
     column("guests", "Guests", cell_class: "wide-only", searchable: false),
     column("records", "Records", cell_class: "wide-only", searchable: false),
@@ -72,13 +78,29 @@ pub view DayTable() {
     @columns,
     @query,
     default_sort: "-rate",
-    on.query: @query = value,
+    own_filters: [date_filter],
+    on.query: keep(value),
   )
+
+  // "Clear filters" goes once it's pressed, so the focus is given back to the search.
+  fn keep(next: Query) {
+    if @query.is_filtered() and not next.is_filtered() { Window.focus("day-search") }
+    @query = next
+  }
 
   <div class="card stack" id="days">
     <div class="row">
       <h3>"The days in the brush"</h3>
-      <div class="end"><data_table.Search table={@table}/></div>
+      <div class="end">
+        <input
+          id="day-search"
+          type="search"
+          aria-label="Search"
+          placeholder="Search"
+          value={search_in(@query)}
+          on.input={@table.show(with_search(@query, value))}
+        />
+      </div>
     </div>
     <data_table.Table table={@table} label="Days" empty="No record is in the brush.">
       view cell(row, field) {

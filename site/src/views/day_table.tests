@@ -194,4 +194,5 @@ test "a date that never was lists nothing, until its search is cleared" {
   expect search(tab, "30 Ramadan 1446") == ([], 0)
   tab.click("Clear filters")
   expect tab.value(css("#days input")) == "" and tab.has_text(css("#days"), "of 1,063")
+  expect tab.is_focused(css("#days input"))
 }

@@ -1,0 +1,2 @@
+/* The box keeps clear of the window's edge when the focus brings it into view. */
+input { scroll-margin-top: 1rem }
