@@ -66,7 +66,9 @@ fn score(days: [Day], alignment: Alignment, window: Window) -> Int {
 }
 
 pub fn Contest.verdict(self) -> Verdict {
-  // The clock that scored less is never named, and nor is either one in a tie.
+  // The clock that scored less is never named, and nor is either one in a tie. The exact claims
+  // below cover these two, but only while `has_clear_lead` is right. These stay because they'd
+  // catch a slip that was made both there and in the code.
   claim if result == :prayers { @by_prayer > @by_clock }
   claim if result == :clock { @by_clock > @by_prayer }
 

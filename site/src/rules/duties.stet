@@ -58,7 +58,7 @@ pub fn Duty.end(self) -> Int { @last_shift().end + @standby }
 
 pub fn Duty.minutes(self) -> Int { @end() - @start() }
 
-// Returns how many minutes short of the shortest duty this is, even with its standby, or else 0.
+// Returns how many minutes under the shortest duty this is, even with its standby, or else 0.
 pub fn Duty.under_by(self, shortest: ShortestDuty) -> Int { max(0, 60 * shortest - @minutes()) }
 
 fn begins_a_duty(shifts: [DatedShift], i: Int) -> Bool {
@@ -158,7 +158,7 @@ spec fn is_allowed(shifts: [DatedShift], i: Int, number: Int, longest: Int) -> B
     and every earlier in 0..i { shifts[earlier].end <= shift.start }
     and every first in 0..=i {
       if is_first(shifts, first) and every later in first + 1..=i { not is_first(shifts, later) } {
-        is_short_enough(shifts[first], shift.end, longest)
+        is_within_longest(shifts[first], shift.end, longest)
       }
     }
     and every first in 0..i {
@@ -171,7 +171,7 @@ spec fn is_first(shifts: [DatedShift], i: Int) -> Bool {
   i == 0 or (0 < i < shifts.size and shifts[i - 1].end + 720 <= shifts[i].start)
 }
 
-pub spec fn is_short_enough(first: DatedShift, end: Int, longest: Int) -> Bool {
+pub spec fn is_within_longest(first: DatedShift, end: Int, longest: Int) -> Bool {
   minutes = end - first.start
   minutes <= 60 * longest and (first.islamic.month != :ramadan or minutes <= 60 * longest - 120)
 }

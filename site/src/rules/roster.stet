@@ -47,7 +47,7 @@ pub fn Crew.places(self) -> List<Place> {
 // settings.
 pub data Roster { crews: List<Crew>, next_sunday: List<Crew>, settings: Settings }
 
-pub fn Roster.short(self) -> List<Crew> { @crews.filter(crew => crew.unfilled() > 0) }
+pub fn Roster.short_of_staff(self) -> List<Crew> { @crews.filter(crew => crew.unfilled() > 0) }
 
 // Returns every place, by start, then service, then number, with the unfilled ones last.
 pub fn Roster.places(self) -> List<Place> {

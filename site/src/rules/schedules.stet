@@ -1,5 +1,5 @@
 // Each person's duties in a week's roster, with their standby.
-import ./duties { Duty, duties_in, is_short_enough }
+import ./duties { Duty, duties_in, is_within_longest }
 import ./hotel { Service }
 import ./roster { Person, Roster, Stint, highest_number, shifts_of, worked_by }
 import ./standby { have_their_standby, misses_the_day_off, with_standby }
@@ -71,7 +71,7 @@ spec fn has_lawful_standby(person: Person, own: [Duty], roster: Roster) -> Bool 
     and every i in 1..own.size { own[i].start() - own[i - 1].end() >= 720 }
     and every duty in own {
       duty.standby == 0
-        or (is_short_enough(duty.shifts[0], duty.end(), settings.longest_duty)
+        or (is_within_longest(duty.shifts[0], duty.end(), settings.longest_duty)
           and misses_the_day_off(person.number, duty.end() - duty.standby, duty.end())
           and every shift in next_week { shift.start - duty.end() >= 720 })
     }

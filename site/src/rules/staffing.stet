@@ -10,7 +10,9 @@ import ./timetable { Minute, Timetable }
 part proofs/staffing
 
 pub const lead_minutes = 10
-const roster_step = 5
+
+// A shift starts and ends on a multiple of this.
+const step_minutes = 5
 
 // `start` and `end` are minutes from the date's midnight, and may reach into the days beside it.
 // `expected` is how many records its peak should bring, and `busiest` is how many of them should
@@ -145,7 +147,9 @@ pub fn plan(history: [Day], day: Day, guests: u16) -> Plan {
     }
   }
 
-  // In a quarter of an hour, the staff can see to all that an average crest brings.
+  // In a quarter of an hour, the staff can see to all that an average crest brings. `is_staffed`
+  // covers this, but it's the sizing rule, which may change. This is the harm, and stays so that no
+  // new rule, or slip in that one, can leave a crest with too few staff.
   claim every shift in result.shifts {
     shift.staff * shift.service.hourly_capacity >= 4 * shift.busiest
   }
@@ -270,8 +274,8 @@ fn shift_for(service: Service, peak: Span, expected: Int, busiest: Int, times: T
   Shift {
     service,
     peak,
-    start: (anchor + peak.from - lead_minutes).floor_div(roster_step) * roster_step,
-    end: (anchor + peak.to).ceil_div(roster_step) * roster_step,
+    start: (anchor + peak.from - lead_minutes).floor_div(step_minutes) * step_minutes,
+    end: (anchor + peak.to).ceil_div(step_minutes) * step_minutes,
     expected,
     busiest,
     staff: max(

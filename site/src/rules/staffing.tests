@@ -115,10 +115,11 @@ test "a plan adds up its shifts" {
     shift_for(:laundry, Span { anchor: :midnight, from: 530, to: 590 }, 16, 4, times),
     shift_for(:elevator, Span { anchor: :midnight, from: 600, to: 660 }, 80, 20, times),
   ]
-  roster = Plan { shifts, days_learned_from: 1, days_sized_from: 1 }
-  expect most_on_duty(roster.shifts) == 3 + 2
-  expect roster.staff_minutes() == (3 + 2 + 4) * 70
-  expect roster.covered([record(500, service: :dining), record(500), record(659), record(660)]) == 2
+  planned = Plan { shifts, days_learned_from: 1, days_sized_from: 1 }
+  expect most_on_duty(planned.shifts) == 3 + 2
+  expect planned.staff_minutes() == (3 + 2 + 4) * 70
+  expect planned.covered([record(500, service: :dining), record(500), record(659), record(660)])
+    == 2
 }
 
 fn booked(date: Str) -> Day {
@@ -135,10 +136,10 @@ fn is_for(shift: Shift, habit: Habit) -> Bool {
 }
 
 // Names each habit that doesn't have just one shift on its own clock, and each stray shift.
-fn mistakes(roster: Plan, day: Day) -> List<Text> {
+fn mistakes(planned: Plan, day: Day) -> List<Text> {
   rushes = rushes_on(day)
-  missed = rushes.filter(habit => roster.shifts.count(shift => is_for(shift, habit)) != 1)
-  strays = roster.shifts.filter(shift => rushes.count(habit => is_for(shift, habit)) != 1)
+  missed = rushes.filter(habit => planned.shifts.count(shift => is_for(shift, habit)) != 1)
+  strays = planned.shifts.filter(shift => rushes.count(habit => is_for(shift, habit)) != 1)
   missed.map(it => "{day.date}: missed {it.service.name} at {it.anchor.name} {it.offset}")
     + strays.map(it => "{day.date}: stray {it.service.name} at {words.span(it.peak)}")
 }
@@ -159,11 +160,11 @@ const kinds_of_day: List<Text> = [
 
 test "on each kind of day, each invented habit has one shift on its own clock, and no shift is stray" {
   day = booked(each(kinds_of_day))
-  roster = plan(logbook.recorded_days(), day, 200)
-  expect mistakes(roster, day) == []
+  planned = plan(logbook.recorded_days(), day, 200)
+  expect mistakes(planned, day) == []
   for habit in rushes_on(day) {
     height = record(day.timetable.time_of(habit.anchor) + habit.offset, service: habit.service)
-    expect roster.covered([height]) == 1
+    expect planned.covered([height]) == 1
   }
 }
 

@@ -1,6 +1,6 @@
-// Standby, which makes a short duty up to the shortest duty.
+// Standby, which makes a duty up to the shortest duty.
 import ./duties {
-  DatedShift, Duty, LongestDuty, ShortestDuty, day_off_begins, is_off_at, is_short_enough,
+  DatedShift, Duty, LongestDuty, ShortestDuty, day_off_begins, is_off_at, is_within_longest,
   minutes_allowed, rest_minutes,
 }
 
@@ -54,7 +54,7 @@ spec fn may_stay_until(
 ) -> Bool {
   0 <= i < own.size
     and end - own[i].shifts[0].start <= 60 * shortest
-    and is_short_enough(own[i].shifts[0], end, longest)
+    and is_within_longest(own[i].shifts[0], end, longest)
     and (i + 1 == own.size or end + 720 <= own[i + 1].shifts[0].start)
     and every shift in next_week { end + 720 <= shift.start }
     and misses_the_day_off(number, own[i].shifts[own[i].shifts.size - 1].end, end)

@@ -240,5 +240,6 @@ test "shifts that start together have their places listed by service, and then b
   week = Week.of([tuesday], Map(), tuesday.day.date, settings)
   expect week.roster.places().map(it => (it.shift.end - it.shift.start, it.number else 0))
     == [(60, 1), (60, 2), (120, 4), (120, 0), (30, 1)]
-  expect week.roster.short().map(it => (it.shift.end - it.shift.start, it.unfilled())) == [(120, 1)]
+  expect week.roster.short_of_staff().map(it => (it.shift.end - it.shift.start, it.unfilled()))
+    == [(120, 1)]
 }

@@ -1,4 +1,4 @@
-// The week's shifts that have unfilled places.
+// The week's shifts that are short of staff, which means that they have unfilled places.
 import fields
 import extra/data_table { column }
 import ../rules/roster { Crew }

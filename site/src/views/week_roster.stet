@@ -80,7 +80,7 @@ view PlannedWeek(booked: [DayPlan], typed: Typed, date: time.Date, settings: Set
     }
   </div>
   <RosterGrid week={@week}/>
-  <ShortShifts crews={@week.roster.short()}/>
+  <ShortShifts crews={@week.roster.short_of_staff()}/>
 }
 
 view TypedDates(plans: [DayPlan]) {
