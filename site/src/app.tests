@@ -1,7 +1,33 @@
 import test_tabs { css }
 import ./views/driving { brush_nine_to_ten, brush_title, open_page }
+import ./views/reading_roster { go_to_week_of, people_needed, roster_totals }
 
 with test_tabs
+
+test "the example in README.md shows the figures that it gives" {
+  set_time_limit(240s)
+  tab = open_page()
+  expect tab.texts(css(".finding strong"))[0] == "22.9"
+  tab.click("Prayer time")
+  expect tab.texts(css(".finding strong"))[0] == "44.8"
+
+  tab.click("Ramadan")
+  expect tab.texts(css(".card.dining .verdict")) == ["Follows the prayers"]
+  tab.click("5 min before Maghrib to 25 after")
+  expect tab.texts(css(".summary dd"))[0] == "3,824"
+
+  go_to_week_of(tab, "2027-03-01")
+  shifts = tab.texts(css("#staffing tbody tr"))
+  expect tab.texts(css("#staffing dd"))[0] == "236" and shifts.size == 17
+  expect shifts.has(
+    "18:05–18:50 Dining 5 min before Maghrib to 25 after 47 tables 36 tables 15 servers"
+  )
+
+  expect people_needed(tab) == ["24 marshals", "33 servers", "11 attendants"]
+  tab.type("To hand: servers", "25")
+  expect roster_totals(tab).map(it => it.unfilled) == [0, 28, 0]
+  expect tab.count(css(".short-shifts tbody tr")) == 8
+}
 
 test "the page fits a phone" {
   set_time_limit(120s)

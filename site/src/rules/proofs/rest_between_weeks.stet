@@ -57,8 +57,8 @@ pub proof fn a_typed_sunday_begins_rested(
 
 // A `week` is filled around its own idea of the next `sunday`, and that's enough to keep everyone's
 // shifts 12 hours from theirs in the whole of the real `next` week. The two have to begin with the
-// same `early` shifts, which are all that are near this week, and aren't near any other. That the
-// weeks from `Week.of` meet these conditions is only tested.
+// same `early` shifts, which are all that are near this week, and aren't near any other. It isn't
+// proved that the weeks from `Week.of` meet these conditions, so their rest is only tested.
 pub proof fn the_next_week_begins_rested(
   week: [Crew],
   sunday: [Crew],
