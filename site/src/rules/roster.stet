@@ -128,9 +128,14 @@ pub fn fill(shifts: [DatedShift], beside: [Stint], settings: Settings) -> List<C
   for done, shift in shifts {
     // A crew never changes once it's chosen, so the claims hold for the shifts so far.
     invariant crews.map(crew => crew.shift) == shifts[..done]
+
+    // Each crew has the lowest numbers, given those before it.
     invariant is_filled(crews, beside, settings)
+
+    // Nobody was chosen who'd break a rule of their own week, or their rest from another.
     invariant is_lawful(crews, settings.longest_duty)
-    invariant are_rested_from(crews, beside) and is_never_in_two_places(crews)
+      and are_rested_from(crews, beside)
+      and is_never_in_two_places(crews)
 
     crew = Crew { shift, numbers: numbers_for(shift, crews, resting_at(shift, beside), settings) }
     proof one_more_crew(crews, crew, settings.longest_duty)
@@ -247,7 +252,6 @@ fn numbers_for(
   highest = highest_number(earlier, shift.service)
   var numbers = List<Int>(), number = 1
   while numbers.size < shift.staff and (suits_a_newcomer or number <= highest) {
-    invariant number >= 1 and numbers.size <= shift.staff
     invariant every j in 0..numbers.size {
       every i in 0..j { numbers[i] < numbers[j] }
     }
@@ -268,11 +272,6 @@ fn numbers_for(
     }
 
     number += 1
-  }
-
-  prove every other: Int {
-    other <= highest
-      or worked_by(earlier, Person { service: shift.service, number: other }).is_empty()
   }
 
   numbers

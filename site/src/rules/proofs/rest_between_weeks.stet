@@ -48,8 +48,13 @@ pub proof fn a_typed_sunday_begins_rested(
     }
   }
 
-  prove every stint in before {
-    every shift in worked_by(week.roster.crews, stint.person) {
+  stints_rest_their_people(week.roster.crews, before)
+}
+
+proof fn stints_rest_their_people(crews: [Crew], stints: [Stint]) {
+  require are_rested_from(crews, stints)
+  claim every stint in stints {
+    every shift in worked_by(crews, stint.person) {
       stint.end + 720 <= shift.start or shift.end + 720 <= stint.start
     }
   }

@@ -17,10 +17,6 @@ proof fn sorting_leaves_no_rush(unsorted: [Shift], sorted: [Shift], days: [Day])
     leaves_no_rush(peaks_staffed(unsorted, service), demand_on(days, service))
       == leaves_no_rush(peaks_staffed(sorted, service), demand_on(days, service))
   } by {
-    prove is_permutation(
-      unsorted.filter(it => it.service == service),
-      sorted.filter(it => it.service == service),
-    )
     peaks.order_is_ignored(
       peaks_staffed(unsorted, service),
       peaks_staffed(sorted, service),
