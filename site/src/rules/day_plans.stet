@@ -21,9 +21,11 @@ pub fn looks_back(typed: Typed, sunday: Int) -> Bool {
 
 pub fn as_typed(booked: [DayPlan], typed: Typed) -> List<DayPlan> {
   claim result.size == booked.size
-  claim every i, plan in booked { result[i] == (typed.get(plan.day.date) else plan) }
+  claim every i, plan in result {
+    plan.day == booked[i].day and plan.shifts == (typed.get(plan.day.date) else booked[i]).shifts
+  }
 
-  booked.map(plan => typed.get(plan.day.date) else plan)
+  booked.map(plan => DayPlan { ..(typed.get(plan.day.date) else plan), day: plan.day })
 }
 
 pub fn DayPlan.dated_shifts(self) -> List<DatedShift> {
