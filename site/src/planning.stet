@@ -17,6 +17,7 @@ pub var date: time.Date? = today()
 // What's in the guests' field. While it's blank, the plan is for the guests who are booked.
 pub var entry = ""
 
+// A good entry is kept here with its plan, so that the roster needn't make that again.
 pub var typed: Typed = Map()
 
 pub live day = @bookings.first_where(it => it.date == @date)
